@@ -1,0 +1,98 @@
+// The stock of spacers, and the stacks that can be made from it.
+import ./parts { Gap, Measure }
+
+// How many spacers there are of each thickness.
+pub data Stock { counts: Map<Measure, Size> = Map() }
+
+pub fn Stock.count(self, thickness: Measure) -> Size { @counts.get(thickness) else 0 }
+
+pub spec fn Stock.has(self, stack: [Measure]) -> Bool {
+  every thickness: Measure { stack.count_of(thickness) <= @count(thickness) }
+}
+
+pub fn Stock.put_back(edit self, stack: [Measure]) {
+  for thickness in stack { @counts[thickness] = @count(thickness) + 1 }
+}
+
+// Takes out the whole stack, or else returns false and takes nothing.
+pub fn Stock.draw(edit self, stack: [Measure]) -> Bool {
+  claim result == (old self).has(stack)
+  claim every thickness: Measure {
+    @count(thickness)
+      == (old self).count(thickness) - if result { stack.count_of(thickness) } else { 0 }
+  }
+
+  var left = copy @counts
+  for at, thickness in stack {
+    invariant every other: Measure {
+      (left.get(other) else 0) == @count(other) - stack[..at].count_of(other)
+    }
+
+    count = left.get(thickness) else 0
+    if count == 0 { return false }
+    left[thickness] = count - 1
+  }
+
+  @counts = left
+  true
+}
+
+// Some spacers of one thickness, which a search takes or leaves together.
+type Bundle { thickness: Measure, count: Size }
+
+// Splits the stock into bundles of 1, 2, 4 and so on, from which any number can be made up.
+fn Stock.bundles(self, top: Size) -> List<Bundle> {
+  var bundles = List<Bundle>()
+  for thickness, count in @counts {
+    var left = min(count, top / thickness), size = 1
+    while left > 0 {
+      bundles.push(Bundle { thickness, count: min(size, left) })
+      left -= min(size, left)
+      size *= 2
+    }
+  }
+
+  bundles
+}
+
+// Returns the fewest spacers that fill the gap, thickest first. Of several such stacks, it takes
+// the one that's nearest to the middle of the gap.
+pub fn Stock.best_stack(self, gap: Gap) -> List<Measure>? {
+  if gap.most < gap.least { return none }
+  if gap.least == 0 { return [] }
+
+  // A stack that's any thicker than this would still fill the gap with one spacer fewer.
+  top = min(gap.most, gap.least - 1 + try @counts.keys().max())
+  bundles = @bundles(top)
+  var fewest: List<Int?> = [0], takes_bundle = List<List<Bool>>()
+  for bundle in bundles {
+    step = bundle.thickness * bundle.count
+    fewest.grow_to(min(fewest.size + step, top + 1), none)
+    var takes = List.filled(fewest.size, false)
+    for total in reverse step..fewest.size {
+      without = fewest[total - step] else continue
+      if fewest[total] is some(known) and known <= without + bundle.count { continue }
+      fewest[total] = without + bundle.count
+      takes[total] = true
+    }
+
+    takes_bundle.push(takes)
+  }
+
+  var best: (Int, Int, Int)? = none
+  for total in gap.least..fewest.size {
+    rank = (fewest[total] else continue, (2 * total - gap.least - gap.most).abs(), total)
+    if best is some(known) and known <= rank { continue }
+    best = rank
+  }
+
+  var left = (try best).2, stack = List<Measure>()
+  for index, bundle in reverse bundles {
+    if takes_bundle[index][left] {
+      stack.grow_by(bundle.count, bundle.thickness)
+      left -= bundle.thickness * bundle.count
+    }
+  }
+
+  stack.sorted_by(thickness => -thickness)
+}
