@@ -1,0 +1,50 @@
+import ./parts { Measure }
+import ./samples { barrel, lens, limits, tray_of }
+
+fn new_bench() -> Bench {
+  barrels = [barrel("B1", short_by: 20), barrel("B2", short_by: 20)]
+  Bench.new(tray_of([lens("L1"), lens("L2")], barrels, [10, 10, 10, 20]))
+}
+
+fn built(lens_id: Str, barrel_id: Str, spacers: [Measure]) -> Decision {
+  kit = Kit { lens: lens(lens_id), barrel: barrel(barrel_id, short_by: 20), spacers }
+  :built(Assembly { kit, limits, accepted_at: Moment.epoch() })
+}
+
+test "an assembly's parts leave the tray" {
+  var bench = new_bench()
+  bench.apply(built("L1", "B2", [10, 10]))
+  expect bench.tray == tray_of([lens("L2")], [barrel("B1", short_by: 20)], [10, 20])
+  expect bench.assemblies().size == 1
+}
+
+test "a set with a used part is refused, and takes none of its other parts" {
+  var bench = new_bench()
+  bench.apply(built("L1", "B1", [10, 10]))
+  expect bench.apply(built("L1", "B2", [20])) fails Unavailable { part: :lens("L1") }
+  expect bench.apply(built("L2", "B1", [20])) fails Unavailable { part: :barrel("B1") }
+  expect bench.apply(built("L2", "B2", [10, 10])) fails Unavailable { part: :spacer(10) }
+  bench.apply(built("L2", "B2", [20]))
+  expect bench.tray.spacers.count(10) == 1 and bench.tray.spacers.count(20) == 0
+}
+
+test "a damaged part can't be built with, or damaged again" {
+  var bench = new_bench()
+  part = each(Part.lens("L1"), Part.barrel("B1"), Part.spacer(20))
+  bench.apply(:damaged(part))
+  expect bench.apply(built("L1", "B1", [20])) fails Unavailable { .. }
+  expect bench.apply(:damaged(part)) fails Unavailable { .. }
+}
+
+test "a lens and a barrel may have the same id" {
+  var bench = Bench.new(tray_of([lens("7")], [barrel("7")]))
+  bench.apply(:damaged(:lens("7")))
+  expect bench.tray == tray_of([], [barrel("7")])
+}
+
+test "a deferred lens stays on the tray" {
+  var bench = new_bench()
+  bench.apply(:deferred("L1"))
+  expect bench.tray == new_bench().tray
+  expect bench.apply(:deferred("L9")) fails Unavailable { part: :lens("L9") }
+}

@@ -1,0 +1,25 @@
+// Small batches for the tests of several modules.
+import ./parts { Barrel, Lens, Limits, Measure, Range }
+import ./stock { Stock }
+import ./tray { Tray }
+
+pub const limits = Limits {
+  clearance: Range { min: 10, max: 20 },
+  length: Range { min: 15_000, max: 15_004 },
+}
+
+// This lens suits a barrel that's 10 to 20 µm more `oversize` than itself.
+pub fn lens(id: Str, oversize: Int = 0, thinner_by: Int = 0) -> Lens {
+  Lens { id, diameter: 25_000 + oversize, thickness: 5_000 - thinner_by }
+}
+
+// This barrel needs spacers that add up to `short_by`, or to as much as 4 µm more.
+pub fn barrel(id: Str, oversize: Int = 15, short_by: Int = 0) -> Barrel {
+  Barrel { id, bore: 25_000 + oversize, seat: 10_000 - short_by }
+}
+
+pub fn tray_of(lenses: [Lens], barrels: [Barrel], spacers: [Measure] = []) -> Tray {
+  var stock = Stock {}
+  stock.put_back(spacers)
+  Tray { limits, lenses, barrels, spacers: stock }
+}

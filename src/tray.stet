@@ -1,0 +1,46 @@
+// The parts that are free to use, and the limits that they have to meet.
+import ./parts { Barrel, Lens, Limits, Measure }
+import ./stock { Stock }
+
+pub type Part = lens(id: Text) | barrel(id: Text) | spacer(thickness: Measure)
+
+pub data Tray { limits: Limits, lenses: List<Lens>, barrels: List<Barrel>, spacers: Stock }
+
+pub fn Part.title(self) -> Text {
+  match self {
+    :lens(id) => "lens {id}"
+    :barrel(id) => "barrel {id}"
+    :spacer(thickness) => "a spacer of {thickness.with_commas()} µm"
+  }
+}
+
+// An id names one lens or one barrel, so only spacers can count for more than 1.
+pub spec fn Tray.count(self, part: Part) -> Int {
+  match part {
+    :lens(id) => Int(@lenses.any(lens => lens.id == id))
+    :barrel(id) => Int(@barrels.any(barrel => barrel.id == id))
+    :spacer(thickness) => @spacers.count(thickness)
+  }
+}
+
+// Returns false if the part isn't there.
+pub fn Tray.remove(edit self, part: Part) -> Bool {
+  claim result == ((old self).count(part) > 0)
+  claim every other: Part {
+    @count(other) == (old self).count(other) - Int(result and other == part)
+  }
+
+  match part {
+    :lens(id) => {
+      was_there = @lenses.any(lens => lens.id == id)
+      @lenses.retain(lens => lens.id != id)
+      was_there
+    }
+    :barrel(id) => {
+      was_there = @barrels.any(barrel => barrel.id == id)
+      @barrels.retain(barrel => barrel.id != id)
+      was_there
+    }
+    :spacer(thickness) => @spacers.draw([thickness])
+  }
+}
