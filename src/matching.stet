@@ -1,0 +1,81 @@
+// The greatest number of pairs, as a bipartite matching. Lenses and barrels are only positions
+// here, and `partners[lens]` lists the barrels that suit a lens, in order of preference.
+//
+// The graph library has a maximum matching too, but it can't carry on from an earlier answer, and
+// every offer needs one that differs from the last by a pair or two.
+
+pub type Matching {
+  pub readonly barrel_of: List<Size?>,
+  pub readonly lens_of: List<Size?>,
+  pub readonly size: Size = 0,
+}
+
+pub type Member = lens(Size) | barrel(Size)
+
+pub fn Matching.new(lens_count: Size, barrel_count: Size) -> Matching {
+  Matching { barrel_of: List.filled(lens_count, none), lens_of: List.filled(barrel_count, none) }
+}
+
+// Pairs the two, unless either has a partner.
+pub fn Matching.pair_if_free(edit self, lens: Size, barrel: Size) {
+  if @barrel_of[lens] is not none or @lens_of[barrel] is not none { return }
+  @barrel_of[lens] = barrel
+  @lens_of[barrel] = lens
+  @size += 1
+}
+
+// Adds pairs that `is_open` allows, until there are `enough` or there can be no more.
+pub fn Matching.grow(
+  edit self,
+  partners: [List<Size>],
+  enough: Int,
+  is_open: fn(Size, Size) -> Bool,
+) {
+  while @size < enough {
+    search = @search(partners, is_open)
+    var next: Size? = search.free_barrel else return
+
+    // Each lens on the path moves to the barrel that it reached, and frees its own.
+    while next is some(barrel) {
+      lens = search.reached_from[barrel] else panic("every barrel on the path was reached")
+      @lens_of[barrel] = lens
+      next = replace(edit @barrel_of[lens], barrel)
+    }
+
+    @size += 1
+  }
+}
+
+// Returns parts of which every suitable pair has at least one, so that there can't be more pairs
+// than these. Once the matching can't grow, it has just that many (König's theorem).
+pub fn Matching.bottleneck(self, partners: [List<Size>]) -> Set<Member> {
+  search = @search(partners, (_, _) => true)
+  var members = Set<Member>()
+  for barrel, holder in @lens_of {
+    lens = holder else continue
+    members.add(if search.reached_from[barrel] is none { :lens(lens) } else { :barrel(barrel) })
+  }
+
+  members
+}
+
+// `reached_from` has the lens that could move to each barrel.
+type Search { reached_from: List<Size?>, free_barrel: Size? }
+
+// Looks for the shortest chain of moves that gives an unpaired lens a barrel.
+fn Matching.search(self, partners: [List<Size>], is_open: fn(Size, Size) -> Bool) -> Search {
+  var reached_from: List<Size?> = List.filled(@lens_of.size, none), waiting = Deque<Size>()
+  for lens, barrel in @barrel_of {
+    if barrel is none { waiting.push_back(lens) }
+  }
+
+  while waiting.pop_front() is some(lens) {
+    for barrel in partners[lens] {
+      if reached_from[barrel] is not none or not is_open(lens, barrel) { continue }
+      reached_from[barrel] = lens
+      waiting.push_back(@lens_of[barrel] else return Search { reached_from, free_barrel: barrel })
+    }
+  }
+
+  Search { reached_from, free_barrel: none }
+}
