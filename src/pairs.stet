@@ -1,0 +1,150 @@
+// Which barrels suit each lens, and the greatest number of pairs that a tray allows. Each pair is
+// judged by itself against the whole stock of spacers. Sharing those out is plan.stet's job.
+import ./matching { Matching, Member }
+import ./parts { Gap, Measure, Microns, meets_limits }
+import ./totals { Totals }
+import ./tray { Tray }
+
+// A set, by the positions of its lens and its barrel on a tray.
+pub data Pick { lens: Size, barrel: Size, spacers: List<Measure> }
+
+// The pick's parts are on the tray, and meet its limits.
+pub spec fn can_build(tray: Tray, pick: Pick) -> Bool {
+  pick.lens < tray.lenses.size
+    and pick.barrel < tray.barrels.size
+    and tray.spacers.has(pick.spacers)
+    and meets_limits(tray.limits, tray.lenses[pick.lens], tray.barrels[pick.barrel], pick.spacers)
+}
+
+pub spec fn is_pairing(tray: Tray, picks: [Pick]) -> Bool {
+  picks.all_distinct(pick => pick.lens)
+    and picks.all_distinct(pick => pick.barrel)
+    and every pick in picks { can_build(tray, pick) }
+}
+
+pub spec fn no_pairing_exceeds(tray: Tray, count: Int) -> Bool {
+  every picks: List<Pick> {
+    if is_pairing(tray, picks) { picks.size <= count }
+  }
+}
+
+pub type Pairs {
+  pub readonly tray: Tray,
+  // The barrels that suit each lens, starting with those that need the least filling.
+  pub readonly partners: List<List<Size>>,
+  pub readonly matching: Matching,
+  pub readonly widest_gap: Microns,
+}
+  claim no_pairing_exceeds(@tray, @matching.size)
+
+pub fn Pairs.of(take tray: Tray) -> Pairs {
+  claim identical(result.tray, tray)
+
+  widest_gap = widest_gap_on(tray)
+  totals = Totals.of(tray.spacers, widest_gap)
+  var partners = List.filled(tray.lenses.size, List<Size>())
+  var matching = Matching.new(tray.lenses.size, tray.barrels.size)
+
+  // Starting with the pairs that need the least filling spares the stock.
+  for (_, lens, barrel) in suitable_pairs(tray, totals).sorted() {
+    partners[lens].push(barrel)
+    matching.pair_if_free(lens, barrel)
+  }
+
+  matching.grow(partners, tray.lenses.size, (_, _) => true)
+  bottleneck = matching.bottleneck(partners)
+  if bottleneck.size != matching.size or not is_bottleneck(tray, totals, bottleneck) {
+    panic("the matching isn't the greatest")
+  }
+
+  prove every picks: List<Pick> {
+    if is_pairing(tray, picks) { picks.size <= bottleneck.size }
+  } by {
+    bottleneck_limits(tray, totals, widest_gap, bottleneck, picks)
+  }
+
+  Pairs { tray, partners, matching, widest_gap }
+}
+
+pub fn Pairs.greatest(self) -> Size { @matching.size }
+
+// Returns the least total of spacers that makes this pair fit, or none if nothing does.
+pub fn filling(tray: Tray, totals: Totals, lens: Size, barrel: Size) -> Size? {
+  totals.thinnest(try tray.limits.gap(tray.lenses[lens], tray.barrels[barrel]))
+}
+
+// Each item has the filling, the lens and the barrel.
+fn suitable_pairs(tray: Tray, totals: Totals) -> List<(Size, Size, Size)> {
+  var found = List<(Size, Size, Size)>()
+  for lens in 0..tray.lenses.size {
+    for barrel in 0..tray.barrels.size {
+      if filling(tray, totals, lens, barrel) is some(total) { found.push((total, lens, barrel)) }
+    }
+  }
+
+  found
+}
+
+fn widest_gap_on(tray: Tray) -> Microns {
+  claim has_no_gap_above(tray, result)
+
+  thinnest = tray.lenses.min_by(lens => lens.thickness) else return 0
+  shortest = tray.barrels.min_by(barrel => barrel.seat) else return 0
+  max(tray.limits.length.max - shortest.seat - thinnest.thickness, 0)
+}
+
+spec fn has_no_gap_above(tray: Tray, top: Int) -> Bool {
+  every lens in tray.lenses {
+    every barrel in tray.barrels { tray.limits.length.max - barrel.seat - lens.thickness <= top }
+  }
+}
+
+// Checks that every suitable pair has its lens or its barrel among the members.
+fn is_bottleneck(tray: Tray, totals: Totals, members: Set<Member>) -> Bool {
+  claim if result { holds_up_every_pair(tray, totals, members) }
+
+  for lens in 0..tray.lenses.size {
+    if members.has(:lens(lens)) { continue }
+    for barrel in 0..tray.barrels.size {
+      if filling(tray, totals, lens, barrel) is not none and not members.has(:barrel(barrel)) {
+        return false
+      }
+    }
+  }
+
+  true
+}
+
+spec fn holds_up_every_pair(tray: Tray, totals: Totals, members: Set<Member>) -> Bool {
+  every lens in 0..tray.lenses.size {
+    every barrel in 0..tray.barrels.size {
+      members.has(:lens(lens))
+        or members.has(:barrel(barrel))
+        or filling(tray, totals, lens, barrel) is none
+    }
+  }
+}
+
+// No two picks of a pairing can have the same member of the bottleneck.
+proof fn bottleneck_limits(
+  tray: Tray,
+  totals: Totals,
+  top: Int,
+  members: Set<Member>,
+  picks: List<Pick>,
+) {
+  require has_no_gap_above(tray, top), totals.covers(tray.spacers, top)
+  require holds_up_every_pair(tray, totals, members), is_pairing(tray, picks)
+
+  claim picks.size <= members.size
+
+  prove every pick in picks { members.has(member_of(pick, members)) } by {
+    prove filling(tray, totals, pick.lens, pick.barrel) is not none
+  }
+
+  pigeonhole(picks, pick => member_of(pick, members), members.keys())
+}
+
+spec fn member_of(pick: Pick, members: Set<Member>) -> Member {
+  if members.has(:lens(pick.lens)) { :lens(pick.lens) } else { :barrel(pick.barrel) }
+}
