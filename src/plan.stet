@@ -1,0 +1,99 @@
+// Sets that can all be built together, each with spacers of its own. Sharing out spacers is a
+// packing problem, so the search here is greedy and may fall short of the best plan. But whatever
+// it proposes has to get past `Plan.add`, so a plan never promises too much.
+import ./matching { Matching }
+import ./pairs { Pairs, Pick, filling, is_pairing }
+import ./parts { Measure, Microns }
+import ./stock { Stock }
+import ./totals { Totals }
+import ./tray { Tray }
+
+pub spec fn can_build_all(tray: Tray, picks: [Pick]) -> Bool {
+  is_pairing(tray, picks) and every thickness: Measure {
+    spacers_in(picks, thickness) <= tray.spacers.count(thickness)
+  }
+}
+
+pub spec fn spacers_in(picks: [Pick], thickness: Measure) -> Int {
+  picks.sum(pick => pick.spacers.count_of(thickness))
+}
+
+pub type Plan {
+  pub readonly tray: read Tray,
+  pub readonly picks: List<Pick>,
+  pub readonly spare: Stock,
+  uses_lens: List<Bool>,
+  uses_barrel: List<Bool>,
+}
+  claim is_pairing(@tray, @picks)
+  claim every thickness: Measure {
+    spacers_in(@picks, thickness) + @spare.count(thickness) == @tray.spacers.count(thickness)
+  }
+  claim @uses_lens.size == @tray.lenses.size and @uses_barrel.size == @tray.barrels.size
+  claim every pick in @picks { @uses_lens[pick.lens] and @uses_barrel[pick.barrel] }
+
+pub fn Plan.new(tray: Tray) -> Plan {
+  Plan {
+    tray,
+    picks: [],
+    spare: tray.spacers,
+    uses_lens: List.filled(tray.lenses.size, false),
+    uses_barrel: List.filled(tray.barrels.size, false),
+  }
+}
+
+// Returns false, and adds nothing, if the set doesn't fit or needs a part that's spoken for.
+pub fn Plan.add(edit self, pick: Pick) -> Bool {
+  claim identical(@tray, old @tray)
+  claim @picks == if result { old @picks + [pick] } else { old @picks }
+
+  if @uses_lens[pick.lens] or @uses_barrel[pick.barrel] { return false }
+  fits = @tray.limits.allow(@tray.lenses[pick.lens], @tray.barrels[pick.barrel], pick.spacers)
+  if not fits or not @spare.draw(pick.spacers) { return false }
+
+  @uses_lens[pick.lens] = true
+  @uses_barrel[pick.barrel] = true
+  @picks.push(pick)
+  true
+}
+
+// Adds as many of the matching's pairs as it can find spacers for, and then any other pairs of the
+// parts that are left.
+pub fn Plan.complete(edit self, pairs: Pairs, matching: Matching) {
+  claim identical(@tray, old @tray) and (old @picks).is_prefix_of(@picks)
+
+  var totals = Totals.of(@spare, pairs.widest_gap)
+
+  // A narrow gap has the fewest stacks to choose from, so it goes first.
+  var waiting = List<(Size, Size, Size)>()
+  for lens, partner in matching.barrel_of {
+    if partner is some(barrel) and not @uses_lens[lens] {
+      waiting.push((filling(@tray, totals, lens, barrel) else continue, lens, barrel))
+    }
+  }
+
+  for (_, lens, barrel) in waiting.sorted() { @supply(lens, barrel, edit totals, pairs.widest_gap) }
+
+  for lens, barrels in pairs.partners {
+    for barrel in barrels {
+      if @uses_lens[lens] { break }
+      @supply(lens, barrel, edit totals, pairs.widest_gap)
+    }
+  }
+}
+
+// Adds the pair if there are spare spacers for it. `totals` saves searching for a stack that isn't
+// there. It may list stacks that have since been drawn, so it's renewed when a search fails.
+fn Plan.supply(edit self, lens: Size, barrel: Size, edit totals: Totals, widest_gap: Microns) {
+  claim identical(@tray, old @tray) and (old @picks).is_prefix_of(@picks)
+
+  if @uses_barrel[barrel] { return }
+  gap = @tray.limits.gap(@tray.lenses[lens], @tray.barrels[barrel]) else return
+  if totals.thinnest(gap) is none { return }
+  spacers = @spare.best_stack(gap) else {
+    totals = Totals.of(@spare, widest_gap)
+    return
+  }
+
+  if not @add(Pick { lens, barrel, spacers }) { panic("a stack of spare spacers was refused") }
+}
