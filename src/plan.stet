@@ -57,22 +57,50 @@ pub fn Plan.add(edit self, pick: Pick) -> Bool {
   true
 }
 
+const max_attempts = 8
+
+// Plans the whole tray. A lens that goes without spacers in one attempt chooses earlier in the
+// next.
+pub fn Plan.search(pairs: Pairs) -> Plan {
+  var best = Plan.new(pairs.tray), missed = Map<Size, Int>()
+  for _ in 0..max_attempts {
+    if best.picks.size == pairs.greatest() { break }
+    var plan = Plan.new(pairs.tray)
+    plan.complete(pairs, pairs.matching, missed)
+    for lens, is_used in plan.uses_lens {
+      if not is_used { missed.increment(lens) }
+    }
+
+    if plan.picks.size > best.picks.size { best = plan }
+  }
+
+  best
+}
+
 // Adds as many of the matching's pairs as it can find spacers for, and then any other pairs of the
-// parts that are left.
-pub fn Plan.complete(edit self, pairs: Pairs, matching: Matching) {
+// parts that are left. A lens with a higher `priority` chooses its spacers first.
+pub fn Plan.complete(
+  edit self,
+  pairs: Pairs,
+  matching: Matching,
+  priority: Map<Size, Int> = Map(),
+) {
   claim identical(@tray, old @tray) and (old @picks).is_prefix_of(@picks)
 
   var totals = Totals.of(@spare, pairs.widest_gap)
 
-  // A narrow gap has the fewest stacks to choose from, so it goes first.
-  var waiting = List<(Size, Size, Size)>()
+  // A narrow gap has the fewest stacks to choose from, so it goes first among equals.
+  var waiting = List<(Int, Size, Size, Size)>()
   for lens, partner in matching.barrel_of {
     if partner is some(barrel) and not @uses_lens[lens] {
-      waiting.push((filling(@tray, totals, lens, barrel) else continue, lens, barrel))
+      total = filling(@tray, totals, lens, barrel) else continue
+      waiting.push((-(priority.get(lens) else 0), total, lens, barrel))
     }
   }
 
-  for (_, lens, barrel) in waiting.sorted() { @supply(lens, barrel, edit totals, pairs.widest_gap) }
+  for (_, _, lens, barrel) in waiting.sorted() {
+    @supply(lens, barrel, edit totals, pairs.widest_gap)
+  }
 
   for lens, barrels in pairs.partners {
     for barrel in barrels {

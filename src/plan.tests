@@ -3,9 +3,7 @@ import ./samples { barrel, lens, tray_of }
 
 fn planned(tray: Tray) -> List<Pick> {
   pairs = Pairs.of(tray)
-  var plan = Plan.new(tray)
-  plan.complete(pairs, pairs.matching)
-  plan.picks
+  Plan.search(pairs).picks
 }
 
 test "a plan refuses a set that doesn't fit, or whose parts are spoken for" {

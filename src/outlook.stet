@@ -1,0 +1,140 @@
+// The sets to offer for a lens, and what each would do to the other lenses.
+import ./matching { Matching }
+import ./pairs { Pairs, Pick, can_build, filling, no_pairing_exceeds }
+import ./plan { Plan, can_build_all }
+import ./stock { Stock }
+import ./totals { Totals }
+import ./tray { Tray }
+
+// A set, and how things would stand once it had been built.
+pub data Offer {
+  pick: Pick,
+  // How many other lenses could then be paired.
+  others: Size,
+  // How far the greatest number of pairs would fall, counting this set as one of them.
+  pairs_lost: Size,
+  // How many of `others` separate spacers have been found for.
+  supplied: Size,
+  // The other lenses that have a partner now, and would have none.
+  stranded: List<Size>,
+}
+
+pub fn Offer.needs_warning(self) -> Bool {
+  @pairs_lost > 0 or @supplied < @others or not @stranded.is_empty()
+}
+
+// **A set fits, and costs nothing unless it has a warning.**
+pub spec fn is_honest(offer: Offer, tray: Tray) -> Bool {
+  can_build(tray, offer.pick) and (offer.needs_warning() or costs_nothing(offer.pick, tray))
+}
+
+// The set is one of several that can all be built, and no other choice gives more pairs than those.
+pub spec fn costs_nothing(pick: Pick, tray: Tray) -> Bool {
+  any picks: List<Pick> {
+    picks.has(pick) and can_build_all(tray, picks) and no_pairing_exceeds(tray, picks.size)
+  }
+}
+
+// `planned` is one good way to use the whole tray. Each offer is weighed as a small change to it.
+pub type Outlook { pub readonly pairs: Pairs, planned: List<Pick>, spare: Stock }
+
+pub fn Outlook.of(tray: Tray) -> Outlook {
+  claim identical(result.pairs.tray, tray)
+
+  pairs = Pairs.of(tray)
+  plan = Plan.search(pairs)
+  Outlook { pairs, planned: plan.picks, spare: plan.spare }
+}
+
+// Returns a set for each barrel that suits the lens, with the least harmful first.
+pub fn Outlook.offers(self, lens: Size) -> List<Offer> {
+  claim every offer in result { is_honest(offer, @pairs.tray) }
+
+  var offers = List<Offer>()
+  for barrel in @pairs.partners[lens] { offers.push(@weigh(@pick_for(lens, barrel))) }
+  offers.sorted_by(
+    offer => (offer.pairs_lost, -offer.supplied, offer.stranded.size, offer.pick.spacers.size)
+  )
+}
+
+// Chooses the spacers for a suitable pair, if possible from those that no other lens is counting
+// on.
+fn Outlook.pick_for(self, lens: Size, barrel: Size) -> Pick {
+  tray = @pairs.tray
+  gap = tray.limits.gap(tray.lenses[lens], tray.barrels[barrel]) else panic("the pair is suitable")
+  var unclaimed = copy @spare
+  for pick in @planned {
+    if pick.lens == lens or pick.barrel == barrel { unclaimed.put_back(pick.spacers) }
+  }
+
+  spacers =
+    unclaimed.best_stack(gap) else tray.spacers.best_stack(gap) else panic("the pair is suitable")
+  Pick { lens, barrel, spacers }
+}
+
+fn Outlook.weigh(self, pick: Pick) -> Offer {
+  claim is_honest(result, @pairs.tray)
+
+  tray = @pairs.tray
+  var plan = Plan.new(tray)
+  if not plan.add(pick) { panic("an offered set doesn't fit") }
+
+  totals = Totals.of(plan.spare, @pairs.widest_gap)
+  matching = @rematch(pick, totals)
+  for other in @planned {
+    invariant identical(plan.tray, tray) and plan.picks.has(pick)
+
+    // If this pair's spacers have gone, `complete` looks for others.
+    if matching.barrel_of[other.lens] == other.barrel { _ = plan.add(other) }
+  }
+
+  plan.complete(@pairs, matching)
+  Offer {
+    pick,
+    others: matching.size,
+    pairs_lost: @pairs.greatest() - 1 - matching.size,
+    supplied: plan.picks.size - 1,
+    stranded: @stranded_by(pick, totals),
+  }
+}
+
+// Whether a suitable pair outlasts the pick. `totals` is for the spacers that the pick leaves.
+fn outlasts(lens: Size, barrel: Size, pick: Pick, tray: Tray, totals: Totals) -> Bool {
+  lens != pick.lens and barrel != pick.barrel and filling(tray, totals, lens, barrel) is not none
+}
+
+// Returns a greatest matching of what the pick leaves, which keeps to the plan where it can.
+fn Outlook.rematch(self, pick: Pick, totals: Totals) -> Matching {
+  tray = @pairs.tray
+  var matching = Matching.new(tray.lenses.size, tray.barrels.size)
+  for other in @planned {
+    if outlasts(other.lens, other.barrel, pick, tray, totals) {
+      matching.pair_if_free(other.lens, other.barrel)
+    }
+  }
+
+  for lens, partner in @pairs.matching.barrel_of {
+    if partner is some(barrel) and outlasts(lens, barrel, pick, tray, totals) {
+      matching.pair_if_free(lens, barrel)
+    }
+  }
+
+  matching.grow(
+    @pairs.partners,
+    @pairs.greatest() - 1,
+    (lens, barrel) => outlasts(lens, barrel, pick, tray, totals),
+  )
+  matching
+}
+
+fn Outlook.stranded_by(self, pick: Pick, totals: Totals) -> List<Size> {
+  var stranded = List<Size>()
+  for lens, barrels in @pairs.partners {
+    if lens == pick.lens or barrels.is_empty() { continue }
+    if not barrels.any(barrel => outlasts(lens, barrel, pick, @pairs.tray, totals)) {
+      stranded.push(lens)
+    }
+  }
+
+  stranded
+}

@@ -1,0 +1,75 @@
+import ./model { Sketch, pile_of }
+import ./samples { barrel, lens, tray_of }
+
+// The first lens's offers, as their barrels, the pairs that they lose and the lenses they strand.
+fn effects(tray: Tray) -> List<(Int, Int, List<Size>)> {
+  Outlook.of(tray)
+    .offers(0)
+    .map(offer => (Int(offer.pick.barrel), Int(offer.pairs_lost), offer.stranded))
+}
+
+test "taking another lens's only barrel loses a pair, and is offered last" {
+  tray = tray_of([lens("L1"), lens("L2", 8)], [barrel("B1", 20), barrel("B2", 12)])
+  expect effects(tray) == [(1, 0, []), (0, 1, [1])]
+  expect Outlook.of(tray).offers(0).map(offer => offer.needs_warning()) == [false, true]
+}
+
+test "a pair can be lost though every other lens still has a barrel" {
+  lenses = [lens("L1"), lens("L2", 8), lens("L3", 8)]
+  tray = tray_of(lenses, [barrel("B1", 20), barrel("B2", 25), barrel("B3", 12)])
+  expect effects(tray) == [(2, 0, []), (0, 1, [])]
+}
+
+test "two lenses that share their only barrel get a warning, though no pair is lost" {
+  tray = tray_of([lens("L1"), lens("L2")], [barrel("B1")])
+  expect effects(tray) == [(0, 0, [1])] and Outlook.of(tray).offers(0)[0].needs_warning()
+}
+
+test "taking the last spacer can lose several pairs" {
+  lenses = [lens("L1"), lens("L2", 100), lens("L3", 200)]
+  barrels = [barrel("B1", 15, 10), barrel("B2", 115, 10), barrel("B3", 215, 10)]
+  expect effects(tray_of(lenses, barrels, [10])) == [(0, 2, [1, 2])]
+}
+
+test "a set leaves alone a spacer that another lens needs, if it can" {
+  tray = tray_of(
+    [lens("L1"), lens("L2", 100)],
+    [barrel("B1", 15, 16), barrel("B2", 115, 19)],
+    [20, 8, 8],
+  )
+  [offer] = Outlook.of(tray).offers(0) else panic("there's one offer")
+  expect offer.pick.spacers == [8, 8] and not offer.needs_warning()
+}
+
+test "there's a warning when the others can each be paired, but not all at once" {
+  lenses = [lens("L1"), lens("L2", 100), lens("L3", 200)]
+  barrels = [barrel("B1", 15, 10), barrel("B2", 115, 10), barrel("B3", 215, 10), barrel("B4")]
+  [safe, risky] =
+    Outlook.of(tray_of(lenses, barrels, [10, 10])).offers(0) else panic("there are two")
+  expect safe.pick.barrel == 3 and not safe.needs_warning()
+  expect (risky.pairs_lost, risky.others, risky.supplied) == (0, 2, 1) and risky.needs_warning()
+}
+
+test "every offer and its effects are the model's" (sketch: Sketch) {
+  tray = sketch.tray()
+  outlook = Outlook.of(tray)
+  pile = pile_of(tray)
+  for index, its_lens in tray.lenses {
+    offers = outlook.offers(index)
+    barrels = offers.map(offer => offer.pick.barrel).sorted().map(at => tray.barrels[at])
+    expect barrels == pile.suitable(its_lens)
+    for offer in offers {
+      its_barrel = tray.barrels[offer.pick.barrel]
+      expect model.fits(its_lens, its_barrel, offer.pick.spacers)
+
+      rest = pile.without(its_lens, its_barrel, offer.pick.spacers)
+      expect offer.others == rest.most_pairs()
+      expect offer.pairs_lost == pile.most_pairs() - 1 - rest.most_pairs()
+      expect offer.supplied <= rest.most_assemblies()
+      expect offer.stranded.map(at => tray.lenses[at]) == rest.lenses.filter(
+        other => pile.suitable(other).size > 0 and rest.suitable(other).size == 0
+      )
+      expect offer.needs_warning() or 1 + rest.most_assemblies() == pile.most_assemblies()
+    }
+  }
+}
