@@ -1,6 +1,7 @@
 // The sets to offer for a lens, and what each would do to the other lenses.
 import ./matching { Matching }
 import ./pairs { Pairs, Pick, can_build, filling, no_pairing_exceeds }
+import ./parts { Kit }
 import ./plan { Plan, can_build_all }
 import ./stock { Stock }
 import ./totals { Totals }
@@ -38,12 +39,20 @@ pub spec fn costs_nothing(pick: Pick, tray: Tray) -> Bool {
 // `planned` is one good way to use the whole tray. Each offer is weighed as a small change to it.
 pub type Outlook { pub readonly pairs: Pairs, planned: List<Pick>, spare: Stock }
 
-pub fn Outlook.of(tray: Tray) -> Outlook {
+// `earlier` is the plan from before the last decision. A search from scratch might not find it
+// again, and would then warn of a shortage straight after a set that had no warning.
+pub fn Outlook.of(tray: Tray, earlier: [Kit] = []) -> Outlook {
   claim identical(result.pairs.tray, tray)
 
   pairs = Pairs.of(tray)
-  plan = Plan.search(pairs)
+  plan = Plan.search(pairs, pairs.locate(earlier))
   Outlook { pairs, planned: plan.picks, spare: plan.spare }
+}
+
+// Returns the plan to carry on from, after a set is accepted or else after any other decision.
+pub fn Outlook.plan_after(self, accepted: Pick?) -> List<Kit> {
+  picks = if accepted is some(pick) { @weigh(pick).1 } else { @planned }
+  picks.map(pick => pick.kit(@pairs.tray))
 }
 
 // Returns a set for each barrel that suits the lens, with the least harmful first.
@@ -51,7 +60,7 @@ pub fn Outlook.offers(self, lens: Size) -> List<Offer> {
   claim every offer in result { is_honest(offer, @pairs.tray) }
 
   var offers = List<Offer>()
-  for barrel in @pairs.partners[lens] { offers.push(@weigh(@pick_for(lens, barrel))) }
+  for barrel in @pairs.partners[lens] { offers.push(@weigh(@pick_for(lens, barrel)).0) }
   offers.sorted_by(
     offer => (offer.pairs_lost, -offer.supplied, offer.stranded.size, offer.pick.spacers.size)
   )
@@ -72,8 +81,9 @@ fn Outlook.pick_for(self, lens: Size, barrel: Size) -> Pick {
   Pick { lens, barrel, spacers }
 }
 
-fn Outlook.weigh(self, pick: Pick) -> Offer {
-  claim is_honest(result, @pairs.tray)
+// Returns the offer, and the plan that it's based on.
+fn Outlook.weigh(self, pick: Pick) -> (Offer, List<Pick>) {
+  claim is_honest(result.0, @pairs.tray)
 
   tray = @pairs.tray
   var plan = Plan.new(tray)
@@ -89,13 +99,15 @@ fn Outlook.weigh(self, pick: Pick) -> Offer {
   }
 
   plan.complete(@pairs, matching)
-  Offer {
+  offer = Offer {
     pick,
     others: matching.size,
     pairs_lost: @pairs.greatest() - 1 - matching.size,
     supplied: plan.picks.size - 1,
     stranded: @stranded_by(pick, totals),
   }
+
+  (offer, plan.picks)
 }
 
 // Whether a suitable pair outlasts the pick. `totals` is for the spacers that the pick leaves.

@@ -1,5 +1,5 @@
 import ./model { Sketch, pile_of }
-import ./samples { barrel, lens, tray_of }
+import ./samples { barrel, lens, tray_of, workshop }
 
 // The first lens's offers, as their barrels, the pairs that they lose and the lenses they strand.
 fn effects(tray: Tray) -> List<(Int, Int, List<Size>)> {
@@ -70,6 +70,24 @@ test "every offer and its effects are the model's" (sketch: Sketch) {
         other => pile.suitable(other).size > 0 and rest.suitable(other).size == 0
       )
       expect offer.needs_warning() or 1 + rest.most_assemblies() == pile.most_assemblies()
+    }
+  }
+}
+
+test "a full plan isn't lost from one set to the next, though spacers are tight" {
+  var tray = workshop(u64(each(0..12)), 20, 12), outlook = Outlook.of(tray)
+  while outlook.planned.last() is some(next) {
+    was_full = outlook.planned.size == outlook.pairs.greatest()
+    offer = outlook.offers(next.lens)[0]
+    _ = tray.lenses.remove(offer.pick.lens)
+    _ = tray.barrels.remove(offer.pick.barrel)
+    expect tray.spacers.draw(offer.pick.spacers)
+
+    promised = outlook.planned.size
+    outlook = Outlook.of(tray, outlook.plan_after(offer.pick))
+    expect outlook.planned.size >= offer.supplied
+    if was_full {
+      expect offer.pairs_lost == 0 and outlook.planned.size == promised - 1
     }
   }
 }

@@ -1,12 +1,16 @@
 // Which barrels suit each lens, and the greatest number of pairs that a tray allows. Each pair is
 // judged by itself against the whole stock of spacers. Sharing those out is plan.stet's job.
 import ./matching { Matching, Member }
-import ./parts { Gap, Measure, Microns, meets_limits }
+import ./parts { Kit, Measure, Microns, meets_limits }
 import ./totals { Totals }
 import ./tray { Tray }
 
 // A set, by the positions of its lens and its barrel on a tray.
 pub data Pick { lens: Size, barrel: Size, spacers: List<Measure> }
+
+pub fn Pick.kit(self, tray: Tray) -> Kit {
+  Kit { lens: tray.lenses[@lens], barrel: tray.barrels[@barrel], spacers: @spacers }
+}
 
 // The pick's parts are on the tray, and meet its limits.
 pub spec fn can_build(tray: Tray, pick: Pick) -> Bool {
@@ -67,6 +71,18 @@ pub fn Pairs.of(take tray: Tray) -> Pairs {
 }
 
 pub fn Pairs.greatest(self) -> Size { @matching.size }
+
+// Returns the picks for those sets whose lens and barrel are still on the tray.
+pub fn Pairs.locate(self, kits: [Kit]) -> List<Pick> {
+  var lens_at = Map<Text, Size>(), barrel_at = Map<Text, Size>()
+  for at, lens in @tray.lenses { lens_at[lens.id] = at }
+  for at, barrel in @tray.barrels { barrel_at[barrel.id] = at }
+  kits.filter_map(kit => Pick {
+    lens: try lens_at.get(kit.lens.id),
+    barrel: try barrel_at.get(kit.barrel.id),
+    spacers: kit.spacers,
+  })
+}
 
 // Returns the least total of spacers that makes this pair fit, or none if nothing does.
 pub fn filling(tray: Tray, totals: Totals, lens: Size, barrel: Size) -> Size? {

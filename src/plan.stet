@@ -59,13 +59,17 @@ pub fn Plan.add(edit self, pick: Pick) -> Bool {
 
 const max_attempts = 8
 
-// Plans the whole tray. A lens that goes without spacers in one attempt chooses earlier in the
-// next.
-pub fn Plan.search(pairs: Pairs) -> Plan {
+// Plans the whole tray. The first attempt keeps what it can of an `earlier` plan. A lens that goes
+// without spacers in one attempt chooses sooner in the next.
+pub fn Plan.search(pairs: Pairs, earlier: [Pick] = []) -> Plan {
   var best = Plan.new(pairs.tray), missed = Map<Size, Int>()
-  for _ in 0..max_attempts {
+  for attempt in 0..max_attempts {
     if best.picks.size == pairs.greatest() { break }
     var plan = Plan.new(pairs.tray)
+    if attempt == 0 {
+      for pick in earlier { _ = plan.add(pick) }
+    }
+
     plan.complete(pairs, pairs.matching, missed)
     for lens, is_used in plan.uses_lens {
       if not is_used { missed.increment(lens) }

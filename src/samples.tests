@@ -1,4 +1,5 @@
 // Small batches for the tests of several modules.
+import random
 import ./parts { Barrel, Lens, Limits, Measure, Range }
 import ./stock { Stock }
 import ./tray { Tray }
@@ -22,4 +23,23 @@ pub fn tray_of(lenses: [Lens], barrels: [Barrel], spacers: [Measure] = []) -> Tr
   var stock = Stock {}
   stock.put_back(spacers)
   Tray { limits, lenses, barrels, spacers: stock }
+}
+
+fn scatter(edit rng: random.Rng, spread: Int) -> Int {
+  rng.below(spread) + rng.below(spread) - spread
+}
+
+// A batch as a workshop might measure it, with `per_drawer` spacers of each of four thicknesses.
+pub fn workshop(seed: u64, size: Size, per_drawer: Size) -> Tray {
+  var rng = random.new(seed), lenses = List<Lens>(), barrels = List<Barrel>()
+  for number in 1..=size {
+    lenses.push(lens("L{number}", scatter(edit rng, 15), scatter(edit rng, 40)))
+    barrels.push(barrel("B{number}", 15 + scatter(edit rng, 15), 55 + scatter(edit rng, 40)))
+  }
+
+  tray_of(
+    lenses,
+    barrels,
+    [10, 20, 25, 50].flat_map(thickness => List<Measure>.filled(per_drawer, thickness)),
+  )
 }
