@@ -43,3 +43,18 @@ pub fn workshop(seed: u64, size: Size, per_drawer: Size) -> Tray {
     [10, 20, 25, 50].flat_map(thickness => List<Measure>.filled(per_drawer, thickness)),
   )
 }
+
+// A batch's files. L1 suits both barrels, and L2 only B1, which needs 30 µm of spacers.
+pub const files: List<(Text, Text)> = [
+  (
+    "limits.csv",
+    "min_clearance_um,max_clearance_um,min_length_um,max_length_um\n10,20,15000,15004\n",
+  ),
+  ("lenses.csv", "id,diameter_um,thickness_um\nL1,25000,5000\nL2,25008,5000\n"),
+  ("barrels.csv", "id,bore_um,seat_um\nB1,25020,9970\nB2,25012,10000\n"),
+  ("spacers.csv", "thickness_um,count\n10,2\n20,1\n"),
+]
+
+pub fn tray_in_files() -> Tray {
+  tray_of([lens("L1"), lens("L2", 8)], [barrel("B1", 20, 30), barrel("B2", 12)], [10, 10, 20])
+}

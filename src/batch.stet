@@ -1,0 +1,82 @@
+// Reads the measurements of a batch from the four CSV files in its folder.
+import csv
+import io
+import unicode
+import ./parts { Barrel, Lens, Limits, Measure, Microns, Range }
+import ./stock { Stock }
+import ./tray { Tray }
+
+// Why the program can't start, in words for the assembler.
+pub data Problem { message: Text }
+
+type Id = Text
+  where not it.is_blank(), "can't be blank",
+    not it.chars.any(char => char.is_unsafe_to_print()), "can't have control characters"
+
+data LimitsRow is csv.Csv {
+  min_clearance_um: Microns,
+  max_clearance_um: Microns,
+  min_length_um: Microns,
+  max_length_um: Microns,
+}
+
+data LensRow is csv.Csv { id: Id, diameter_um: Measure, thickness_um: Measure }
+data BarrelRow is csv.Csv { id: Id, bore_um: Measure, seat_um: Measure }
+data SpacerRow is csv.Csv { thickness_um: Measure, count: u32 }
+
+pub fn load(folder: Path) -> Tray {
+  limits = limits_from(read_rows<LimitsRow>(folder, "limits.csv"))
+  lenses = read_rows<LensRow>(folder, "lenses.csv")
+    .map(row => Lens { id: row.id, diameter: row.diameter_um, thickness: row.thickness_um })
+  barrels = read_rows<BarrelRow>(folder, "barrels.csv")
+    .map(row => Barrel { id: row.id, bore: row.bore_um, seat: row.seat_um })
+  refuse_repeats("lenses.csv", lenses.map(lens => lens.id))
+  refuse_repeats("barrels.csv", barrels.map(barrel => barrel.id))
+
+  var spacers = Stock {}
+  for row in read_rows<SpacerRow>(folder, "spacers.csv") {
+    spacers.counts.get_or_insert(row.thickness_um, 0) += row.count
+  }
+
+  Tray { limits, lenses, barrels, spacers }
+}
+
+fn read_rows<Row: csv.Csv + Owned>(folder: Path, name: Str) -> List<Row> {
+  text = io.read_text("{folder}/{name}") catch e { fail Problem { message: "{e.unquoted()}" } }
+  if text.is_blank() {
+    fail Problem { message: "{name}: its first line has to be {csv.column_names<Row>().join(",")}" }
+  }
+
+  options = csv.Options { separator: csv.guess_separator(text) }
+  csv.decode_with<Row>(text, options, skip_empty_rows: true, records: csv.RecordOptions {
+    trim_cells: true,
+  }) catch e {
+    fail Problem { message: "{name}: {e}" }
+  }
+}
+
+fn limits_from(rows: [LimitsRow]) -> Limits {
+  [row] = rows else fail Problem { message: "limits.csv: it has to have exactly one row of limits" }
+  Limits {
+    clearance: range("clearance", row.min_clearance_um, row.max_clearance_um),
+    length: range("length", row.min_length_um, row.max_length_um),
+  }
+}
+
+fn range(name: Str, min: Microns, max: Microns) -> Range {
+  if min > max {
+    fail Problem { message: "limits.csv: min_{name}_um is above max_{name}_um" }
+  }
+
+  Range { min, max }
+}
+
+// A part that's listed twice could be built twice, even if one line has it in lower case.
+fn refuse_repeats(file: Str, ids: [Text]) {
+  var seen = Set<Text>()
+  for id in ids {
+    if not seen.add(unicode.name_key(id)) {
+      fail Problem { message: "{file}: {id} is listed twice" }
+    }
+  }
+}

@@ -1,0 +1,69 @@
+import system { FakeDisk }
+import ./samples
+
+with Fs, Disk, FileInfo, FileControl = FakeDisk.new()
+
+// Loads the sample batch, with other contents for one file.
+fn load_with(name: Str, contents: Str) -> Tray {
+  for (file, text) in samples.files {
+    Fs.files["job/{file}"] = copy (if file == name { contents } else { text[..] }).bytes
+  }
+
+  load("job")
+}
+
+fn complaint(name: Str, contents: Str) -> Text {
+  _ = load_with(name, contents) catch problem { return problem.message }
+  "none"
+}
+
+const lens_header = "id,diameter_um,thickness_um\n"
+
+test "the four files make a tray" { expect load_with("", "") == samples.tray_in_files() }
+
+test "a spreadsheet's export is read, with its extra columns and empty rows" {
+  exported =
+    "\u{feff}thickness_um;note;id;diameter_um\r\n5000;ok;L1; 25000\r\n5000;;L2 ;25008\r\n;;;\r\n"
+  expect load_with("lenses.csv", exported) == samples.tray_in_files()
+}
+
+test "rows of spacers of one thickness add up" {
+  expect load_with("spacers.csv", "thickness_um,count\n10,1\n20,1\n10,1\n")
+    == samples.tray_in_files()
+}
+
+test "a header alone means that there are no such parts" {
+  expect load_with("spacers.csv", "thickness_um,count\n").spacers == Stock {}
+}
+
+test "a measurement that isn't a whole number of microns in range is refused" {
+  for bad in ["25000.5", "25.000", "-1", "0", "1000001", "", "25 mm"] {
+    message = complaint("lenses.csv", "{lens_header}L1,{bad},5000\n")
+    expect message.starts_with("lenses.csv: diameter_um: ") and message.ends_with("on line 2")
+  }
+}
+
+test "a missing column or file is named" {
+  expect complaint("barrels.csv", "id,bore_um\nB1,25020\n")
+    == "barrels.csv: seat_um: there's no column with this name, on line 1"
+  expect complaint("barrels.csv", "") == "barrels.csv: its first line has to be id,bore_um,seat_um"
+  expect load("nowhere") fails Problem { message: "nowhere/limits.csv: no such file or folder" }
+}
+
+test "an id can't be blank, repeated or able to disturb the screen" {
+  expect complaint("lenses.csv", "{lens_header} ,25000,5000\n").contains("can't be blank")
+  expect complaint("lenses.csv", "{lens_header}L\x1b1,25000,5000\n").contains("control characters")
+  expect complaint("lenses.csv", "{lens_header}L1,25000,5000\nl1,25001,5000\n")
+    == "lenses.csv: l1 is listed twice"
+  expect complaint("barrels.csv", "id,bore_um,seat_um\nB,1,1\nB,1,1\n")
+    == "barrels.csv: B is listed twice"
+}
+
+test "there's one row of limits, each the right way round" {
+  header = "min_clearance_um,max_clearance_um,min_length_um,max_length_um\n"
+  expect complaint("limits.csv", header) == "limits.csv: it has to have exactly one row of limits"
+  expect complaint("limits.csv", "{header}20,10,1,2\n")
+    == "limits.csv: min_clearance_um is above max_clearance_um"
+  expect complaint("limits.csv", "{header}10,20,2,1\n")
+    == "limits.csv: min_length_um is above max_length_um"
+}
