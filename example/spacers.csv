@@ -1,0 +1,4 @@
+thickness_um,count
+10,8
+25,6
+50,6

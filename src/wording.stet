@@ -1,0 +1,81 @@
+// How measurements and warnings are put into words.
+import ./outlook { Offer }
+import ./parts { Measure, Range }
+import ./stock { Stock }
+import ./tray { Tray }
+
+pub fn microns(amount: Int) -> Text { "{amount.with_commas()} µm" }
+
+pub fn within(amount: Int, range: Range) -> Text {
+  "{microns(amount)} (limits {range.min.with_commas()} to {range.max.with_commas()})"
+}
+
+pub fn drawers(spacers: Stock) -> Text {
+  if spacers.counts.is_empty() { return "none" }
+  spacers.counts.keys()
+    .sorted()
+    .map(thickness => "{spacers.count(thickness)} of {microns(thickness)}")
+    .join(", ")
+}
+
+// Such as "2×50 + 10".
+pub fn stack(spacers: [Measure]) -> Text {
+  if spacers.is_empty() { return "none" }
+  spacers
+    .chunks_by(thickness => thickness)
+    .map(run => if run.size == 1 { "{run[0]}" } else { "{run.size}×{run[0]}" })
+    .join(" + ")
+}
+
+// A few words for an offer's row, on the worst thing that it does.
+pub fn effect(offer: Offer) -> Text {
+  if offer.pairs_lost > 0 {
+    "! loses {offer.pairs_lost.with_noun("pair", "pairs")}"
+  } else if not offer.stranded.is_empty() {
+    "! only partner"
+  } else if offer.needs_warning() {
+    "! few spacers"
+  } else {
+    "no loss"
+  }
+}
+
+// A sentence for each thing that the offer does to the other lenses.
+pub fn consequences(offer: Offer, tray: Tray) -> List<Text> {
+  claim result.size > 0
+
+  others = offer.others.with_noun("other lens", "other lenses")
+  if not offer.needs_warning() { return ["No pair is lost. {others} can still be paired."] }
+
+  var sentences = List<Text>()
+  if offer.pairs_lost > 0 {
+    after = offer.others + 1
+    sentences.push(
+      "This lowers the greatest number of pairs from {after + offer.pairs_lost} to {after}, counting this one."
+    )
+  }
+
+  if not offer.stranded.is_empty() {
+    sentences.push(
+      "It leaves {some_of(offer.stranded.map(at => tray.lenses[at].id))} with no partner."
+    )
+  }
+
+  if offer.supplied < offer.others {
+    sentences.push(
+      "Spacers may run short: enough were found for {offer.supplied} of the {others} that could be paired."
+    )
+  }
+
+  sentences
+}
+
+const max_named = 4
+
+fn some_of(ids: [Text]) -> Text {
+  if ids.size > max_named {
+    return "{ids[..max_named].join(", ")} and {ids.size - max_named} more"
+  }
+
+  if ids.size == 1 { ids[0] } else { "{ids[..ids.size - 1].join(", ")} and {ids[ids.size - 1]}" }
+}
