@@ -1,0 +1,28 @@
+import ./parts { Kit }
+import ./samples { barrel, lens, limits }
+
+test "a sheet lists every part, and the fit that they make" {
+  kit = Kit { lens: lens("L1"), barrel: barrel("B7", 12, 108), spacers: [50, 50, 10] }
+  assembly = Assembly { kit, limits, accepted_at: Moment.epoch() + 9h + 5m }
+  expect text(12, assembly) == """
+    BUILD SHEET 0012
+    Accepted 1970-01-01 at 09:05 UTC
+
+    Parts, in the order that they go together
+    [ ] Barrel B7: bore 25,012 µm, seat 9,892 µm
+    [ ] 2 spacers of 50 µm
+    [ ] 1 spacer of 10 µm
+    [ ] Lens L1: diameter 25,000 µm, thickness 5,000 µm
+
+    Clearance  12 µm (limits 10 to 20)
+    Length     15,002 µm (limits 15,000 to 15,004)
+
+    Built by ____________________  on ____________
+
+    """
+}
+
+test "a sheet says so if there are no spacers" {
+  kit = Kit { lens: lens("L1"), barrel: barrel("B7"), spacers: [] }
+  expect text(1, Assembly { kit, limits, accepted_at: Moment.epoch() }).contains("No spacers")
+}
