@@ -1,5 +1,6 @@
 // What the assembler has decided so far, and the parts that are left. Every decision goes through
 // `Bench.apply`, whether it's new or is read back from the disk.
+import json { Json }
 import ./parts { Kit, Limits }
 import ./tray { Part, Tray }
 
@@ -9,6 +10,7 @@ pub data Assembly { kit: Kit, limits: Limits, accepted_at: Moment }
   where limits.allow(kit.lens, kit.barrel, kit.spacers), "a set doesn't meet its limits"
 
 pub type Decision = built(Assembly) | damaged(Part) | deferred(lens_id: Text)
+pub Decision is Json
 
 pub type Bench {
   received: ProofOnly<Tray>,

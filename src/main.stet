@@ -8,8 +8,8 @@ import system
 import terminal
 import extra/term_ui as ui
 import ./app { App }
-import ./batch
-import ./bench { Bench }
+import ./batch { Problem }
+import ./ledger
 import ./view
 
 // Pairs lenses with barrels and spacers.
@@ -35,15 +35,16 @@ fn run_on_screen(edit app: App) -> ui.Ending {
   ending
 }
 
+fn run(folder: Path) -> ui.Ending {
+  _lock = ledger.lock(folder)
+  var app = App.new(ledger.resume(folder))
+  run_on_screen(edit app) catch e { fail Problem { message: "can't use the terminal: {e}" } }
+}
+
 fn main() -> u8 {
   options = cli.read<Options>("barrels") catch e { return cli.report(e) }
-  tray = batch.load(options.folder.path()) catch problem {
+  ending = run(options.folder.path()) catch problem {
     return io.report(1, "barrels: {system.unquoted_line(problem.message)}")
-  }
-
-  var app = App.new(Bench.new(tray))
-  ending = run_on_screen(edit app) catch e {
-    return io.report(1, "barrels: can't use the terminal: {e}")
   }
 
   match ending {

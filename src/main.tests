@@ -1,22 +1,16 @@
 // These tests run the real main on a fake terminal. Time is simulated, so waiting takes no time.
 import sockets { FakeSignals }
-import system { FakeDisk, FakeEnv, FakeLog, FakeStdin, FakeStdout }
+import system { FakeEnv, FakeLog, FakeStdin, FakeStdout }
 import unix { FakeTerminal }
 import ./samples
 
 with Env = FakeEnv { vars: Map(), arguments: ["job"] },
-  Fs, Disk, FileInfo, FileControl = disk_with_batch(),
+  Fs, Disk, FileInfo, FileControl = samples.disk_with_batch(),
   Log = FakeLog.new(),
   Signals = FakeSignals.new(),
   Stdin = FakeStdin { input: [], stays_open: true },
   Stdout, Console = FakeStdout.new(),
   Terminal = FakeTerminal.new()
-
-fn disk_with_batch() -> FakeDisk {
-  var disk = FakeDisk.new()
-  for (name, text) in samples.files { disk.files["job/{name}"] = copy text.bytes }
-  disk
-}
 
 test "q quits, and the terminal is put back" {
   // If the q were lost, the program would rightly keep running.

@@ -1,5 +1,6 @@
 // Small batches for the tests of several modules.
 import random
+import system { FakeDisk }
 import ./parts { Barrel, Lens, Limits, Measure, Range }
 import ./stock { Stock }
 import ./tray { Tray }
@@ -57,4 +58,10 @@ pub const files: List<(Text, Text)> = [
 
 pub fn tray_in_files() -> Tray {
   tray_of([lens("L1"), lens("L2", 8)], [barrel("B1", 20, 30), barrel("B2", 12)], [10, 10, 20])
+}
+
+pub fn disk_with_batch() -> FakeDisk {
+  var disk = FakeDisk.new()
+  for (name, text) in files { disk.files["job/{name}"] = copy text.bytes }
+  disk
 }

@@ -1,0 +1,83 @@
+// Keeps the decisions and the build sheets in a batch's folder, beside its measurements.
+//
+// decisions.json is the record. A sheet is only written once its assembly is in there, so a crash
+// can't leave a sheet for parts that are still on offer, and a missing one can be written again.
+import io
+import json { Json }
+import ./batch { Problem }
+import ./bench { Assembly, Bench, Decision }
+import ./sheet
+
+const record_name = "decisions.json"
+
+data Record { decisions: List<Decision> }
+Record is Json { is_saved = true }
+
+// Two runs on one folder could each give away the same part.
+pub fn lock(folder: Path) -> io.Lock {
+  io.lock("{folder}/", 0s) catch e {
+    if e.reason is :busy {
+      fail Problem { message: "this batch is open in another window" }
+    }
+
+    fail Problem { message: "{e.unquoted()}" }
+  }
+}
+
+// Returns the bench as the last run left it, and writes any sheets that are missing.
+pub fn resume(folder: Path) -> Bench {
+  var bench = Bench.new(batch.load(folder))
+  for decision in read_decisions(folder) {
+    bench.apply(decision) catch e {
+      fail Problem {
+        message: "{record_name} has {e.part.title()}, which the CSV files don't account for. They have to list used and damaged parts too",
+      }
+    }
+  }
+
+  restore_sheets(folder, bench.assemblies()) catch io.Error(e) {
+    fail Problem { message: "{e.unquoted()}" }
+  }
+
+  bench
+}
+
+pub fn save(folder: Path, bench: Bench) {
+  io.save("{folder}/{record_name}", json.encode(Record { decisions: bench.decisions }))
+}
+
+pub fn save_sheet(folder: Path, number: Int, assembly: Assembly) {
+  io.make_folders("{folder}/sheets")
+  io.save(sheet_path(folder, number), sheet.text(number, assembly))
+}
+
+pub fn sheet_name(number: Int) -> Text { "assembly-{number.zero_pad(4)}.txt" }
+
+fn sheet_path(folder: Path, number: Int) -> Path { "{folder}/sheets/{sheet_name(number)}" }
+
+fn read_decisions(folder: Path) -> List<Decision> {
+  bytes = io.read("{folder}/{record_name}") catch e {
+    if e.reason is :missing { return [] }
+    fail Problem { message: "{e.unquoted()}" }
+  }
+
+  record = json.decode_saved<Record>(bytes) catch e {
+    fail Problem { message: "{record_name}: {e}" }
+  }
+
+  record.decisions
+}
+
+fn restore_sheets(folder: Path, assemblies: [Assembly]) {
+  // The record must have been deleted or replaced, and would offer that sheet's parts again.
+  next = assemblies.size + 1
+  if io.exists(sheet_path(folder, next)) {
+    fail Problem {
+      message: "sheets/{sheet_name(next)} is for an assembly that isn't in {record_name}",
+    }
+  }
+
+  for index, assembly in assemblies {
+    if not io.exists(sheet_path(folder, index + 1)) { save_sheet(folder, index + 1, assembly) }
+  }
+}

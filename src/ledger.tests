@@ -1,0 +1,72 @@
+import system { FakeDisk }
+import ./parts { Kit }
+import ./samples { barrel, lens, limits }
+
+with Fs, Disk, FileInfo, FileControl = samples.disk_with_batch()
+
+const first_sheet = "job/sheets/assembly-0001.txt"
+
+// Saves a decision of each kind, but no sheet.
+fn saved_bench() -> Bench {
+  var bench = resume("job")
+  kit = Kit { lens: lens("L2", 8), barrel: barrel("B1", 20, 30), spacers: [20, 10] }
+  bench.apply(:built(Assembly { kit, limits, accepted_at: Moment.epoch() }))
+  bench.apply(:damaged(:spacer(10)))
+  bench.apply(:deferred("L1"))
+  save("job", bench)
+  bench
+}
+
+fn rewrite(path: Str, before: Str, after: Str) {
+  Fs.files[path] = Fs.files[path].replace(before, after)
+}
+
+fn complaint() -> Text {
+  _ = resume("job") catch problem { return problem.message }
+  "none"
+}
+
+test "a bench is resumed where it was left" {
+  saved = saved_bench()
+  resumed = resume("job")
+  expect resumed.decisions == saved.decisions and resumed.tray == saved.tray
+}
+
+test "a missing sheet is written, and one that's there is left alone" {
+  _ = saved_bench()
+  _ = resume("job")
+  expect Fs.files[first_sheet].contains("Lens L2")
+  rewrite(first_sheet, "Built by", "Built by Ada")
+  _ = resume("job")
+  expect Fs.files[first_sheet].contains("Ada")
+}
+
+test "new parts join the tray, and a built part stays used if it's measured again" {
+  _ = saved_bench()
+  rewrite("job/lenses.csv", "L2,25008,5000", "L2,25009,5000\nL3,25000,5000")
+  rewrite("job/spacers.csv", "20,1", "20,1\n20,5")
+  bench = resume("job")
+  expect bench.tray.lenses.map(each_lens => each_lens.id) == ["L1", "L3"]
+  expect bench.tray.spacers.count(20) == 5
+  expect Fs.files[first_sheet].contains("diameter 25,008 µm")
+}
+
+test "a used part can't come back under another spelling" {
+  _ = saved_bench()
+  rewrite("job/lenses.csv", "L2", "l2")
+  expect complaint()
+    .starts_with("decisions.json has lens L2, which the CSV files don't account for")
+}
+
+test "a record that's been deleted is noticed by its sheets" {
+  _ = saved_bench()
+  _ = resume("job")
+  io.remove("job/decisions.json")
+  expect complaint() == "sheets/assembly-0001.txt is for an assembly that isn't in decisions.json"
+}
+
+test "a record that's damaged, or has a set outside its limits, is refused" {
+  _ = saved_bench()
+  rewrite("job/decisions.json", "[20,10]", each("[20]", "[20,"))
+  expect complaint().starts_with("decisions.json: ")
+}
