@@ -1,6 +1,13 @@
-// The state of the screen, and what the assembler can do to it. There are no ports here.
-import ./bench { Bench }
-import ./outlook { Offer, Outlook, is_honest }
+// The state of the screen, and what the assembler can do to it. There are no ports here: a key
+// only proposes a decision, and `advance` is called once that has been saved.
+import ./bench { Assembly, Bench, Decision }
+import ./outlook { Offer, Outlook, costs_nothing, is_honest }
+
+pub type Dialog =
+  // About the selected offer.
+  | warning
+  | sheet(number: Int)
+  | failure(message: Text)
 
 pub type App {
   pub readonly bench: Bench,
@@ -11,16 +18,20 @@ pub type App {
   // For the selected lens.
   pub readonly offers: List<Offer>,
   pub offer_row: Size = 0,
+  pub dialog: Dialog? = none,
 }
   // What's on the screen is never out of date.
   claim identical(@outlook.pairs.tray, @bench.tray)
   claim every offer in @offers { is_honest(offer, @bench.tray) }
 
-pub fn App.new(take bench: Bench) -> App {
-  outlook = Outlook.of(bench.tray)
+pub fn App.new(bench: Bench) -> App { App.at_row(bench, Outlook.of(bench.tray), 0) }
+
+fn App.at_row(take bench: Bench, take outlook: Outlook, lens_row: Size) -> App {
+  proved require identical(outlook.pairs.tray, bench.tray)
+
   queue = List<Size>.filled_by(bench.tray.lenses.size, at => at)
-  offers = if queue.first() is some(lens) { outlook.offers(lens) } else { [] }
-  App { bench, outlook, queue, lens_row: 0, offers }
+  offers = if queue.get(lens_row) is some(lens) { outlook.offers(lens) } else { [] }
+  App { bench, outlook, queue, lens_row, offers }
 }
 
 pub fn App.lens(self) -> Size? { try @queue.get(@lens_row) }
@@ -33,3 +44,60 @@ pub fn App.select_lens(edit self, row: Size) {
   @lens_row = row
   @offer_row = 0
 }
+
+// Proposes to build the selected set, or else opens its warning.
+pub fn App.accept(edit self, now: Moment) -> Decision? {
+  // **She's always warned.** A set is only accepted by this key if it costs nothing.
+  claim if result is some(decision) {
+    @offer() is some(offer)
+      and decision is :built(assembly)
+      and assembly.kit == offer.pick.kit(@bench.tray)
+      and costs_nothing(offer.pick, @bench.tray)
+  }
+
+  claim if result is none and @offer() is not none { @dialog is some(:warning) }
+
+  offer = try @offer()
+  if not offer.needs_warning() { return @build(offer, now) }
+  @dialog = :warning
+  none
+}
+
+pub fn App.accept_despite_warning(self, now: Moment) -> Decision {
+  require @dialog is some(:warning)
+
+  @build(@offer() else panic("a warning is about an offer"), now)
+}
+
+fn App.build(self, offer: Offer, now: Moment) -> Decision {
+  :built(Assembly {
+    kit: offer.pick.kit(@bench.tray),
+    limits: @bench.tray.limits,
+    accepted_at: now,
+  })
+}
+
+// Returns the bench as it would be after a decision that this app has proposed.
+pub fn App.bench_after(self, decision: Decision) -> Bench {
+  var next = copy @bench
+  next.apply(decision) catch _ { panic("only parts on the tray are proposed") }
+  next
+}
+
+// Moves on to a bench that has one more decision. The selection stays on its row, where the next
+// lens appears if this one has gone.
+pub fn App.advance(edit self, take next: Bench) {
+  decision = next.decisions.last() else panic("there's a new decision")
+  accepted = if decision is :built(assembly) {
+    @outlook.pairs.locate([assembly.kit]).pop()
+  } else {
+    none
+  }
+
+  outlook = Outlook.of(next.tray, @outlook.plan_after(accepted))
+  row = if @lens_row < next.tray.lenses.size { @lens_row } else { 0 }
+  self = App.at_row(next, outlook, row)
+  if accepted is not none { @open_last_sheet() }
+}
+
+pub fn App.open_last_sheet(edit self) { @dialog = :sheet(@bench.assembly_count()) }

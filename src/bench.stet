@@ -85,6 +85,8 @@ pub fn Bench.assemblies(self) -> List<Assembly> {
   @decisions.filter_map(decision => if decision is :built(assembly) { assembly } else { none })
 }
 
+pub fn Bench.assembly_count(self) -> Size { @decisions.count(decision => decision is :built(_)) }
+
 // The harm itself, with no counting: two assemblies never name the same lens or the same barrel.
 pub proof fn assemblies_share_nothing(bench: Bench, first: Size, second: Size) {
   require first < second < bench.decisions.size

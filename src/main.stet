@@ -9,6 +9,7 @@ import terminal
 import extra/term_ui as ui
 import ./app { App }
 import ./batch { Problem }
+import ./bench { Decision }
 import ./ledger
 import ./view
 
@@ -22,11 +23,37 @@ Options is cli.Cli { folder as "FOLDER" }
 // How long the program has to finish after a signal such as SIGTERM.
 const time_to_stop = 5s
 
+// Saves a decision, and only then lets the screen move on.
+fn carry_out(folder: Path, edit app: App, decision: Decision) {
+  claim before App.advance(_, shown) {
+    last ledger.save(_, saved) returned _ and identical(saved, shown)
+  }
+
+  claim before ledger.save_sheet(_, _, _) { ledger.save returned _ }
+
+  next = app.bench_after(decision)
+  ledger.save(folder, next) catch e {
+    app.dialog = :failure("That decision hasn't been made, so don't act on it. {e.unquoted()}")
+    return
+  }
+
+  app.advance(next)
+  :built(assembly) = decision else return
+  ledger.save_sheet(folder, app.bench.assembly_count(), assembly) catch e {
+    app.dialog = :failure(
+      "The set is accepted, but its sheet won't be written until the next start. Close this and press s to read it. {e.unquoted()}"
+    )
+  }
+}
+
 // Takes over the terminal, runs the view until it ends, and then puts the terminal back.
-fn run_on_screen(edit app: App) -> ui.Ending {
+fn run_on_screen(folder: Path, edit app: App) -> ui.Ending {
   (ending, received) = terminal.full_screen(time_to_stop, screen => with ScreenIo = screen.io() {
-    ui.run(edit app, (edit draft, edit provider) => with ui.View = edit provider {
-      view.show(edit draft)
+    // Undoing an event after a panic could forget a decision that's already on the disk.
+    ui.run_without_undo((edit provider) => with ui.View = edit provider {
+      if view.show(edit app, Clock.now()) is some(decision) {
+        carry_out(folder, edit app, decision)
+      }
     })
   })
 
@@ -38,7 +65,9 @@ fn run_on_screen(edit app: App) -> ui.Ending {
 fn run(folder: Path) -> ui.Ending {
   _lock = ledger.lock(folder)
   var app = App.new(ledger.resume(folder))
-  run_on_screen(edit app) catch e { fail Problem { message: "can't use the terminal: {e}" } }
+  run_on_screen(folder, edit app) catch e {
+    fail Problem { message: "can't use the terminal: {e}" }
+  }
 }
 
 fn main() -> u8 {

@@ -44,3 +44,31 @@ test "a mistake in the measurements is reported before the screen opens" {
   expect main() == 1 and Stdout.out.is_empty()
   expect Log.lines == ["barrels: spacers.csv: thickness_um: must be a whole number, on line 2"]
 }
+
+test "an accepted set is saved, with its sheet" {
+  run_as_written()
+  Stdin.after(1s, "a\rq")
+  expect main() == 0
+  expect Fs.files["job/sheets/assembly-0001.txt"].contains("Barrel B2")
+  expect ledger.resume("job").assembly_count() == 1
+}
+
+test "a decision that can't be saved isn't made" {
+  run_as_written()
+  Fs.free_bytes = 0
+  Stdin.after(1s, "a")
+  Stdin.after(2s, "\rq")
+  expect main() == 0
+  expect Stdout.out.contains("don't act on it") and not Stdout.out.contains("BUILD SHEET")
+  expect ledger.resume("job").decisions.is_empty()
+}
+
+test "a sheet that can't be written is reported, and can still be read" {
+  run_as_written()
+  Fs.files["job/sheets"] = []
+  Stdin.after(1s, "a")
+  Stdin.after(2s, "\rs")
+  Stdin.after(3s, "\rq")
+  expect main() == 0
+  expect Stdout.out.contains("The set is accepted") and Stdout.out.contains("BUILD SHEET 0001")
+}

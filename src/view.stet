@@ -2,6 +2,8 @@
 import extra/term_ui as ui
 import extra/tui { Style }
 import ./app { App }
+import ./bench { Decision }
+import ./dialogs
 import ./outlook { Offer }
 import ./wording
 
@@ -17,7 +19,8 @@ const offer_columns = [
   ui.TableColumn { title: "Effect", width: :fixed(16) },
 ]
 
-pub fn show(edit app: App) {
+// Returns the decision that a key has made, if any, for the caller to save.
+pub fn show(edit app: App, now: Moment) -> Decision? {
   heading(app)
   ui.row(height: :fill, () => {
     ui.panel("Queue", width: :percent(27), () => lens_queue(edit app))
@@ -25,10 +28,26 @@ pub fn show(edit app: App) {
   })
 
   ui.panel("Selected set", height: :fixed(8), padding: (1, 0), () => selected_set(app))
-  if ui.is_pressed(:left, help: "lenses") { ui.focus("lenses") }
-  if ui.is_pressed(:right, help: "barrels") { ui.focus("offers") }
+  decision = keys(edit app, now)
+  confirmed = dialogs.show(edit app, now)
+  decision else confirmed
+}
+
+fn keys(edit app: App, now: Moment) -> Decision? {
+  var decision: Decision? = none
+  if ui.has_focus("offers") and ui.is_pressed(:left, help: "lenses") { ui.focus("lenses") }
+  if ui.has_focus("lenses") and ui.is_pressed(:right, help: "barrels") { ui.focus("offers") }
+  if not app.offers.is_empty() and ui.is_pressed(:char('a'), help: "accept") {
+    decision = app.accept(now)
+  }
+
+  if app.bench.assembly_count() > 0 and ui.is_pressed(:char('s'), help: "sheets") {
+    app.open_last_sheet()
+  }
+
   if ui.is_pressed(:char('q'), help: "quit") { ui.quit() }
   ui.key_help()
+  decision
 }
 
 fn heading(app: App) {
@@ -36,6 +55,7 @@ fn heading(app: App) {
   ui.column(padding: (1, 0), () => {
     ui.row(gap: 2, () => {
       ui.label("A Barrel for Each Lens", style: Style { bold: true }, width: :fill)
+      ui.label("{app.bench.assembly_count()} built")
       ui.label("{app.outlook.pairs.greatest()} of {lenses} can be paired")
     })
 

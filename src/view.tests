@@ -5,6 +5,7 @@ import ./tray { Tray }
 
 const down = "\x1b[B"
 const right = "\x1b[C"
+const escape = "\x1b"
 const left = "\x1b[D"
 
 type Rig { app: App, session: ui.Session }
@@ -16,7 +17,12 @@ fn Rig.new(tray: Tray = tray_in_files(), size: (Int, Int) = (80, 24)) -> Rig {
 // Types the keys, and returns the words on the screen, without borders or runs of spaces.
 fn Rig.press(edit self, keys: Str) -> Text {
   @session.send_keys(keys)
-  frame = @session.render((edit provider) => with ui.View = edit provider { show(edit @app) })
+  frame = @session.render((edit provider) => with ui.View = edit provider {
+    if show(edit @app, Moment.epoch()) is some(decision) {
+      @app.advance(@app.bench_after(decision))
+    }
+  })
+
   frame.text().replace("│", " ").words().list().join(" ")
 }
 
@@ -48,7 +54,42 @@ test "a lens with no barrel, and an empty queue, say so" {
   expect rig.press(right + down).contains("There are no lenses left.")
 }
 
+test "accepting a set shows its sheet, and then the next lens" {
+  var rig = Rig()
+  expect rig.press("a").contains("BUILD SHEET 0001")
+  screen = rig.press("\r")
+  expect screen.contains("1 built 1 of 1 lens can be paired") and screen.contains("Barrels for L2")
+}
+
+test "holding a down accepts only one set" {
+  var rig = Rig()
+  _ = rig.press("aaaa")
+  expect rig.app.bench.assembly_count() == 1
+}
+
+test "a set with a warning is accepted only by y" {
+  var rig = Rig()
+  expect rig.press(right + down + "aa\r").contains("Put L1 in B1?")
+  expect not rig.press(each("n", escape)).contains("Put L1")
+  expect rig.press("y").contains("0 built")
+  expect rig.press("ay").contains("Barrel B1")
+  expect rig.press("\r").contains("1 built 0 of 1 lens can be paired")
+}
+
+test "the selection can't move from under a warning" {
+  var rig = Rig()
+  expect rig.press(right + down + "a\x1b[A\t" + left + down + "y").contains("Lens L1")
+  expect rig.app.bench.assemblies()[0].kit.barrel.id == "B1"
+}
+
+test "earlier sheets can be read again" {
+  var rig = Rig()
+  expect not rig.press("s").contains("BUILD SHEET")
+  expect rig.press("a\ra\rs" + right).contains("BUILD SHEET 0002")
+  expect rig.press(left + left).contains("BUILD SHEET 0001")
+}
+
 test "a screen of any size can be drawn" (columns: u8, rows: u8) {
   var rig = Rig(size: (Int(columns), Int(rows)))
-  _ = rig.press(right + down)
+  for keys in [right + down, "a", "y"] { _ = rig.press(keys) }
 }
