@@ -1,6 +1,6 @@
 // The state of the screen, and what the assembler can do to it. There are no ports here: a key
 // only proposes a decision, and `advance` is called once that has been saved.
-import ./bench { Assembly, Bench, Decision }
+import ./bench { Assembly, Bench, Decision, Waiting }
 import ./outlook { Offer, Outlook, costs_nothing, is_honest }
 
 pub type Dialog =
@@ -12,8 +12,7 @@ pub type Dialog =
 pub type App {
   pub readonly bench: Bench,
   pub readonly outlook: Outlook,
-  // The positions of the lenses on the tray, in the order that they're shown.
-  pub readonly queue: List<Size>,
+  pub readonly queue: List<Waiting>,
   pub readonly lens_row: Size,
   // For the selected lens.
   pub readonly offers: List<Offer>,
@@ -29,18 +28,18 @@ pub fn App.new(bench: Bench) -> App { App.at_row(bench, Outlook.of(bench.tray), 
 fn App.at_row(take bench: Bench, take outlook: Outlook, lens_row: Size) -> App {
   proved require identical(outlook.pairs.tray, bench.tray)
 
-  queue = List<Size>.filled_by(bench.tray.lenses.size, at => at)
-  offers = if queue.get(lens_row) is some(lens) { outlook.offers(lens) } else { [] }
+  queue = bench.queue()
+  offers = if queue.get(lens_row) is some(waiting) { outlook.offers(waiting.lens) } else { [] }
   App { bench, outlook, queue, lens_row, offers }
 }
 
-pub fn App.lens(self) -> Size? { try @queue.get(@lens_row) }
+pub fn App.lens(self) -> Size? { @queue.get(@lens_row)?.lens }
 
 pub fn App.offer(self) -> read Offer? { @offers.get(@offer_row) }
 
 pub fn App.select_lens(edit self, row: Size) {
   if row == @lens_row { return }
-  @offers = @outlook.offers(@queue[row])
+  @offers = @outlook.offers(@queue[row].lens)
   @lens_row = row
   @offer_row = 0
 }
@@ -77,6 +76,8 @@ fn App.build(self, offer: Offer, now: Moment) -> Decision {
   })
 }
 
+pub fn App.defer(self) -> Decision? { :deferred(@bench.tray.lenses[try @lens()].id) }
+
 // Returns the bench as it would be after a decision that this app has proposed.
 pub fn App.bench_after(self, decision: Decision) -> Bench {
   var next = copy @bench
@@ -85,7 +86,7 @@ pub fn App.bench_after(self, decision: Decision) -> Bench {
 }
 
 // Moves on to a bench that has one more decision. The selection stays on its row, where the next
-// lens appears if this one has gone.
+// lens appears if this one has gone. If there's none below it, it goes back to the top.
 pub fn App.advance(edit self, take next: Bench) {
   decision = next.decisions.last() else panic("there's a new decision")
   accepted = if decision is :built(assembly) {
@@ -95,7 +96,8 @@ pub fn App.advance(edit self, take next: Bench) {
   }
 
   outlook = Outlook.of(next.tray, @outlook.plan_after(accepted))
-  row = if @lens_row < next.tray.lenses.size { @lens_row } else { 0 }
+  has_lens_gone = decision is :deferred(_) or next.tray.lenses.size < @queue.size
+  row = if has_lens_gone and @lens_row + 1 == @queue.size { 0 } else { @lens_row }
   self = App.at_row(next, outlook, row)
   if accepted is not none { @open_last_sheet() }
 }

@@ -87,6 +87,22 @@ pub fn Bench.assemblies(self) -> List<Assembly> {
 
 pub fn Bench.assembly_count(self) -> Size { @decisions.count(decision => decision is :built(_)) }
 
+// `lens` is a position on the tray.
+pub data Waiting { lens: Size, is_deferred: Bool }
+
+// The lenses in their file's order, except that deferring one sends it to the back.
+pub fn Bench.queue(self) -> List<Waiting> {
+  var deferred_at = Map<Text, Size>()
+  for at, decision in @decisions {
+    if decision is :deferred(id) { deferred_at[id] = at }
+  }
+
+  lenses = @tray.lenses
+  List
+    .filled_by(lenses.size, lens => Waiting { lens, is_deferred: deferred_at.has(lenses[lens].id) })
+    .sorted_by(waiting => deferred_at.get(lenses[waiting.lens].id) else -1)
+}
+
 // The harm itself, with no counting: two assemblies never name the same lens or the same barrel.
 pub proof fn assemblies_share_nothing(bench: Bench, first: Size, second: Size) {
   require first < second < bench.decisions.size

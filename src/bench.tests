@@ -48,3 +48,10 @@ test "a deferred lens stays on the tray" {
   expect bench.tray == new_bench().tray
   expect bench.apply(:deferred("L9")) fails Unavailable { part: :lens("L9") }
 }
+
+test "the queue ends with the lens that was deferred last" {
+  var bench = Bench.new(tray_of(["L0", "L1", "L2", "L3"].map(id => lens(id)), []))
+  for id in ["L0", "L2", "L0"] { bench.apply(:deferred(id)) }
+  expect bench.queue().map(waiting => waiting.lens) == [1, 3, 2, 0]
+  expect bench.queue().map(waiting => waiting.is_deferred) == [false, false, true, true]
+}

@@ -2,7 +2,7 @@
 import extra/term_ui as ui
 import extra/tui { Style }
 import ./app { App }
-import ./bench { Decision }
+import ./bench { Decision, Waiting }
 import ./dialogs
 import ./outlook { Offer }
 import ./wording
@@ -41,6 +41,10 @@ fn keys(edit app: App, now: Moment) -> Decision? {
     decision = app.accept(now)
   }
 
+  if not app.queue.is_empty() and ui.is_pressed(:char('d'), help: "defer") {
+    decision = app.defer()
+  }
+
   if app.bench.assembly_count() > 0 and ui.is_pressed(:char('s'), help: "sheets") {
     app.open_last_sheet()
   }
@@ -67,11 +71,12 @@ fn heading(app: App) {
 
 fn lens_queue(edit app: App) {
   row = ui.table_list("lenses", queue_columns, app.queue.size, app.lens_row, (row, column) => {
-    lens = app.queue[row]
+    Waiting { lens, is_deferred } = app.queue[row]
     fits = app.outlook.pairs.partners[lens].size
     style = Style { color: if fits == 0 { :red } else if fits == 1 { :yellow } else { :usual } }
     if column == 0 {
-      ui.label(app.bench.tray.lenses[lens].id)
+      id = app.bench.tray.lenses[lens].id
+      ui.label(if is_deferred { "{id} (later)" } else { id }, style: Style { dim: is_deferred })
     } else {
       ui.label("{fits}", style: style, align: :right)
     }

@@ -89,6 +89,19 @@ test "earlier sheets can be read again" {
   expect rig.press(left + left).contains("BUILD SHEET 0001")
 }
 
+test "a deferred lens goes to the back, and the next one comes up" {
+  var rig = Rig()
+  screen = rig.press("d")
+  expect screen.contains("Barrels for L2") and screen.contains("L1 (later)")
+  expect rig.press(down + "d").contains("Barrels for L2")
+}
+
+test "a deferred lens's only partner is still protected" {
+  var rig = Rig()
+  expect rig.press(down + "d" + right + down + "a").contains("It leaves L2 with no partner.")
+  expect rig.app.dialog == :warning
+}
+
 test "a screen of any size can be drawn" (columns: u8, rows: u8) {
   var rig = Rig(size: (Int(columns), Int(rows)))
   for keys in [right + down, "a", "y"] { _ = rig.press(keys) }
