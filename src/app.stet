@@ -2,10 +2,14 @@
 // only proposes a decision, and `advance` is called once that has been saved.
 import ./bench { Assembly, Bench, Decision, Waiting }
 import ./outlook { Offer, Outlook, costs_nothing, is_honest }
+import ./pairs { Pairs }
+import ./tray { Part }
 
 pub type Dialog =
   // About the selected offer.
   | warning
+  | choose_damaged(parts: List<Part>, row: Size)
+  | confirm_damaged(part: Part, pairs_after: Size)
   | sheet(number: Int)
   | failure(message: Text)
 
@@ -77,6 +81,25 @@ fn App.build(self, offer: Offer, now: Moment) -> Decision {
 }
 
 pub fn App.defer(self) -> Decision? { :deferred(@bench.tray.lenses[try @lens()].id) }
+
+// Lists every part on the tray, starting with those of the selected set.
+pub fn App.report_damage(edit self) {
+  tray = @bench.tray
+  var parts = Set<Part>()
+  if @lens() is some(lens) { parts.add(:lens(tray.lenses[lens].id)) }
+  if @offer() is some(offer) {
+    parts.add(:barrel(tray.barrels[offer.pick.barrel].id))
+    for thickness in offer.pick.spacers { parts.add(:spacer(thickness)) }
+  }
+
+  parts.extend(tray.parts())
+  @dialog = :choose_damaged(parts.keys(), 0)
+}
+
+// Asks her to confirm, since a damaged part never comes back.
+pub fn App.choose_damaged(edit self, part: Part) {
+  @dialog = :confirm_damaged(part, Pairs.of(@bench_after(:damaged(part)).tray).greatest())
+}
 
 // Returns the bench as it would be after a decision that this app has proposed.
 pub fn App.bench_after(self, decision: Decision) -> Bench {

@@ -5,6 +5,7 @@ import ./app { App }
 import ./bench { Decision }
 import ./ledger
 import ./sheet
+import ./tray { Part }
 import ./wording
 
 const width = ui.Length.fixed(68)
@@ -13,6 +14,8 @@ const width = ui.Length.fixed(68)
 pub fn show(edit app: App, now: Moment) -> Decision? {
   match try app.dialog {
     :warning => return warning(edit app, now)
+    :choose_damaged(parts, row) => choose_damaged(edit app, parts, row)
+    :confirm_damaged(part, pairs_after) => return confirm_damaged(edit app, part, pairs_after)
     :sheet(number) => build_sheet(edit app, number)
     :failure(message) => failure(edit app, message)
   }
@@ -20,24 +23,50 @@ pub fn show(edit app: App, now: Moment) -> Decision? {
   none
 }
 
-// This takes a key of its own, so that pressing `a` twice can't get past it.
 fn warning(edit app: App, now: Moment) -> Decision? {
   offer = app.offer() else panic("a warning is about an offer")
   kit = offer.pick.kit(app.bench.tray)
   sentences = wording.consequences(offer, app.bench.tray)
-  var decision: Decision? = none
-  ui.dialog("warning", "Warning", width: width, gap: 1, () => {
-    ui.text("Put {kit.lens.id} in {kit.barrel.id}?", style: Style { bold: true })
-    ui.text(sentences.join("\n"), style: Style { color: :yellow })
-    if ui.is_pressed(:char('y'), help: "accept anyway") {
-      decision = app.accept_despite_warning(now)
+  question = "Put {kit.lens.id} in {kit.barrel.id}?"
+  if not is_confirmed(edit app, "Warning", question, sentences.join("\n"), "accept anyway") {
+    return none
+  }
+
+  app.accept_despite_warning(now)
+}
+
+fn choose_damaged(edit app: App, parts: [Part], row: Size) {
+  ui.dialog("parts", "Which part is damaged?", height: :fixed(14), gap: 1, () => {
+    selected = ui.list("parts", parts.size, row, at => ui.label(parts[at].title()))
+    if selected != row { app.dialog = :choose_damaged(copy parts, selected) }
+    if not parts.is_empty() and ui.is_pressed(:enter, help: "choose") {
+      app.choose_damaged(parts[selected])
     }
 
+    if ui.is_pressed(:escape, help: "go back") { app.dialog = none }
+    ui.key_help()
+  })
+}
+
+fn confirm_damaged(edit app: App, part: Part, pairs_after: Size) -> Decision? {
+  effect = wording.change_in_pairs(app.outlook.pairs.greatest(), pairs_after)
+  question = "Take {part.title()} out of use for good?"
+  if not is_confirmed(edit app, "Damaged part", question, effect, "it's damaged") { return none }
+  :damaged(part)
+}
+
+// Only y confirms, so that pressing twice on the key that opened this can't get past it.
+fn is_confirmed(edit app: App, title: Str, question: Str, effect: Str, yes: Str) -> Bool {
+  var said_yes = false
+  ui.dialog("confirm", title, width: width, gap: 1, () => {
+    ui.text(question, style: Style { bold: true })
+    ui.text(effect, style: Style { color: :yellow })
+    said_yes = ui.is_pressed(:char('y'), help: yes)
     if ui.is_pressed(:char('n'), help: "go back") or ui.is_pressed(:escape) { app.dialog = none }
     ui.key_help()
   })
 
-  decision
+  said_yes
 }
 
 fn build_sheet(edit app: App, number: Int) {

@@ -14,6 +14,14 @@ pub fn Part.title(self) -> Text {
   }
 }
 
+// Spacers of one thickness are listed once.
+pub fn Tray.parts(self) -> List<Part> {
+  thicknesses = @spacers.counts.keys().filter(thickness => @spacers.count(thickness) > 0).sorted()
+  thicknesses.map(thickness => Part.spacer(thickness))
+    + @barrels.map(barrel => Part.barrel(barrel.id))
+    + @lenses.map(lens => Part.lens(lens.id))
+}
+
 // An id names one lens or one barrel, so only spacers can count for more than 1.
 pub spec fn Tray.count(self, part: Part) -> Int {
   match part {

@@ -41,6 +41,7 @@ fn keys(edit app: App, now: Moment) -> Decision? {
     decision = app.accept(now)
   }
 
+  if ui.is_pressed(:char('x'), help: "damaged") { app.report_damage() }
   if not app.queue.is_empty() and ui.is_pressed(:char('d'), help: "defer") {
     decision = app.defer()
   }

@@ -102,7 +102,38 @@ test "a deferred lens's only partner is still protected" {
   expect rig.app.dialog == :warning
 }
 
+test "the parts to report start with the selected set's, and include all the others" {
+  var rig = Rig()
+  _ = rig.press(down + "x")
+  expect rig.app.dialog == :choose_damaged(
+    [:lens("L2"), :barrel("B1"), :spacer(20), :spacer(10), :barrel("B2"), :lens("L1")],
+    0,
+  )
+}
+
+test "a damaged barrel is taken off every offer, once she has seen what that costs" {
+  var rig = Rig()
+  screen = rig.press("x" + down + "\r\r")
+  expect screen.contains("Take barrel B2 out of use") and screen.contains("pairs from 2 to 1.")
+  expect not rig.press("y").contains("B2")
+  expect rig.press("").contains("Barrels for L1")
+}
+
+test "a damaged spacer is one of its thickness" {
+  var rig = Rig()
+  expect rig.press("x" + down + down + "\r").contains("pairs stays at 2.")
+  expect rig.press("y").contains("Spacers in stock: 1 of 10 µm, 1 of 20 µm")
+}
+
+test "a damaged lens leaves the queue, unless she goes back" {
+  var rig = Rig()
+  _ = rig.press(each("x" + escape, "x\rn"))
+  expect rig.app.bench.decisions.is_empty() and rig.app.dialog is none
+  expect rig.press(down + "x\ry").contains("1 of 1 lens can be paired")
+  expect rig.press("x\ry").contains("There are no lenses left.")
+}
+
 test "a screen of any size can be drawn" (columns: u8, rows: u8) {
   var rig = Rig(size: (Int(columns), Int(rows)))
-  for keys in [right + down, "a", "y"] { _ = rig.press(keys) }
+  for keys in [right + down, "a", "y", "\r", "x", "\r"] { _ = rig.press(keys) }
 }

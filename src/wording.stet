@@ -70,6 +70,11 @@ pub fn consequences(offer: Offer, tray: Tray) -> List<Text> {
   sentences
 }
 
+pub fn change_in_pairs(before: Size, after: Size) -> Text {
+  if after == before { return "The greatest number of pairs stays at {before}." }
+  "This lowers the greatest number of pairs from {before} to {after}."
+}
+
 const max_named = 4
 
 fn some_of(ids: [Text]) -> Text {
