@@ -91,3 +91,19 @@ test "a full plan isn't lost from one set to the next, though spacers are tight"
     }
   }
 }
+
+test "with plenty of spacers there are no false alarms" (sketch: Sketch) {
+  var tray = sketch.tray()
+  for thickness in tray.spacers.counts.keys() { tray.spacers.counts[thickness] = 100 }
+  outlook = Outlook.of(tray)
+  for index in 0..tray.lenses.size {
+    offers = outlook.offers(index)
+    expect offers.all(offer => offer.supplied == offer.others)
+    expect offers.all(
+      offer => offer.needs_warning() == (offer.pairs_lost > 0 or offer.stranded.size > 0)
+    )
+
+    // Any lens that has a barrel is in some greatest pairing.
+    expect offers.is_empty() or offers[0].pairs_lost == 0
+  }
+}

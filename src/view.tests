@@ -1,5 +1,6 @@
 // A Session runs the view with no terminal.
 import ./bench { Bench }
+import ./model { Sketch, pile_of }
 import ./samples { barrel, lens, tray_in_files, tray_of }
 import ./tray { Tray }
 
@@ -136,4 +137,46 @@ test "a damaged lens leaves the queue, unless she goes back" {
 test "a screen of any size can be drawn" (columns: u8, rows: u8) {
   var rig = Rig(size: (Int(columns), Int(rows)))
   for keys in [right + down, "a", "y", "\r", "x", "\r"] { _ = rig.press(keys) }
+}
+
+// The model keeps its own pile of parts, and takes each decision's parts off that.
+test "no keys build a bad set, reuse a part or lose a pair without a warning" (
+  sketch: Sketch,
+  choices: List<u8>,
+) {
+  var rig = Rig(sketch.tray()), pile = pile_of(sketch.tray()), screen = rig.press("")
+  for choice in choices.first_items(40) {
+    was_warned = screen.contains("accept anyway")
+    decided = rig.app.bench.decisions.size
+    events = rig.session.active_events().filter(event => event != :key(:char('q'), :plain))
+    rig.session.send_event(
+      if choice % 3 == 0 { :key(:char('a'), :plain) } else { events[choice / 3 % events.size] }
+    )
+    screen = rig.press("")
+
+    match rig.app.bench.decisions.get(decided) else continue {
+      :built(assembly) => {
+        kit = assembly.kit
+        expect pile.lenses.has(kit.lens) and pile.barrels.has(kit.barrel)
+        expect model.fits(kit.lens, kit.barrel, kit.spacers)
+        rest = pile.without(kit.lens, kit.barrel, kit.spacers)
+        if not was_warned {
+          expect 1 + rest.most_pairs() == pile.most_pairs()
+          expect 1 + rest.most_assemblies() == pile.most_assemblies()
+          expect rest.lenses.all(
+            other => rest.suitable(other).size > 0 or pile.suitable(other).size == 0
+          )
+        }
+
+        pile = rest
+      }
+      :damaged(:lens(id)) => pile.lenses.retain(other => other.id != id)
+      :damaged(:barrel(id)) => pile.barrels.retain(other => other.id != id)
+      :damaged(:spacer(thickness)) =>
+        _ = pile.spacers.remove(pile.spacers.find(thickness) else panic("it's in stock"))
+      :deferred(_) => {}
+    }
+
+    expect pile_of(rig.app.bench.tray) == pile
+  }
 }

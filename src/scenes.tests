@@ -1,0 +1,58 @@
+// These tests run the real main on a simulated machine, which can crash or run it twice.
+import extra/tui
+import server/scenarios { HostProcess, becomes_true, read_file, start_command, write_file }
+import ./main
+import ./samples
+
+fn write_batch() {
+  for (name, text) in samples.files { write_file("job/{name}", text) }
+}
+
+fn start() -> HostProcess { start_command("job", has_terminal: true) }
+
+fn shows(run: HostProcess, text: Str) -> Bool {
+  becomes_true(2s, () => {
+    var pane = tui.Pane.new(80, 24, 0)
+    _ = pane.push(run.terminal_output().bytes)
+    pane.frame(0).text().contains(text)
+  })
+}
+
+test "of two runs that start together on one batch, only one gets the parts" with scenarios {
+  scenarios.run(main.main, autostart: false, () => {
+    write_batch()
+    runs = [start(), start()]
+    opened = runs.filter(run => shows(run, "Barrels for L1"))
+    [refused] = runs.filter(run => run.exit_code() == 1) else panic("one has to be refused")
+    expect opened.size == 1 and shows(refused, "this batch is open in another window")
+
+    opened[0].type_text("a")
+    expect shows(opened[0], "BUILD SHEET 0001")
+    opened[0].signal(:kill)
+    _ = opened[0].wait_for_exit(1s)
+    expect shows(start(), "1 built")
+  })
+}
+
+test "whatever fails, a set that was confirmed is kept, and has a sheet" with scenarios {
+  scenarios.run(main.main, autostart: false, () => {
+    write_batch()
+    first = start()
+    expect shows(first, "Barrels for L1")
+    was_confirmed = simulate(() => {
+      first.type_text("a")
+      shows(first, "BUILD SHEET 0001")
+    })
+
+    first.signal(:kill)
+    _ = first.wait_for_exit(1s)
+    scenarios.power_loss()
+    second = start()
+    expect shows(second, " built")
+    is_built = shows(second, "1 built")
+    expect is_built or not was_confirmed
+    expect is_built
+      == (read_file("job/sheets/assembly-0001.txt") is some(text) and text.contains("Lens L1"))
+    expect shows(second, if is_built { "Barrels for L2" } else { "Barrels for L1" })
+  })
+}
