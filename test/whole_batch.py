@@ -1,0 +1,120 @@
+#!/usr/bin/env python3
+"""Works through large batches in the built program, $PROGRAM, and checks the sheets that it writes
+against the measurements."""
+import collections
+import fcntl
+import os
+import pathlib
+import pty
+import random
+import re
+import struct
+import subprocess
+import termios
+import threading
+
+CLEARANCE = range(10, 21)
+LENGTH = range(18100, 18109)
+THICKNESSES = [10, 25, 50]
+
+
+def write_batch(folder, size, per_drawer):
+    """Returns the lenses and the barrels, each as a dict from its id to its two measurements."""
+    rng = random.Random(size)
+
+    def measure(nominal, spread):
+        return round(rng.triangular(nominal - spread, nominal + spread))
+
+    lenses = {f"L{n}": (measure(25400, 15), measure(6000, 40)) for n in range(size)}
+    barrels = {f"B{n}": (measure(25422, 15), measure(12050, 40)) for n in range(size)}
+    tables = {
+        "limits": [
+            ("min_clearance_um", "max_clearance_um", "min_length_um", "max_length_um"),
+            (CLEARANCE[0], CLEARANCE[-1], LENGTH[0], LENGTH[-1]),
+        ],
+        "lenses": [("id", "diameter_um", "thickness_um")] + [(k, *v) for k, v in lenses.items()],
+        "barrels": [("id", "bore_um", "seat_um")] + [(k, *v) for k, v in barrels.items()],
+        "spacers": [("thickness_um", "count")] + [(t, per_drawer) for t in THICKNESSES],
+    }
+    folder.mkdir()
+    for name, rows in tables.items():
+        (folder / f"{name}.csv").write_text("".join(",".join(map(str, row)) + "\n" for row in rows))
+    return lenses, barrels
+
+
+def type_keys(folder, keys):
+    keyboard, terminal = pty.openpty()
+    fcntl.ioctl(terminal, termios.TIOCSWINSZ, struct.pack("4H", 24, 80, 0, 0))
+    program = subprocess.Popen([os.environ["PROGRAM"], folder], stdin=terminal, stdout=terminal)
+    os.close(terminal)
+    screen = b""
+    while b"Queue" not in screen:
+        screen += os.read(keyboard, 4096)
+
+    threading.Thread(target=os.write, args=(keyboard, keys + b"q"), daemon=True).start()
+    try:
+        while os.read(keyboard, 65536):
+            pass
+    except OSError:
+        pass  # On Linux, this is how a read says that the program has closed the terminal.
+    assert program.wait() == 0
+
+
+def count_good_sheets(folder, lenses, barrels, per_drawer):
+    lenses, barrels, used = dict(lenses), dict(barrels), collections.Counter()
+    sheets = list((folder / "sheets").glob("assembly-*.txt"))
+    for sheet in sheets:
+        text = sheet.read_text(encoding="utf-8")
+        # A part that's on two sheets has already been popped.
+        diameter, thickness = lenses.pop(re.search(r"Lens (\w+):", text)[1])
+        bore, seat = barrels.pop(re.search(r"Barrel (\w+):", text)[1])
+        spacers = [int(t) for n, t in re.findall(r"(\d+) spacers? of (\d+)", text) for _ in range(int(n))]
+        assert bore - diameter in CLEARANCE and seat + sum(spacers) + thickness in LENGTH, text
+        used.update(spacers)
+    assert all(t in THICKNESSES and count <= per_drawer for t, count in used.items()), used
+    return len(sheets)
+
+
+def greatest_pairs(lenses, barrels):
+    """Supposes that the spacers never run out."""
+    totals = {10 * a + 25 * b for a in range(20) for b in range(2)}
+    holder = {}
+
+    def suits(lens, barrel):
+        (diameter, thickness), (bore, seat) = lenses[lens], barrels[barrel]
+        return bore - diameter in CLEARANCE and any(n - seat - thickness in totals for n in LENGTH)
+
+    partners = {lens: [barrel for barrel in barrels if suits(lens, barrel)] for lens in lenses}
+
+    def place(lens, tried):
+        for barrel in partners[lens]:
+            if barrel not in tried:
+                tried.add(barrel)
+                if barrel not in holder or place(holder[barrel], tried):
+                    holder[barrel] = lens
+                    return True
+        return False
+
+    return sum(place(lens, set()) for lens in lenses)
+
+
+# This accepts the first offer, past any warning, and closes its sheet. The d gets past a lens that
+# has no offers.
+ROUND = b"ay\rd"
+
+# Taking the first offer every time builds as many as anyone could, with a restart on the way.
+folder = pathlib.Path("ample")
+lenses, barrels = write_batch(folder, 150, 1000)
+type_keys(folder, ROUND * 100)
+type_keys(folder, ROUND * 200)
+assert count_good_sheets(folder, lenses, barrels, 1000) == greatest_pairs(lenses, barrels)
+
+folder = pathlib.Path("scarce")
+lenses, barrels = write_batch(folder, 100, 20)
+type_keys(folder, ROUND * 150)
+assert count_good_sheets(folder, lenses, barrels, 20) >= 20
+
+folder = pathlib.Path("large")
+lenses, barrels = write_batch(folder, 2000, 4000)
+type_keys(folder, b"ay\r" * 3)
+assert count_good_sheets(folder, lenses, barrels, 4000) == 3
