@@ -1,5 +1,6 @@
 // A slow model of the brief, which tries every combination, and small trays to try it on. It calls
 // none of the program's code.
+import random
 import ./parts { Barrel, Lens, Measure }
 import ./samples
 import ./tray { Tray }
@@ -8,6 +9,18 @@ type Step = Int where 0 <= it <= 3
 
 // Few sizes, so that parts compete. Only the first few of each list are used.
 pub data Sketch { lenses: List<(Step, Bool)>, barrels: List<(Step, Step)>, spacers: List<Step> }
+
+// Generated sketches are mostly sparse, so this makes a full one.
+pub fn Sketch.crowded(seed: Size) -> Sketch {
+  var rng = random.new(u64(seed)), sketch = Sketch { lenses: [], barrels: [], spacers: [] }
+  for _ in 0..4 {
+    sketch.lenses.push((rng.below(4), rng.below(2) == 0))
+    sketch.barrels.push((rng.below(4), rng.below(4)))
+    sketch.spacers.push(rng.below(4))
+  }
+
+  sketch
+}
 
 pub fn Sketch.tray(self) -> Tray {
   var lenses = List<Lens>(), barrels = List<Barrel>()

@@ -50,14 +50,16 @@ test "there's a warning when the others can each be paired, but not all at once"
   expect (risky.pairs_lost, risky.others, risky.supplied) == (0, 2, 1) and risky.needs_warning()
 }
 
-test "every offer and its effects are the model's" (sketch: Sketch) {
-  tray = sketch.tray()
+// Returns the offers that it compared.
+fn compare_with_model(tray: Tray) -> List<Offer> {
+  var compared = List<Offer>()
   outlook = Outlook.of(tray)
   pile = pile_of(tray)
   for index, its_lens in tray.lenses {
     offers = outlook.offers(index)
     barrels = offers.map(offer => offer.pick.barrel).sorted().map(at => tray.barrels[at])
     expect barrels == pile.suitable(its_lens)
+    compared.extend(offers)
     for offer in offers {
       its_barrel = tray.barrels[offer.pick.barrel]
       expect model.fits(its_lens, its_barrel, offer.pick.spacers)
@@ -72,6 +74,24 @@ test "every offer and its effects are the model's" (sketch: Sketch) {
       expect offer.needs_warning() or 1 + rest.most_assemblies() == pile.most_assemblies()
     }
   }
+
+  compared
+}
+
+test "every offer and its effects are the model's" (sketch: Sketch) {
+  _ = compare_with_model(sketch.tray())
+}
+
+test "they're the model's on crowded trays too, which have every kind of warning" {
+  var offers = List<Offer>()
+  for seed in 0..200 {
+    offers.append(compare_with_model(Sketch.crowded(seed).tray()))
+  }
+
+  expect offers.any(offer => not offer.needs_warning())
+  expect offers.any(offer => offer.pairs_lost > 0 and offer.stranded.is_empty())
+  expect offers.any(offer => offer.pairs_lost == 0 and not offer.stranded.is_empty())
+  expect offers.any(offer => offer.pairs_lost == 0 and offer.supplied < offer.others)
 }
 
 test "a full plan isn't lost from one set to the next, though spacers are tight" {
