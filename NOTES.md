@@ -23,3 +23,22 @@
 5. Every barrel that suits a lens is offered for it.
 6. Every assembly has a build sheet, and no decision that I saw confirmed is lost, even if the power
    fails.
+
+## Other rules
+- A set has the fewest spacers that can be had without taking any that the plan holds for other
+  lenses, or failing that, the fewest in the whole stock. A tie goes to the stack nearest the middle
+  of its gap. Each barrel is offered with one stack.
+- The plan isn't saved, so when spacers are tight, a restart may change the stacks and the warnings
+  about few spacers.
+- A deferred lens still counts toward the number of pairs, and its only partner still gets a warning.
+- A damaged part is confirmed first, with its effect on the number of pairs. A damaged spacer is one
+  of that thickness.
+- Measurements run from 1 to 1,000,000 µm and limits from 0, so there are no interference fits.
+- Ids in one file may not differ only in case. A lens and a barrel may have the same id. Extra
+  columns and empty rows are ignored, and cells may be separated by commas, semicolons or tabs.
+- The program won't start if decisions.json uses a part that the CSV files don't list, if the next
+  sheet's number is already taken, or if another run has the folder open. It says why and exits with 1.
+- A decision that can't be saved isn't made, and the screen says so. If the disk reported a failure
+  but kept the write, the decision may be there at the next start.
+- A missing sheet is written at the next start, and one that's there is left alone. A sheet keeps
+  the measurements and limits from when its set was accepted, and gives that time in UTC.
