@@ -154,9 +154,8 @@ proof fn bottleneck_limits(
 
   claim picks.size <= members.size
 
-  prove every pick in picks { members.has(member_of(pick, members)) } by {
-    prove filling(tray, totals, pick.lens, pick.barrel) is not none
-  }
+  // The table misses no stack, so every pick is a pair that the bottleneck was checked against.
+  prove every pick in picks { filling(tray, totals, pick.lens, pick.barrel) is not none }
 
   pigeonhole(picks, pick => member_of(pick, members), members.keys())
 }

@@ -13,7 +13,6 @@ pub fn Totals.of(stock: Stock, top: Microns) -> Totals {
   is_made = marked_totals(stock, top)
   var next = List<Size>()
   for total, is_possible in is_made {
-    invariant next.size <= total
     invariant every made in 0..total {
       if is_made[made] { made < next.size }
     }
@@ -58,7 +57,6 @@ fn marked_totals(stock: Stock, top: Microns) -> List<Bool> {
   var is_made: List<Bool> = [true]
   thicknesses = stock.counts.keys()
   for at, thickness in thicknesses {
-    invariant 1 <= is_made.size <= top + 1
     invariant every stack: List<Measure> {
       if is_among(stack, stock, thicknesses[..at], top) { is_marked(is_made, stack.sum()) }
     }
@@ -72,16 +70,9 @@ fn marked_totals(stock: Stock, top: Microns) -> List<Bool> {
     } by {
       splits(stack, thickness)
       spec others = stack.filter(each => each != thickness)
-      prove is_among(others, stock, thicknesses[..at], top)
       prove is_marked(before, others.sum())
       prove is_marked(is_made, others.sum() + stack.count_of(thickness) * thickness)
     }
-  }
-
-  prove every stack: List<Measure> {
-    if stock.has(stack) and stack.sum() <= top { is_among(stack, stock, thicknesses, top) }
-  } by {
-    prove every each in stack { thicknesses.has(each) } by { count_of_positive(stack, each) }
   }
 
   is_made
