@@ -62,7 +62,8 @@ restock, add rows and start the program again.
   be built, each with its own spacers, and no other choice of barrels and spacers gives more pairs.
   The upper limit on pairs is checked each time it's worked out, and each set as it's offered. The
   program would stop if one of those checks failed.
-- The screen moves on to a decision, and writes its sheet, only after it has been saved.
+- The screen moves on to a new decision, and its sheet is written, only after a save has succeeded.
+  What that save holds is only tested.
 
 ## What's only tested
 - Against a model that tries every combination: that every suitable barrel is offered, the numbers

@@ -43,6 +43,8 @@ pub fn resume(folder: Path) -> Bench {
 }
 
 pub fn save(folder: Path, bench: Bench) {
+  claim if succeeds { io.save returned _ }
+
   io.save("{folder}/{record_name}", json.encode(Record { decisions: bench.decisions }))
 }
 
