@@ -1,7 +1,7 @@
 // The state of the screen, and what the assembler can do to it. There are no ports here: a key
 // only proposes a decision, and `advance` is called once that has been saved.
-import ./bench { Assembly, Bench, Decision, Waiting }
-import ./outlook { Offer, Outlook, costs_nothing, is_honest }
+import ./bench { Assembly, Bench, Decision, Waiting, has_every_lens }
+import ./outlook { Offer, Outlook, costs_nothing, is_honest, offers_every_partner }
 import ./pairs { Pairs }
 import ./tray { Part }
 
@@ -26,6 +26,12 @@ pub type App {
   // What's on the screen is never out of date.
   claim identical(@outlook.pairs.tray, @bench.tray)
   claim every offer in @offers { is_honest(offer, @bench.tray) }
+
+  // Every lens is in the queue, and the selected one has all its barrels.
+  claim has_every_lens(@queue, @bench.tray)
+  claim if @queue.get(@lens_row) is some(waiting) {
+    offers_every_partner(@offers, waiting.lens, @bench.tray)
+  }
 
 pub fn App.new(bench: Bench) -> App { App.at_row(bench, Outlook.of(bench.tray), 0) }
 

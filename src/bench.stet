@@ -90,8 +90,16 @@ pub fn Bench.assembly_count(self) -> Size { @decisions.count(decision => decisio
 // `lens` is a position on the tray.
 pub data Waiting { lens: Size, is_deferred: Bool }
 
+pub spec fn has_every_lens(queue: [Waiting], tray: Tray) -> Bool {
+  queue.size == tray.lenses.size and every lens in 0..tray.lenses.size {
+    any waiting in queue { waiting.lens == lens }
+  }
+}
+
 // The lenses in their file's order, except that deferring one sends it to the back.
 pub fn Bench.queue(self) -> List<Waiting> {
+  claim has_every_lens(result, @tray)
+
   var deferred_at = Map<Text, Size>()
   for at, decision in @decisions {
     if decision is :deferred(id) { deferred_at[id] = at }

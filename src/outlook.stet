@@ -36,6 +36,15 @@ pub spec fn costs_nothing(pick: Pick, tray: Tray) -> Bool {
   }
 }
 
+// **Every barrel that suits a lens is offered,** and the offers are all for that lens.
+pub spec fn offers_every_partner(offers: [Offer], lens: Int, tray: Tray) -> Bool {
+  (every offer in offers { offer.pick.lens == lens }) and every pick: Pick {
+    if pick.lens == lens and can_build(tray, pick) {
+      any offer in offers { offer.pick.barrel == pick.barrel }
+    }
+  }
+}
+
 // `planned` is one good way to use the whole tray. Each offer is weighed as a small change to it.
 pub type Outlook { pub readonly pairs: Pairs, planned: List<Pick>, spare: Stock }
 
@@ -58,9 +67,18 @@ pub fn Outlook.plan_after(self, accepted: Pick?) -> List<Kit> {
 // Returns a set for each barrel that suits the lens, with the least harmful first.
 pub fn Outlook.offers(self, lens: Size) -> List<Offer> {
   claim every offer in result { is_honest(offer, @pairs.tray) }
+  claim offers_every_partner(result, lens, @pairs.tray)
 
   var offers = List<Offer>()
-  for barrel in @pairs.partners[lens] { offers.push(@weigh(@pick_for(lens, barrel)).0) }
+  for at, barrel in @pairs.partners[lens] {
+    invariant offers.size == at
+    invariant every done in 0..at {
+      offers[done].pick.lens == lens and offers[done].pick.barrel == @pairs.partners[lens][done]
+    }
+
+    offers.push(@weigh(@pick_for(lens, barrel)).0)
+  }
+
   offers.sorted_by(
     offer => (offer.pairs_lost, -offer.supplied, offer.stranded.size, offer.pick.spacers.size)
   )
@@ -69,6 +87,8 @@ pub fn Outlook.offers(self, lens: Size) -> List<Offer> {
 // Chooses the spacers for a suitable pair, if possible from those that no other lens is counting
 // on.
 fn Outlook.pick_for(self, lens: Size, barrel: Size) -> Pick {
+  claim result.lens == lens and result.barrel == barrel
+
   tray = @pairs.tray
   gap = tray.limits.gap(tray.lenses[lens], tray.barrels[barrel]) else panic("the pair is suitable")
   var unclaimed = copy @spare
@@ -83,7 +103,7 @@ fn Outlook.pick_for(self, lens: Size, barrel: Size) -> Pick {
 
 // Returns the offer, and the plan that it's based on.
 fn Outlook.weigh(self, pick: Pick) -> (Offer, List<Pick>) {
-  claim is_honest(result.0, @pairs.tray)
+  claim result.0.pick == pick and is_honest(result.0, @pairs.tray)
 
   tray = @pairs.tray
   var plan = Plan.new(tray)

@@ -32,6 +32,13 @@ pub spec fn no_pairing_exceeds(tray: Tray, count: Int) -> Bool {
   }
 }
 
+// No set can be built with a barrel that isn't listed for its lens.
+pub spec fn lists_every_partner(partners: [List<Size>], tray: Tray) -> Bool {
+  partners.size == tray.lenses.size and every pick: Pick {
+    if can_build(tray, pick) { partners[pick.lens].has(pick.barrel) }
+  }
+}
+
 pub type Pairs {
   pub readonly tray: Tray,
   // The barrels that suit each lens, starting with those that need the least filling.
@@ -40,6 +47,7 @@ pub type Pairs {
   pub readonly widest_gap: Microns,
 }
   claim no_pairing_exceeds(@tray, @matching.size)
+  claim lists_every_partner(@partners, @tray)
 
 pub fn Pairs.of(take tray: Tray) -> Pairs {
   claim identical(result.tray, tray)
@@ -50,7 +58,13 @@ pub fn Pairs.of(take tray: Tray) -> Pairs {
   var matching = Matching.new(tray.lenses.size, tray.barrels.size)
 
   // Starting with the pairs that need the least filling spares the stock.
-  for (_, lens, barrel) in suitable_pairs(tray, totals).sorted() {
+  suitable = suitable_pairs(tray, totals).sorted()
+  for at, (_, lens, barrel) in suitable {
+    invariant partners.size == tray.lenses.size
+    invariant every pair in suitable[..at] {
+      pair.1 < partners.size and partners[pair.1].has(pair.2)
+    }
+
     partners[lens].push(barrel)
     matching.pair_if_free(lens, barrel)
   }
@@ -91,6 +105,8 @@ pub fn filling(tray: Tray, totals: Totals, lens: Size, barrel: Size) -> Size? {
 
 // Each item has the filling, the lens and the barrel.
 fn suitable_pairs(tray: Tray, totals: Totals) -> List<(Size, Size, Size)> {
+  claim misses_no_pair(result, tray, totals)
+
   var found = List<(Size, Size, Size)>()
   for lens in 0..tray.lenses.size {
     for barrel in 0..tray.barrels.size {
@@ -99,6 +115,14 @@ fn suitable_pairs(tray: Tray, totals: Totals) -> List<(Size, Size, Size)> {
   }
 
   found
+}
+
+spec fn misses_no_pair(found: [(Size, Size, Size)], tray: Tray, totals: Totals) -> Bool {
+  every lens in 0..tray.lenses.size {
+    every barrel in 0..tray.barrels.size {
+      if filling(tray, totals, lens, barrel) is some(total) { found.has((total, lens, barrel)) }
+    }
+  }
 }
 
 fn widest_gap_on(tray: Tray) -> Microns {

@@ -180,3 +180,10 @@ test "no keys build a bad set, reuse a part or lose a pair without a warning" (
     expect pile_of(rig.app.bench.tray) == pile
   }
 }
+
+test "the last of a long list of barrels can be reached, and accepted" {
+  var rig = Rig(tray_of([lens("L1")], List.filled_by(120, at => barrel("B{at + 1}"))))
+  expect rig.press("").contains("L1 120 B1 none")
+  expect rig.press(right + down.repeat(119)).contains("B120 none 0 no loss")
+  expect rig.press("a").contains("Barrel B120:")
+}
