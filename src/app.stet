@@ -1,7 +1,7 @@
 // The state of the screen, and what the assembler can do to it. There are no ports here: a key
 // only proposes a decision, and `advance` is called once that has been saved.
 import ./bench { Assembly, Bench, Decision, Waiting, has_every_lens }
-import ./outlook { Offer, Outlook, costs_nothing, is_honest, offers_every_partner }
+import ./outlook { Offer, Outlook, costs_nothing, is_honest, offers_every_partner, strands }
 import ./pairs { Pairs }
 import ./tray { Part }
 
@@ -56,12 +56,14 @@ pub fn App.select_lens(edit self, row: Size) {
 
 // Proposes to build the selected set, or else opens its warning.
 pub fn App.accept(edit self, now: Moment) -> Decision? {
-  // **She's always warned.** A set is only accepted by this key if it costs nothing.
+  // **She's always warned.** A set is only accepted by this key if it costs nothing, and takes no
+  // other lens's only partner.
   claim if result is some(decision) {
     @offer() is some(offer)
       and decision is :built(assembly)
       and assembly.kit == offer.pick.kit(@bench.tray)
       and costs_nothing(offer.pick, @bench.tray)
+      and every lens: Size { not strands(offer.pick, lens, @bench.tray) }
   }
 
   claim if result is none and @offer() is not none { @dialog is some(:warning) }

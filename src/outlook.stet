@@ -1,7 +1,7 @@
 // The sets to offer for a lens, and what each would do to the other lenses.
 import ./matching { Matching }
-import ./pairs { Pairs, Pick, can_build, filling, no_pairing_exceeds }
-import ./parts { Kit }
+import ./pairs { Pairs, Pick, can_build, filling, has_no_gap_above, no_pairing_exceeds, suits }
+import ./parts { Kit, Measure }
 import ./plan { Plan, can_build_all }
 import ./stock { Stock }
 import ./totals { Totals }
@@ -24,9 +24,29 @@ pub fn Offer.needs_warning(self) -> Bool {
   @pairs_lost > 0 or @supplied < @others or not @stranded.is_empty()
 }
 
-// **A set fits, and costs nothing unless it has a warning.**
+// **A set fits, and costs nothing unless it has a warning.** It lists just the lenses that it
+// strands.
 pub spec fn is_honest(offer: Offer, tray: Tray) -> Bool {
-  can_build(tray, offer.pick) and (offer.needs_warning() or costs_nothing(offer.pick, tray))
+  can_build(tray, offer.pick)
+    and (offer.needs_warning() or costs_nothing(offer.pick, tray))
+    and every lens: Size { offer.stranded.has(lens) == strands(offer.pick, lens, tray) }
+}
+
+// The set takes the last partner that another lens has.
+pub spec fn strands(pick: Pick, lens: Size, tray: Tray) -> Bool {
+  lens != pick.lens
+    and (any barrel: Size { suits(tray, lens, barrel) })
+    and not any barrel: Size { still_suits(pick, lens, barrel, tray) }
+}
+
+// The pair can be made to fit with the parts that the set leaves.
+pub spec fn still_suits(pick: Pick, lens: Size, barrel: Size, tray: Tray) -> Bool {
+  lens != pick.lens and barrel != pick.barrel and any spacers: List<Measure> {
+    can_build(tray, Pick { lens, barrel, spacers }) and every thickness: Measure {
+      pick.spacers.count_of(thickness) + spacers.count_of(thickness)
+        <= tray.spacers.count(thickness)
+    }
+  }
 }
 
 // The set is one of several that can all be built, and no other choice gives more pairs than those.
@@ -130,8 +150,24 @@ fn Outlook.weigh(self, pick: Pick) -> (Offer, List<Pick>) {
   (offer, plan.picks)
 }
 
+// `totals` has just the stacks that the pick leaves, as far as any pair could need them.
+spec fn is_left_by(totals: Totals, pick: Pick, tray: Tray) -> Bool {
+  any left: Stock {
+    any top: Int {
+      totals.covers(left, top)
+        and totals.invents_none(left)
+        and has_no_gap_above(tray, top)
+        and every thickness: Measure {
+          left.count(thickness) + pick.spacers.count_of(thickness) == tray.spacers.count(thickness)
+        }
+    }
+  }
+}
+
 // Whether a suitable pair outlasts the pick. `totals` is for the spacers that the pick leaves.
 fn outlasts(lens: Size, barrel: Size, pick: Pick, tray: Tray, totals: Totals) -> Bool {
+  claim if is_left_by(totals, pick, tray) { result == still_suits(pick, lens, barrel, tray) }
+
   lens != pick.lens and barrel != pick.barrel and filling(tray, totals, lens, barrel) is not none
 }
 
@@ -160,8 +196,16 @@ fn Outlook.rematch(self, pick: Pick, totals: Totals) -> Matching {
 }
 
 fn Outlook.stranded_by(self, pick: Pick, totals: Totals) -> List<Size> {
+  proved require is_left_by(totals, pick, @pairs.tray)
+
+  claim every lens: Size { result.has(lens) == strands(pick, lens, @pairs.tray) }
+
   var stranded = List<Size>()
   for lens, barrels in @pairs.partners {
+    invariant every other: Size {
+      stranded.has(other) == (other < lens and strands(pick, other, @pairs.tray))
+    }
+
     if lens == pick.lens or barrels.is_empty() { continue }
     if not barrels.any(barrel => outlasts(lens, barrel, pick, @pairs.tray, totals)) {
       stranded.push(lens)

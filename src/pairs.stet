@@ -20,6 +20,11 @@ pub spec fn can_build(tray: Tray, pick: Pick) -> Bool {
     and meets_limits(tray.limits, tray.lenses[pick.lens], tray.barrels[pick.barrel], pick.spacers)
 }
 
+// Some stack of the spacers in stock makes this pair fit.
+pub spec fn suits(tray: Tray, lens: Size, barrel: Size) -> Bool {
+  any spacers: List<Measure> { can_build(tray, Pick { lens, barrel, spacers }) }
+}
+
 pub spec fn is_pairing(tray: Tray, picks: [Pick]) -> Bool {
   picks.all_distinct(pick => pick.lens)
     and picks.all_distinct(pick => pick.barrel)
@@ -48,6 +53,10 @@ pub type Pairs {
 }
   claim no_pairing_exceeds(@tray, @matching.size)
   claim lists_every_partner(@partners, @tray)
+  claim every lens, barrels in @partners {
+    every barrel in barrels { suits(@tray, lens, barrel) }
+  }
+  claim has_no_gap_above(@tray, @widest_gap)
 
 pub fn Pairs.of(take tray: Tray) -> Pairs {
   claim identical(result.tray, tray)
@@ -63,6 +72,10 @@ pub fn Pairs.of(take tray: Tray) -> Pairs {
     invariant partners.size == tray.lenses.size
     invariant every pair in suitable[..at] {
       pair.1 < partners.size and partners[pair.1].has(pair.2)
+    }
+
+    invariant every each_lens, barrels in partners {
+      every other in barrels { suits(tray, each_lens, other) }
     }
 
     partners[lens].push(barrel)
@@ -105,7 +118,10 @@ pub fn filling(tray: Tray, totals: Totals, lens: Size, barrel: Size) -> Size? {
 
 // Each item has the filling, the lens and the barrel.
 fn suitable_pairs(tray: Tray, totals: Totals) -> List<(Size, Size, Size)> {
+  proved require totals.invents_none(tray.spacers)
+
   claim misses_no_pair(result, tray, totals)
+  claim every pair in result { suits(tray, pair.1, pair.2) }
 
   var found = List<(Size, Size, Size)>()
   for lens in 0..tray.lenses.size {
@@ -133,7 +149,7 @@ fn widest_gap_on(tray: Tray) -> Microns {
   max(tray.limits.length.max - shortest.seat - thinnest.thickness, 0)
 }
 
-spec fn has_no_gap_above(tray: Tray, top: Int) -> Bool {
+pub spec fn has_no_gap_above(tray: Tray, top: Int) -> Bool {
   every lens in tray.lenses {
     every barrel in tray.barrels { tray.limits.length.max - barrel.seat - lens.thickness <= top }
   }

@@ -9,6 +9,7 @@ pub type Totals { next: List<Size> }
 // Lists the totals up to `top`.
 pub fn Totals.of(stock: Stock, top: Microns) -> Totals {
   claim result.covers(stock, top)
+  claim result.invents_none(stock)
 
   is_made = marked_totals(stock, top)
   var next = List<Size>()
@@ -22,6 +23,8 @@ pub fn Totals.of(stock: Stock, top: Microns) -> Totals {
         if is_made[made] { next[n] <= made }
       }
     }
+
+    invariant every n, made in next { n <= made and is_marked(is_made, made) }
 
     if is_possible { next.grow_to(total + 1, total) }
   }
@@ -44,6 +47,13 @@ pub spec fn Totals.covers(self, stock: Stock, top: Int) -> Bool {
   }
 }
 
+// Each total in the table is that of a stack that's in stock.
+pub spec fn Totals.invents_none(self, stock: Stock) -> Bool {
+  every n, total in @next {
+    n <= total and any stack: List<Measure> { stock.has(stack) and stack.sum() == total }
+  }
+}
+
 spec fn is_marked(is_made: [Bool], total: Int) -> Bool {
   0 <= total < is_made.size and is_made[total]
 }
@@ -54,11 +64,20 @@ fn marked_totals(stock: Stock, top: Microns) -> List<Bool> {
     if stock.has(stack) and stack.sum() <= top { is_marked(result, stack.sum()) }
   }
 
+  claim every total, is_possible in result {
+    if is_possible { can_make(total, stock, stock.counts.keys()) }
+  }
+
   var is_made: List<Bool> = [true]
   thicknesses = stock.counts.keys()
+  proof has_made([], stock, thicknesses[..0])
   for at, thickness in thicknesses {
     invariant every stack: List<Measure> {
       if is_among(stack, stock, thicknesses[..at], top) { is_marked(is_made, stack.sum()) }
+    }
+
+    invariant every total, is_possible in is_made {
+      if is_possible { can_make(total, stock, thicknesses[..at]) }
     }
 
     spec before = is_made
@@ -73,6 +92,19 @@ fn marked_totals(stock: Stock, top: Microns) -> List<Bool> {
       prove is_marked(before, others.sum())
       prove is_marked(is_made, others.sum() + stack.count_of(thickness) * thickness)
     }
+
+    prove every total in 0..is_made.size {
+      if is_made[total] { can_make(total, stock, thicknesses[..at + 1]) }
+    } by {
+      prove every added in 0..=stock.count(thickness) {
+        if is_marked(before, total - added * thickness) {
+          can_make(total, stock, thicknesses[..at + 1])
+        }
+      } by {
+        makes_more(total - added * thickness, stock, thicknesses[..at], thickness, added)
+        prove thicknesses[..at + 1] == thicknesses[..at] + [thickness]
+      }
+    }
   }
 
   is_made
@@ -80,6 +112,46 @@ fn marked_totals(stock: Stock, top: Microns) -> List<Bool> {
 
 spec fn is_among(stack: [Measure], stock: Stock, thicknesses: [Measure], top: Int) -> Bool {
   stock.has(stack) and stack.sum() <= top and every each in stack { thicknesses.has(each) }
+}
+
+// Some stack that's in stock, and has only these thicknesses, adds up to the total.
+spec fn can_make(total: Int, stock: Stock, thicknesses: [Measure]) -> Bool {
+  any stack: List<Measure> {
+    is_among(stack, stock, thicknesses, total) and stack.sum() == total
+  }
+}
+
+proof fn has_made(stack: List<Measure>, stock: Stock, thicknesses: [Measure]) {
+  require is_among(stack, stock, thicknesses, stack.sum()), stack.sum() <= max_microns
+
+  claim can_make(stack.sum(), stock, thicknesses)
+
+  prove stack.size <= stack.sum()
+}
+
+proof fn makes_more(base: Int, stock: Stock, earlier: [Measure], thickness: Measure, added: Int) {
+  require can_make(base, stock, earlier), not earlier.has(thickness)
+  require 0 <= added <= stock.count(thickness), base + added * thickness <= max_microns
+
+  claim can_make(base + added * thickness, stock, earlier + [thickness])
+
+  prove every stack: List<Measure> {
+    if is_among(stack, stock, earlier, base) and stack.sum() == base {
+      can_make(base + added * thickness, stock, earlier + [thickness])
+    }
+  } by {
+    has_made(stack + pile(thickness, added), stock, earlier + [thickness])
+  }
+}
+
+spec fn pile(thickness: Measure, count: Int) -> [Measure] {
+  claim result.sum() == max(count, 0) * thickness
+  claim every each in result { each == thickness }
+  claim every each: Measure {
+    result.count_of(each) == if each == thickness { max(count, 0) } else { 0 }
+  }
+
+  if count <= 0 { [] } else { pile(thickness, count - 1) + [thickness] }
 }
 
 proof fn splits(stack: [Measure], thickness: Measure) {
@@ -101,12 +173,21 @@ fn with_spacers(is_made: [Bool], thickness: Measure, count: Size, top: Microns) 
     }
   }
 
+  claim every total, is_possible in result {
+    if is_possible {
+      any added in 0..=count { is_marked(is_made, total - added * thickness) }
+    }
+  }
+
   size = min(is_made.size + min(count, max_microns) * thickness, top + 1)
 
   // How many of the new spacers each total needs. It's above `count` if there's no way to make it.
   var needed = List<Int>()
   for total in 0..size {
     invariant needed.size == total and counts_up(needed, is_made, thickness)
+    invariant every done, added in needed {
+      if added <= count { is_marked(is_made, done - added * thickness) }
+    }
 
     needed.push(
       if total < is_made.size and is_made[total] {
