@@ -9,6 +9,16 @@ pub type Matching {
   pub readonly lens_of: List<Size?>,
   pub readonly size: Size = 0,
 }
+  // The two lists say the same, so no part has two partners.
+  claim every lens, partner in @barrel_of {
+    if partner is some(barrel) { barrel < @lens_of.size and @lens_of[barrel] == lens }
+  }
+
+  claim every barrel, holder in @lens_of {
+    if holder is some(lens) { lens < @barrel_of.size and @barrel_of[lens] == barrel }
+  }
+
+  claim @size == @barrel_of.count(partner => partner is not none)
 
 pub type Member = lens(Size) | barrel(Size)
 
@@ -24,6 +34,15 @@ pub fn Matching.pair_if_free(edit self, lens: Size, barrel: Size) {
   @size += 1
 }
 
+pub spec fn may_pair(
+  lens: Size,
+  barrel: Size,
+  partners: [List<Size>],
+  is_open: fn(Size, Size) -> Bool,
+) -> Bool {
+  lens < partners.size and partners[lens].has(barrel) and is_open(lens, barrel)
+}
+
 // Adds pairs that `is_open` allows, until there are `enough` or there can be no more.
 pub fn Matching.grow(
   edit self,
@@ -31,12 +50,33 @@ pub fn Matching.grow(
   enough: Int,
   is_open: fn(Size, Size) -> Bool,
 ) {
+  claim every lens, partner in @barrel_of {
+    if partner is some(barrel) {
+      (old @barrel_of).get(lens) == some(partner) or may_pair(lens, barrel, partners, is_open)
+    }
+  }
+
   while @size < enough {
     search = @search(partners, is_open)
     var next: Size? = search.free_barrel else return
 
     // Each lens on the path moves to the barrel that it reached, and frees its own.
     while next is some(barrel) {
+      // `next` is the one barrel that no lens has, though `lens_of` may say otherwise.
+      invariant every lens, partner in @barrel_of {
+        if partner is some(held) {
+          next != held and held < @lens_of.size and @lens_of[held] == lens
+        }
+      }
+
+      invariant every held, holder in @lens_of {
+        if holder is some(lens) and next != held {
+          lens < @barrel_of.size and @barrel_of[lens] == held
+        }
+      }
+
+      invariant @barrel_of.count(partner => partner is not none) == @size + Int(next is none)
+
       lens = search.reached_from[barrel] else panic("every barrel on the path was reached")
       @lens_of[barrel] = lens
       next = replace(edit @barrel_of[lens], barrel)
@@ -64,13 +104,23 @@ type Search { reached_from: List<Size?>, free_barrel: Size? }
 
 // Looks for the shortest chain of moves that gives an unpaired lens a barrel.
 fn Matching.search(self, partners: [List<Size>], is_open: fn(Size, Size) -> Bool) -> Search {
+  claim if result.free_barrel is some(barrel) {
+    barrel < @lens_of.size and @lens_of[barrel] is none
+  }
+
+  claim has_only_open_moves(result.reached_from, partners, is_open)
+
   var reached_from: List<Size?> = List.filled(@lens_of.size, none), waiting = Deque<Size>()
   for lens, barrel in @barrel_of {
     if barrel is none { waiting.push_back(lens) }
   }
 
   while waiting.pop_front() is some(lens) {
+    invariant has_only_open_moves(reached_from, partners, is_open)
+
     for barrel in partners[lens] {
+      invariant has_only_open_moves(reached_from, partners, is_open)
+
       if reached_from[barrel] is not none or not is_open(lens, barrel) { continue }
       reached_from[barrel] = lens
       waiting.push_back(@lens_of[barrel] else return Search { reached_from, free_barrel: barrel })
@@ -78,4 +128,14 @@ fn Matching.search(self, partners: [List<Size>], is_open: fn(Size, Size) -> Bool
   }
 
   Search { reached_from, free_barrel: none }
+}
+
+spec fn has_only_open_moves(
+  reached_from: [Size?],
+  partners: [List<Size>],
+  is_open: fn(Size, Size) -> Bool,
+) -> Bool {
+  every barrel, mover in reached_from {
+    if mover is some(lens) { may_pair(lens, barrel, partners, is_open) }
+  }
 }

@@ -29,7 +29,22 @@ pub fn Offer.needs_warning(self) -> Bool {
 pub spec fn is_honest(offer: Offer, tray: Tray) -> Bool {
   can_build(tray, offer.pick)
     and (offer.needs_warning() or costs_nothing(offer.pick, tray))
+    and admits_lost_pairs(offer, tray)
     and every lens: Size { offer.stranded.has(lens) == strands(offer.pick, lens, tray) }
+}
+
+// **A lost pair is never played down.** `others` pairs can be had once the set is built, so adding
+// the set and the pairs that it's said to lose comes to at least the greatest number on the tray.
+pub spec fn admits_lost_pairs(offer: Offer, tray: Tray) -> Bool {
+  no_pairing_exceeds(tray, offer.others + 1 + offer.pairs_lost) and any rest: Matching {
+    rest.size == offer.others and is_left_open(rest, offer.pick, tray)
+  }
+}
+
+spec fn is_left_open(matching: Matching, pick: Pick, tray: Tray) -> Bool {
+  every lens, partner in matching.barrel_of {
+    if partner is some(barrel) { still_suits(pick, lens, barrel, tray) }
+  }
 }
 
 // The set takes the last partner that another lens has.
@@ -173,6 +188,10 @@ fn outlasts(lens: Size, barrel: Size, pick: Pick, tray: Tray, totals: Totals) ->
 
 // Returns a greatest matching of what the pick leaves, which keeps to the plan where it can.
 fn Outlook.rematch(self, pick: Pick, totals: Totals) -> Matching {
+  proved require is_left_by(totals, pick, @pairs.tray)
+
+  claim is_left_open(result, pick, @pairs.tray)
+
   tray = @pairs.tray
   var matching = Matching.new(tray.lenses.size, tray.barrels.size)
   for other in @planned {

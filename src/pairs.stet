@@ -44,6 +44,12 @@ pub spec fn lists_every_partner(partners: [List<Size>], tray: Tray) -> Bool {
   }
 }
 
+pub spec fn has_only_suitable_pairs(matching: Matching, tray: Tray) -> Bool {
+  every lens, partner in matching.barrel_of {
+    if partner is some(barrel) { suits(tray, lens, barrel) }
+  }
+}
+
 pub type Pairs {
   pub readonly tray: Tray,
   // The barrels that suit each lens, starting with those that need the least filling.
@@ -51,7 +57,8 @@ pub type Pairs {
   pub readonly matching: Matching,
   pub readonly widest_gap: Microns,
 }
-  claim no_pairing_exceeds(@tray, @matching.size)
+  // The matching is of suitable pairs, and there's no larger one.
+  claim has_only_suitable_pairs(@matching, @tray) and no_pairing_exceeds(@tray, @matching.size)
   claim lists_every_partner(@partners, @tray)
   claim every lens, barrels in @partners {
     every barrel in barrels { suits(@tray, lens, barrel) }
@@ -69,7 +76,7 @@ pub fn Pairs.of(take tray: Tray) -> Pairs {
   // Starting with the pairs that need the least filling spares the stock.
   suitable = suitable_pairs(tray, totals).sorted()
   for at, (_, lens, barrel) in suitable {
-    invariant partners.size == tray.lenses.size
+    invariant partners.size == tray.lenses.size and has_only_suitable_pairs(matching, tray)
     invariant every pair in suitable[..at] {
       pair.1 < partners.size and partners[pair.1].has(pair.2)
     }
