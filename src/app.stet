@@ -77,6 +77,10 @@ pub fn App.accept(edit self, now: Moment) -> Decision? {
 pub fn App.accept_despite_warning(self, now: Moment) -> Decision {
   require @dialog is some(:warning)
 
+  claim @offer() is some(offer)
+    and result is :built(assembly)
+    and assembly.kit == offer.pick.kit(@bench.tray)
+
   @build(@offer() else panic("a warning is about an offer"), now)
 }
 

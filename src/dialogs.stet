@@ -26,9 +26,14 @@ pub fn show(edit app: App, now: Moment) -> Decision? {
 fn warning(edit app: App, now: Moment) -> Decision? {
   offer = app.offer() else panic("a warning is about an offer")
   kit = offer.pick.kit(app.bench.tray)
-  sentences = wording.consequences(offer, app.bench.tray)
   question = "Put {kit.lens.id} in {kit.barrel.id}?"
-  if not is_confirmed(edit app, "Warning", question, sentences.join("\n"), "accept anyway") {
+  if not is_confirmed(
+    edit app,
+    "Warning",
+    question,
+    wording.warning(offer, app.bench.tray),
+    "accept anyway",
+  ) {
     return none
   }
 

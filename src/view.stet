@@ -21,6 +21,19 @@ const offer_columns = [
 
 // Returns the decision that a key has made, if any, for the caller to save.
 pub fn show(edit app: App, now: Moment) -> Decision? {
+  // A set is only built by `App.accept`, which finds that it costs nothing, or past its warning.
+  claim if result is some(decision) and decision is :built(_) {
+    App.accept(_, _) returned result or App.accept_despite_warning(_, _) returned decision
+  }
+
+  // She only gets past a warning by pressing y, with all of its words in the dialog.
+  claim before App.accept_despite_warning(asked, _) {
+    asked.offer() is some(offer)
+      and ui.is_pressed(:char('y'), _, _) returned true
+      and last ui.text(words, _, _, _) returned _
+      and words == wording.warning(offer, asked.bench.tray)
+  }
+
   heading(app)
   ui.row(height: :fill, () => {
     ui.panel("Queue", width: :percent(27), () => lens_queue(edit app))

@@ -15,8 +15,8 @@ fn Rig.new(tray: Tray = tray_in_files(), size: (Int, Int) = (80, 24)) -> Rig {
   Rig { app: App.new(Bench.new(tray)), session: ui.Session.new(size) }
 }
 
-// Types the keys, and returns the words on the screen, without borders or runs of spaces.
-fn Rig.press(edit self, keys: Str) -> Text {
+// Types the keys, and returns the screen.
+fn Rig.draw(edit self, keys: Str) -> Text {
   @session.send_keys(keys)
   frame = @session.render((edit provider) => with ui.View = edit provider {
     if show(edit @app, Moment.epoch()) is some(decision) {
@@ -24,7 +24,31 @@ fn Rig.press(edit self, keys: Str) -> Text {
     }
   })
 
-  frame.text().replace("│", " ").words().list().join(" ")
+  frame.text()
+}
+
+fn words_in(drawn: Str) -> Text { drawn.replace("│", " ").words().list().join(" ") }
+
+// Returns the words on the screen, without borders or runs of spaces.
+fn Rig.press(edit self, keys: Str) -> Text { words_in(@draw(keys)) }
+
+// Returns only the words in the dialog with this title, since the panels behind it repeat some.
+fn Rig.dialog_after(edit self, keys: Str, title: Str) -> Text? {
+  screen = @draw(keys)
+  lines = screen.lines()
+  top = try lines.find_where(line => line.contains("╭ {title} "))
+  margin = lines[top].cut_text("╭ {title} ").0.char_count()
+  var inside = ""
+  for line in lines[top + 1..] {
+    chars = line.char_list()
+    if chars[margin] == '╰' { break }
+    for char in chars[margin + 1..] {
+      if char == '│' { break }
+      inside.push_char(char)
+    }
+  }
+
+  words_in(inside)
 }
 
 test "a lens appears with its barrels, their spacers and their effect on the others" {
@@ -75,6 +99,20 @@ test "a set with a warning is accepted only by y" {
   expect rig.press("y").contains("0 built")
   expect rig.press("ay").contains("Barrel B1")
   expect rig.press("\r").contains("1 built 0 of 1 lens can be paired")
+}
+
+test "a warning says all that a set does to the others, on a small screen too" {
+  lenses = [lens("L1"), lens("L2", 8), lens("L3", 100), lens("L4", 200)]
+  barrels = [barrel("B1", 20), barrel("B2", 12), barrel("B3", 115, 10), barrel("B4", 215, 10)]
+  var rig = Rig(tray_of(lenses, barrels, [10]), each((80, 24), (50, 16)))
+  expect rig.dialog_after(right + down + "a", "Warning")
+    == [
+      "Put L1 in B1?",
+      "This lowers the greatest number of pairs from 4 to 3, counting this one.",
+      "It leaves L2 with no partner.",
+      "Spacers may run short: enough were found for 1 of the 2 other lenses that could be paired.",
+      "y accept anyway n go back",
+    ].join(" ")
 }
 
 test "the selection can't move from under a warning" {

@@ -43,6 +43,17 @@ pub fn effect(offer: Offer) -> Text {
 // A sentence for each thing that the offer does to the other lenses.
 pub fn consequences(offer: Offer, tray: Tray) -> List<Text> {
   claim result.size > 0
+  claim if offer.pairs_lost > 0 {
+    result[0].starts_with("This lowers the greatest number of pairs")
+  }
+
+  claim if not offer.stranded.is_empty() {
+    result.any(sentence => sentence.ends_with("with no partner."))
+  }
+
+  claim if offer.supplied < offer.others {
+    result.any(sentence => sentence.starts_with("Spacers may run short"))
+  }
 
   others = offer.others.with_noun("other lens", "other lenses")
   if not offer.needs_warning() { return ["No pair is lost. {others} can still be paired."] }
@@ -68,6 +79,14 @@ pub fn consequences(offer: Offer, tray: Tray) -> List<Text> {
   }
 
   sentences
+}
+
+// What she reads before she accepts a set that has a warning.
+pub fn warning(offer: Offer, tray: Tray) -> Text {
+  claim if offer.pairs_lost > 0 { result.contains("This lowers the greatest number of pairs") }
+  claim every sentence in consequences(offer, tray) { result.contains(sentence) }
+
+  consequences(offer, tray).join("\n")
 }
 
 pub fn change_in_pairs(before: Size, after: Size) -> Text {
