@@ -115,6 +115,8 @@ pub fn App.choose_damaged(edit self, part: Part) {
 
 // Returns the bench as it would be after a decision that this app has proposed.
 pub fn App.bench_after(self, decision: Decision) -> Bench {
+  claim result.decisions == @bench.decisions + [decision]
+
   var next = copy @bench
   next.apply(decision) catch _ { panic("only parts on the tray are proposed") }
   next
@@ -123,6 +125,8 @@ pub fn App.bench_after(self, decision: Decision) -> Bench {
 // Moves on to a bench that has one more decision. The selection stays on its row, where the next
 // lens appears if this one has gone. If there's none below it, it goes back to the top.
 pub fn App.advance(edit self, take next: Bench) {
+  claim identical(@bench, next)
+
   decision = next.decisions.last() else panic("there's a new decision")
   accepted = if decision is :built(assembly) {
     @outlook.pairs.locate([assembly.kit]).pop()

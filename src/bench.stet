@@ -85,7 +85,11 @@ pub fn Bench.assemblies(self) -> List<Assembly> {
   @decisions.filter_map(decision => if decision is :built(assembly) { assembly } else { none })
 }
 
-pub fn Bench.assembly_count(self) -> Size { @decisions.count(decision => decision is :built(_)) }
+pub fn Bench.assembly_count(self) -> Size {
+  claim result == @assemblies().size
+
+  @decisions.count(decision => decision is :built(_))
+}
 
 // `lens` is a position on the tray.
 pub data Waiting { lens: Size, is_deferred: Bool }

@@ -26,6 +26,12 @@ pub fn lock(folder: Path) -> io.Lock {
 
 // Returns the bench as the last run left it, and writes any sheets that are missing.
 pub fn resume(folder: Path) -> Bench {
+  claim if succeeds {
+    any restore_sheets(into, assemblies) returned _ {
+      into == folder and assemblies == result.assemblies()
+    }
+  }
+
   var bench = Bench.new(batch.load(folder))
   for decision in read_decisions(folder) {
     bench.apply(decision) catch e {
@@ -49,6 +55,14 @@ pub fn save(folder: Path, bench: Bench) {
 }
 
 pub fn save_sheet(folder: Path, number: Int, assembly: Assembly) {
+  claim if succeeds {
+    any io.save(path, bytes, is_durable) returned _ {
+      path == sheet_path(folder, number)
+        and bytes == sheet.text(number, assembly).bytes
+        and is_durable
+    }
+  }
+
   io.make_folders("{folder}/sheets")
   io.save(sheet_path(folder, number), sheet.text(number, assembly))
 }
@@ -71,6 +85,17 @@ fn read_decisions(folder: Path) -> List<Decision> {
 }
 
 fn restore_sheets(folder: Path, assemblies: [Assembly]) {
+  // **Every assembly has its sheet.**
+  claim if succeeds {
+    every index in 0..assemblies.size { has_sheet(folder, index + 1) }
+  }
+
+  // A sheet is only written where there's none, and is for the assembly that has its number.
+  claim before save_sheet(_, number, assembly) {
+    assemblies.get(number - 1) == assembly
+      and last io.exists(sheet_path(folder, number)) returned false
+  }
+
   // The record must have been deleted or replaced, and would offer that sheet's parts again.
   next = assemblies.size + 1
   if io.exists(sheet_path(folder, next)) {
@@ -80,6 +105,12 @@ fn restore_sheets(folder: Path, assemblies: [Assembly]) {
   }
 
   for index, assembly in assemblies {
+    invariant every done in 0..index { has_sheet(folder, done + 1) }
+
     if not io.exists(sheet_path(folder, index + 1)) { save_sheet(folder, index + 1, assembly) }
   }
+}
+
+spec fn has_sheet(folder: Path, number: Int) -> Bool {
+  io.exists(sheet_path(folder, number)) returned true or save_sheet(folder, number, _) returned _
 }

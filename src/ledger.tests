@@ -5,6 +5,7 @@ import ./samples { barrel, lens, limits }
 with Fs, Disk, FileInfo, FileControl = samples.disk_with_batch()
 
 const first_sheet = "job/sheets/assembly-0001.txt"
+const second_sheet = "job/sheets/assembly-0002.txt"
 
 // Saves a decision of each kind, but no sheet.
 fn saved_bench() -> Bench {
@@ -39,6 +40,43 @@ test "a missing sheet is written, and one that's there is left alone" {
   rewrite(first_sheet, "Built by", "Built by Ada")
   _ = resume("job")
   expect Fs.files[first_sheet].contains("Ada")
+}
+
+// Saves both lenses' sets, with other decisions before and between them, but no sheet.
+fn save_two_sets() {
+  var bench = resume("job")
+  first = Kit { lens: lens("L2", 8), barrel: barrel("B1", 20, 30), spacers: [20, 10] }
+  second = Kit { lens: lens("L1"), barrel: barrel("B2", 12), spacers: [] }
+  bench.apply(:deferred("L1"))
+  bench.apply(:built(Assembly { kit: first, limits, accepted_at: Moment.epoch() }))
+  bench.apply(:damaged(:spacer(10)))
+  bench.apply(:built(Assembly { kit: second, limits, accepted_at: Moment.epoch() + 1h }))
+  save("job", bench)
+}
+
+test "whichever sheets are missing, each comes back with its own assembly's parts" {
+  save_two_sets()
+  _ = resume("job")
+  for path in [first_sheet, second_sheet] {
+    if each(true, false) { _ = Fs.files.swap_remove(path) }
+  }
+
+  _ = resume("job")
+  for words in ["SHEET 0001", "00:00 UTC", "Lens L2", "Barrel B1", "1 spacer of 20"] {
+    expect Fs.files[first_sheet].contains(words)
+  }
+
+  for words in ["SHEET 0002", "01:00 UTC", "Lens L1", "Barrel B2", "No spacers"] {
+    expect Fs.files[second_sheet].contains(words)
+  }
+
+  expect io.list_names("job/sheets").size == 2
+}
+
+test "it doesn't start if a missing sheet can't be written" {
+  save_two_sets()
+  Fs.free_bytes = 0
+  expect complaint().starts_with("job/sheets")
 }
 
 test "new parts join the tray, and a built part stays used if it's measured again" {

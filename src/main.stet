@@ -29,7 +29,14 @@ fn carry_out(folder: Path, edit app: App, decision: Decision) {
     last ledger.save(_, saved) returned _ and identical(saved, shown)
   }
 
-  claim before ledger.save_sheet(_, _, _) { ledger.save returned _ }
+  // A set that's been saved gets its sheet, under its own number, unless that write fails.
+  claim before ledger.save_sheet(_, number, assembly) {
+    last ledger.save(_, saved) returned _
+      and number == saved.assemblies().size
+      and saved.assemblies().last() == assembly
+  }
+
+  claim after ledger.save(_, _) returned _ { decision is not :built(_) or ledger.save_sheet called }
 
   next = app.bench_after(decision)
   ledger.save(folder, next) catch e {
