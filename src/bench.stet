@@ -13,7 +13,7 @@ pub type Decision = built(Assembly) | damaged(Part) | deferred(lens_id: Text)
 pub Decision is Json
 
 pub type Bench {
-  received: ProofOnly<Tray>,
+  pub readonly received: ProofOnly<Tray>,
   pub readonly tray: Tray,
   pub readonly decisions: List<Decision>,
 }
@@ -21,6 +21,9 @@ pub type Bench {
   claim every part: Part {
     @tray.count(part) + times_used(@decisions, part) == @received.count(part)
   }
+
+  // What's left is judged by the limits and the measurements that came in.
+  claim @tray.is_part_of(@received)
 
 pub spec fn times_used(decisions: [Decision], part: Part) -> Int {
   decisions.sum(decision => decision.uses(part))
@@ -48,6 +51,12 @@ pub fn Bench.apply(edit self, decision: Decision) {
   claim if succeeds { @decisions == old @decisions + [decision] } else { identical(self, old self) }
   claim identical(@received, old @received)
 
+  // A set or a damaged part is only refused if the tray hasn't got its parts.
+  claim if decision is not :deferred(_)
+      and every part: Part { decision.uses(part) <= old @tray.count(part) } {
+    succeeds
+  }
+
   var tray = copy @tray
   match decision {
     :built(assembly) => take_kit(edit tray, assembly.kit)
@@ -62,6 +71,8 @@ pub fn Bench.apply(edit self, decision: Decision) {
 }
 
 fn take_kit(edit tray: Tray, kit: Kit) {
+  claim tray.is_part_of(old tray)
+
   take_part(edit tray, :lens(kit.lens.id))
   take_part(edit tray, :barrel(kit.barrel.id))
   spec before = tray

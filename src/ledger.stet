@@ -26,6 +26,11 @@ pub fn lock(folder: Path) -> io.Lock {
 
 // Returns the bench as the last run left it, and writes any sheets that are missing.
 pub fn resume(folder: Path) -> Bench {
+  claim if succeeds { read_decisions(folder) returned result.decisions }
+  claim if succeeds {
+    last batch.load(_) returned loaded and identical(result.received, proof_only(loaded))
+  }
+
   claim if succeeds {
     any restore_sheets(into, assemblies) returned _ {
       into == folder and assemblies == result.assemblies()
@@ -33,7 +38,10 @@ pub fn resume(folder: Path) -> Bench {
   }
 
   var bench = Bench.new(batch.load(folder))
-  for decision in read_decisions(folder) {
+  decisions = read_decisions(folder)
+  for at, decision in decisions {
+    invariant bench.decisions == decisions[..at]
+
     bench.apply(decision) catch e {
       fail Problem {
         message: "{record_name} has {e.part.title()}, which the CSV files don't account for. They have to list used and damaged parts too",
@@ -49,9 +57,15 @@ pub fn resume(folder: Path) -> Bench {
 }
 
 pub fn save(folder: Path, bench: Bench) {
-  claim if succeeds { io.save returned _ }
+  claim if succeeds {
+    any io.save(path, bytes, is_durable) returned _ {
+      path == record_path(folder)
+        and json.spells(bytes, Record { decisions: bench.decisions })
+        and is_durable
+    }
+  }
 
-  io.save("{folder}/{record_name}", json.encode(Record { decisions: bench.decisions }))
+  io.save(record_path(folder), json.encode(Record { decisions: bench.decisions }))
 }
 
 pub fn save_sheet(folder: Path, number: Int, assembly: Assembly) {
@@ -69,10 +83,20 @@ pub fn save_sheet(folder: Path, number: Int, assembly: Assembly) {
 
 pub fn sheet_name(number: Int) -> Text { "assembly-{number.zero_pad(4)}.txt" }
 
+fn record_path(folder: Path) -> Path { "{folder}/{record_name}" }
+
 fn sheet_path(folder: Path, number: Int) -> Path { "{folder}/sheets/{sheet_name(number)}" }
 
 fn read_decisions(folder: Path) -> List<Decision> {
-  bytes = io.read("{folder}/{record_name}") catch e {
+  // A record that can't be read is never taken for an empty one.
+  claim if succeeds {
+    io.read(record_path(folder), _) failed io.Error { reason: :missing, .. }
+      or any io.read(path, _) returned saved {
+        path == record_path(folder) and json.decode_saved<Record>(saved).decisions == result
+      }
+  }
+
+  bytes = io.read(record_path(folder)) catch e {
     if e.reason is :missing { return [] }
     fail Problem { message: "{e.unquoted()}" }
   }

@@ -103,6 +103,12 @@ test "a record that's been deleted is noticed by its sheets" {
   expect complaint() == "sheets/assembly-0001.txt is for an assembly that isn't in decisions.json"
 }
 
+test "a record that can't be read isn't taken for an empty one" {
+  _ = saved_bench()
+  Fs.denied.push("job/decisions.json")
+  expect complaint().starts_with("job/decisions.json: ")
+}
+
 test "a record that's damaged, or has a set outside its limits, is refused" {
   _ = saved_bench()
   rewrite("job/decisions.json", "[20,10]", each("[20]", "[20,"))

@@ -23,10 +23,20 @@ Options is cli.Cli { folder as "FOLDER" }
 // How long the program has to finish after a signal such as SIGTERM.
 const time_to_stop = 5s
 
+// There's no other way to move the screen on, or to change a file.
+claim never uses App.advance except [carry_out]
+claim never uses ledger.save except [carry_out]
+claim never uses files except [files.read, ledger.lock, ledger.save, ledger.save_sheet]
+
 // Saves a decision, and only then lets the screen move on.
 fn carry_out(folder: Path, edit app: App, decision: Decision) {
   claim before App.advance(_, shown) {
     last ledger.save(_, saved) returned _ and identical(saved, shown)
+  }
+
+  // What's saved is every earlier decision, and then this one.
+  claim before ledger.save(into, saved) {
+    into == folder and saved.decisions == old app.bench.decisions + [decision]
   }
 
   // A set that's been saved gets its sheet, under its own number, unless that write fails.

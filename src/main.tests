@@ -53,6 +53,19 @@ test "an accepted set is saved, with its sheet" {
   expect ledger.resume("job").assembly_count() == 1
 }
 
+test "each kind of decision is saved, and each set gets its own sheet" {
+  run_as_written()
+  Stdin.after(1s, "d")  // L1 goes behind L2.
+  Stdin.after(2s, "a\r")
+  Stdin.after(3s, "x\x1b[B\x1b[B\ry")  // The last spacer comes after L1 and B2 in the list.
+  Stdin.after(4s, "a\rq")
+  expect main() == 0
+  expect Fs.files["job/sheets/assembly-0001.txt"].contains("Lens L2")
+  expect Fs.files["job/sheets/assembly-0002.txt"].contains("Lens L1")
+  expect ledger.resume("job").decisions[..]
+    is [:deferred("L1"), :built(_), :damaged(:spacer(10)), :built(_)]
+}
+
 test "a decision that can't be saved isn't made" {
   run_as_written()
   Fs.free_bytes = 0

@@ -56,3 +56,38 @@ test "whatever fails, a set that was confirmed is kept, and has a sheet" with sc
     expect shows(second, if is_built { "Barrels for L2" } else { "Barrels for L1" })
   })
 }
+
+fn sheet_has(number: Int, words: Str) -> Bool {
+  read_file("job/sheets/assembly-000{number}.txt") is some(text) and text.contains(words)
+}
+
+test "whatever fails later on, earlier decisions stand, and no part comes back" with scenarios {
+  scenarios.run(main.main, autostart: false, () => {
+    write_batch()
+    first = start()
+    expect shows(first, "Barrels for L1")
+    first.type_text("a\r")
+    expect shows(first, "Barrels for L2")
+
+    // She reports one of the two spacers of 10 µm, and builds L2 with the other.
+    (was_reported, was_built) = simulate(() => {
+      first.type_text("x\x1b[B\x1b[B\x1b[B\ry")
+      if not shows(first, "1 of 10 µm") { return (false, false) }
+      first.type_text("a")
+      (true, shows(first, "BUILD SHEET 0002"))
+    })
+
+    first.signal(:kill)
+    _ = first.wait_for_exit(1s)
+    scenarios.power_loss()
+    second = start()
+    expect shows(second, " built") and sheet_has(1, "Lens L1")
+    if shows(second, "2 built") {
+      expect sheet_has(2, "Lens L2") and shows(second, "0 of 10 µm, 0 of 20 µm")
+    } else {
+      expect not was_built and not sheet_has(2, "")
+      expect shows(second, "1 built  1 of 1 lens") and shows(second, "Barrels for L2")
+      expect shows(second, "1 of 10 µm") or not was_reported
+    }
+  })
+}

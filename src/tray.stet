@@ -31,9 +31,16 @@ pub spec fn Tray.count(self, part: Part) -> Int {
   }
 }
 
+pub spec fn Tray.is_part_of(self, whole: Tray) -> Bool {
+  @limits == whole.limits
+    and (every lens in @lenses { whole.lenses.has(lens) })
+    and every barrel in @barrels { whole.barrels.has(barrel) }
+}
+
 // Returns false if the part isn't there.
 pub fn Tray.remove(edit self, part: Part) -> Bool {
   claim result == ((old self).count(part) > 0)
+  claim @is_part_of(old self)
   claim every other: Part {
     @count(other) == (old self).count(other) - Int(result and other == part)
   }
