@@ -23,6 +23,8 @@
 5. Every barrel that suits a lens is offered for it.
 6. Every assembly has a build sheet, and no decision that I saw confirmed is lost, even if the power
    fails.
+7. Once spacers have been found for all the pairs, they stay found while the program runs, unless I
+   accept a set that warns otherwise or report damage to a part that was counted on.
 
 ## Other rules
 - A set has the fewest spacers that can be had without taking any that the plan holds for other
