@@ -1,7 +1,8 @@
 // A slow model of the brief, which tries every combination, and small trays to try it on. It calls
 // none of the program's code.
+import graph
 import random
-import ./parts { Barrel, Lens, Measure }
+import ./parts { Barrel, Lens, Limits, Measure, Range }
 import ./samples
 import ./tray { Tray }
 
@@ -35,28 +36,64 @@ pub fn Sketch.tray(self) -> Tray {
   samples.tray_of(lenses, barrels, @spacers.first_items(4).map(step => 5 + 5 * step))
 }
 
+// Limits near the samples' own, from those that allow one value to those that allow most parts.
+pub fn other_limits(seed: Size) -> Limits {
+  var rng = random.new(u64(seed) + 1_000)
+  (clearance, length) = (5 * rng.below(4), 14_990 + rng.below(20))
+  Limits {
+    clearance: Range { min: clearance, max: clearance + [0, 5, 10, 30][rng.below(4)] },
+    length: Range { min: length, max: length + [0, 1, 7, 20][rng.below(4)] },
+  }
+}
+
 // Each spacer is listed by itself.
-pub data Pile { lenses: List<Lens>, barrels: List<Barrel>, spacers: List<Measure> }
+pub data Pile { limits: Limits, lenses: List<Lens>, barrels: List<Barrel>, spacers: List<Measure> }
 
 pub fn pile_of(tray: Tray) -> Pile {
   var spacers = List<Measure>()
   for thickness, count in tray.spacers.counts { spacers.grow_by(count, thickness) }
-  Pile { lenses: tray.lenses, barrels: tray.barrels, spacers }
+  Pile { limits: tray.limits, lenses: tray.lenses, barrels: tray.barrels, spacers }
 }
 
-pub fn fits(lens: Lens, barrel: Barrel, stack: [Measure]) -> Bool {
-  10 <= barrel.bore - lens.diameter <= 20
-    and 15_000 <= barrel.seat + stack.sum() + lens.thickness <= 15_004
+pub fn Pile.fits(self, lens: Lens, barrel: Barrel, total: Int) -> Bool {
+  @limits.clearance.min <= barrel.bore - lens.diameter <= @limits.clearance.max
+    and @limits.length.min <= barrel.seat + total + lens.thickness <= @limits.length.max
 }
 
 pub fn Pile.stacks(self, lens: Lens, barrel: Barrel) -> List<List<Measure>> {
   var all: List<List<Measure>> = [[]]
   for thickness in @spacers { all.append(all.map(stack => stack + [thickness])) }
-  all.filter(stack => fits(lens, barrel, stack))
+  all.filter(stack => @fits(lens, barrel, stack.sum()))
 }
 
 pub fn Pile.suitable(self, lens: Lens) -> List<Barrel> {
   @barrels.filter(barrel => not @stacks(lens, barrel).is_empty())
+}
+
+// The positions of the barrels that suit each lens. Unlike `suitable`, it can manage many spacers.
+pub fn Pile.partners(self) -> List<List<Int>> {
+  var totals = Set.of([0])
+  for thickness in @spacers { totals.extend(totals.map(total => total + thickness)) }
+  @lenses.map(lens => {
+    var positions = List<Int>()
+    for at, barrel in @barrels {
+      if totals.any(total => @fits(lens, barrel, total)) { positions.push(at) }
+    }
+
+    positions
+  })
+}
+
+// For a pile that's too large to try every combination, this asks the graph library.
+pub fn most_pairs_among(partners: [List<Int>], barrel_count: Int) -> Int {
+  var edges = List<(Int, Int)>()
+  for lens, barrels in partners {
+    for barrel in barrels { edges.push((lens, partners.size + barrel)) }
+  }
+
+  network = graph.Network.undirected(partners.size + barrel_count, edges)
+    else panic("the edges are in range")
+  network.maximum_matching().count(partner => partner is not none) / 2
 }
 
 pub fn Pile.without(self, lens: Lens, barrel: Barrel, stack: [Measure]) -> Pile {
@@ -66,6 +103,7 @@ pub fn Pile.without(self, lens: Lens, barrel: Barrel, stack: [Measure]) -> Pile 
   }
 
   Pile {
+    limits: @limits,
     lenses: @lenses.filter(other => other != lens),
     barrels: @barrels.filter(other => other != barrel),
     spacers,

@@ -1,4 +1,4 @@
-import ./model { Sketch, pile_of }
+import ./model { Sketch, most_pairs_among, other_limits, pile_of }
 import ./samples { barrel, lens, tray_of, workshop }
 
 // The first lens's offers, as their barrels, the pairs that they lose and the lenses they strand.
@@ -62,7 +62,7 @@ fn compare_with_model(tray: Tray) -> List<Offer> {
     compared.extend(offers)
     for offer in offers {
       its_barrel = tray.barrels[offer.pick.barrel]
-      expect model.fits(its_lens, its_barrel, offer.pick.spacers)
+      expect pile.fits(its_lens, its_barrel, offer.pick.spacers.sum())
 
       rest = pile.without(its_lens, its_barrel, offer.pick.spacers)
       expect offer.others == rest.most_pairs()
@@ -92,6 +92,67 @@ test "they're the model's on crowded trays too, which have every kind of warning
   expect offers.any(offer => offer.pairs_lost > 0 and offer.stranded.is_empty())
   expect offers.any(offer => offer.pairs_lost == 0 and not offer.stranded.is_empty())
   expect offers.any(offer => offer.pairs_lost == 0 and offer.supplied < offer.others)
+}
+
+test "they're the model's under other limits" {
+  var offers = List<Offer>()
+  for seed in 0..200 {
+    offers.append(compare_with_model(Tray {
+      ..Sketch.crowded(seed).tray(),
+      limits: other_limits(seed),
+    }))
+  }
+
+  expect offers.any(offer => not offer.needs_warning())
+    and offers.any(offer => offer.pairs_lost > 1)
+}
+
+// Compares every lens's barrels, and the effects of the first lens's offers, which it returns.
+fn compare_large_with_model(tray: Tray) -> List<Offer> {
+  outlook = Outlook.of(tray)
+  pile = pile_of(tray)
+  partners = pile.partners()
+  most = most_pairs_among(partners, tray.barrels.size)
+  expect outlook.pairs.greatest() == most
+  for index, barrels in partners {
+    expect outlook.pairs.partners[index].map(at => Int(at)).sorted() == barrels
+  }
+
+  offers = outlook.offers(0)
+  expect offers.map(offer => Int(offer.pick.barrel)).sorted() == partners[0]
+  expect offers.map(offer => offer.pairs_lost).is_sorted()
+  for offer in offers {
+    kit = offer.pick.kit(tray)
+    expect pile.fits(kit.lens, kit.barrel, kit.spacers.sum())
+
+    left = pile.without(kit.lens, kit.barrel, kit.spacers).partners()
+    expect offer.others == most_pairs_among(left, tray.barrels.size - 1)
+    expect offer.pairs_lost == most - 1 - offer.others
+    for other in 1..partners.size {
+      expect offer.stranded.has(other) == (partners[other].size > 0 and left[other - 1].is_empty())
+    }
+  }
+
+  offers
+}
+
+test "they're the model's on large trays, with few spacers or many" {
+  var offers = List<Offer>()
+  for seed in 0..12 {
+    tray = Tray { ..workshop(u64(seed), 30, 1 + seed % 3), limits: other_limits(seed) }
+    offers.append(compare_large_with_model(tray))
+  }
+
+  expect offers.any(offer => offer.pairs_lost > 1 and offer.stranded.size > 0)
+  expect offers.any(offer => offer.pairs_lost == 0 and offer.others > 20)
+}
+
+test "they're the model's for a lens that has dozens of barrels" {
+  var tray = workshop(1, 60, 3)
+  tray.limits.clearance.max = 60
+  tray.lenses.truncate(20)
+  tray.lenses[0] = lens("L0", -15)
+  expect compare_large_with_model(tray).size > 40
 }
 
 test "a full plan isn't lost from one set to the next, though spacers are tight" {

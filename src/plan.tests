@@ -37,7 +37,7 @@ test "a plan can be built, and leaves no pair that could be added" (sketch: Sket
   for pick in planned(tray) {
     (its_lens, its_barrel) = (tray.lenses[pick.lens], tray.barrels[pick.barrel])
     expect pile.lenses.has(its_lens) and pile.barrels.has(its_barrel)
-    expect model.fits(its_lens, its_barrel, pick.spacers)
+    expect pile.fits(its_lens, its_barrel, pick.spacers.sum())
     pile = pile.without(its_lens, its_barrel, pick.spacers)
   }
 

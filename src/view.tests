@@ -196,7 +196,7 @@ test "no keys build a bad set, reuse a part or lose a pair without a warning" (
       :built(assembly) => {
         kit = assembly.kit
         expect pile.lenses.has(kit.lens) and pile.barrels.has(kit.barrel)
-        expect model.fits(kit.lens, kit.barrel, kit.spacers)
+        expect pile.fits(kit.lens, kit.barrel, kit.spacers.sum())
         rest = pile.without(kit.lens, kit.barrel, kit.spacers)
         if not was_warned {
           expect 1 + rest.most_pairs() == pile.most_pairs()
