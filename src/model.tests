@@ -4,7 +4,7 @@ import graph
 import random
 import ./parts { Barrel, Lens, Limits, Measure, Range }
 import ./samples
-import ./tray { Tray }
+import ./tray { Part, Tray }
 
 type Step = Int where 0 <= it <= 3
 
@@ -108,6 +108,18 @@ pub fn Pile.without(self, lens: Lens, barrel: Barrel, stack: [Measure]) -> Pile 
     barrels: @barrels.filter(other => other != barrel),
     spacers,
   }
+}
+
+pub fn Pile.without_damaged(self, part: Part) -> Pile {
+  var rest = copy self
+  match part {
+    :lens(id) => rest.lenses.retain(other => other.id != id)
+    :barrel(id) => rest.barrels.retain(other => other.id != id)
+    :spacer(thickness) =>
+      _ = rest.spacers.remove(rest.spacers.find(thickness) else panic("it's in stock"))
+  }
+
+  rest
 }
 
 // The most pairs, if each may count on the whole stock.

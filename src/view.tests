@@ -1,6 +1,6 @@
 // A Session runs the view with no terminal.
 import ./bench { Bench }
-import ./model { Sketch, pile_of }
+import ./model { Pile, Sketch, pile_of }
 import ./samples { barrel, lens, tray_in_files, tray_of }
 import ./tray { Tray }
 
@@ -208,10 +208,7 @@ test "no keys build a bad set, reuse a part or lose a pair without a warning" (
 
         pile = rest
       }
-      :damaged(:lens(id)) => pile.lenses.retain(other => other.id != id)
-      :damaged(:barrel(id)) => pile.barrels.retain(other => other.id != id)
-      :damaged(:spacer(thickness)) =>
-        _ = pile.spacers.remove(pile.spacers.find(thickness) else panic("it's in stock"))
+      :damaged(part) => pile = pile.without_damaged(part)
       :deferred(_) => {}
     }
 
@@ -224,4 +221,76 @@ test "the last of a long list of barrels can be reached, and accepted" {
   expect rig.press("").contains("L1 120 B1 none")
   expect rig.press(right + down.repeat(119)).contains("B120 none 0 no loss")
   expect rig.press("a").contains("Barrel B120:")
+}
+
+// Checks what she's told about the selected set. Returns true if it loses a pair and strands a
+// lens.
+fn Rig.compare_selected_set(edit self, pile: Pile) -> Bool {
+  kit = @app.offer()?.pick.kit(@app.bench.tray) else panic("a set is selected")
+  rest = pile.without(kit.lens, kit.barrel, kit.spacers)
+  (before, after) = (pile.most_pairs(), rest.most_pairs() + 1)
+  stranded =
+    rest.lenses.filter(other => pile.suitable(other).size > 0 and rest.suitable(other).is_empty())
+
+  screen = @press("")
+  expect screen.contains("{before} of {pile.lenses.size} lenses can be paired")
+  row = "{kit.barrel.id} {wording.stack(kit.spacers)} {after - 1}"
+  if after == before and stranded.is_empty() {
+    expect screen.contains("{row} no loss") or screen.contains("{row} ! few spacers")
+    return false
+  }
+
+  effect = if after < before { "loses {before - after} pair" } else { "only partner" }
+  expect screen.contains("{row} ! {effect}")
+
+  dialog = @dialog_after("a", "Warning") else panic("it was accepted with no warning")
+  _ = @press("n")
+  said = dialog.strip_prefix("Put {kit.lens.id} in {kit.barrel.id}?") else panic("it's another set")
+  expect said.contains("pairs from {before} to {after},") == (after < before)
+  expect said.contains("with no partner") == (stranded.size > 0)
+  expect pile.lenses.filter(other => said.contains(other.id)) == stranded
+  after < before and stranded.size > 0
+}
+
+test "each set's row and warning say what the model says" {
+  var double_warnings = 0
+  for seed in 0..60 {
+    tray = Sketch.crowded(seed).tray()
+    pile = pile_of(tray)
+    var rig = Rig(tray)
+    for its_lens in tray.lenses {
+      fits = pile.suitable(its_lens).size
+      expect rig.press(right).contains(" {its_lens.id} {fits} ")
+      for _ in 0..fits {
+        double_warnings += Int(rig.compare_selected_set(pile))
+        _ = rig.press(down)
+      }
+
+      _ = rig.press(left + down)
+    }
+  }
+
+  expect double_warnings > 0
+}
+
+test "before any part is reported damaged, she's told what the model says that it costs" {
+  var losses = 0
+  for seed in 0..20 {
+    tray = Sketch.crowded(seed).tray()
+    pile = pile_of(tray)
+    for row in 0..8 + Set.of(pile.spacers).size {
+      var rig = Rig(tray)
+      dialog = rig.dialog_after("x" + down.repeat(row) + "\r", "Damaged part") else panic("it asks")
+      _ = rig.press("y")
+      [:damaged(part)] = rig.app.bench.decisions else panic("one part is reported")
+      (before, after) = (pile.most_pairs(), pile.without_damaged(part).most_pairs())
+      expect dialog.starts_with("Take {part.title()} out of use")
+      expect dialog.contains(
+        if after < before { "from {before} to {after}." } else { "stays at {before}." }
+      )
+      losses += before - after
+    }
+  }
+
+  expect losses > 0
 }
