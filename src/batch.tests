@@ -32,6 +32,11 @@ test "rows of spacers of one thickness add up" {
     == samples.tray_in_files()
 }
 
+test "a drawer can hold billions" {
+  tray = load_with("spacers.csv", "thickness_um,count\n10,4000000000\n10,4000000000\n")
+  expect tray.spacers.count(10) == 8_000_000_000
+}
+
 test "a header alone means that there are no such parts" {
   expect load_with("spacers.csv", "thickness_um,count\n").spacers == Stock {}
 }

@@ -53,6 +53,13 @@ test "an accepted set is saved, with its sheet" {
   expect ledger.resume("job").assembly_count() == 1
 }
 
+test "a sheet has the time at which its set was accepted" {
+  run_as_written()
+  Stdin.after(90m, "a\rq")  // A test's clock starts just after 09:00.
+  expect main() == 0
+  expect Fs.files["job/sheets/assembly-0001.txt"].contains("Accepted 2027-03-01 at 10:30 UTC")
+}
+
 test "each kind of decision is saved, and each set gets its own sheet" {
   run_as_written()
   Stdin.after(1s, "d")  // L1 goes behind L2.

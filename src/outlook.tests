@@ -41,6 +41,24 @@ test "a set leaves alone a spacer that another lens needs, if it can" {
   expect offer.pick.spacers == [8, 8] and not offer.needs_warning()
 }
 
+test "a set may have the spacers that were held for its own lens, or for its own barrel" {
+  barrels = [barrel("B1", short_by: 20), barrel("B2", short_by: 20)]
+  one_lens = Outlook.of(tray_of([lens("L1")], barrels, [20, 10, 10]))
+  expect one_lens.offers(0).map(offer => offer.pick.spacers) == [[20], [20]]
+
+  one_barrel = Outlook.of(tray_of([lens("L1"), lens("L2")], barrels[..1], [20, 10, 10]))
+  expect one_barrel.offers(each(0, 1)).map(offer => offer.pick.spacers) == [[20]]
+}
+
+test "of sets that lose nothing, one that strands no lens comes first, and then a shorter stack" {
+  // L2 suits only B1, and L3 suits both.
+  lenses = [lens("L1"), lens("L2", 8), lens("L3")]
+  expect effects(tray_of(lenses, [barrel("B1", 20), barrel("B2", 12)])) == [(1, 0, []), (0, 0, [1])]
+
+  barrels = [barrel("B1", short_by: 20), barrel("B2", short_by: 30)]
+  expect effects(tray_of([lens("L1")], barrels, [10, 10, 30])) == [(1, 0, []), (0, 0, [])]
+}
+
 test "there's a warning when the others can each be paired, but not all at once" {
   lenses = [lens("L1"), lens("L2", 100), lens("L3", 200)]
   barrels = [barrel("B1", 15, 10), barrel("B2", 115, 10), barrel("B3", 215, 10), barrel("B4")]

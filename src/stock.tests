@@ -25,6 +25,12 @@ test "a gap may need no spacers, or more than there are" {
   expect stock_of([(10, 2)]).best_stack(Gap { least: 21, most: 99 }) is none
 }
 
+test "a stack can take a whole drawer, however deep" {
+  count = each(1..=70)
+  expect stock_of([(10, count)]).best_stack(Gap { least: 10 * count, most: 10 * count })
+    == List<Measure>.filled(count, 10)
+}
+
 type Thin = Int where 1 <= it <= 12
 type Small = Int where 0 <= it <= 40
 

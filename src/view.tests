@@ -57,6 +57,7 @@ test "a lens appears with its barrels, their spacers and their effect on the oth
   expect screen.contains("2 of 2 lenses can be paired Spacers in stock: 2 of 10 µm, 1 of 20 µm")
   expect screen.contains("L1 2 B2 none 1 no loss L2 1 B1 20 + 10 0 ! loses 1 pair")
   expect screen.contains("Clearance 12 µm (limits 10 to 20) Length 15,000 µm")
+  expect screen.contains("Length 15,000 µm (limits 15,000 to 15,004)")
   expect screen.contains("No pair is lost. 1 other lens can still be paired.")
 }
 
@@ -128,6 +129,21 @@ test "earlier sheets can be read again" {
   expect rig.press(left + left).contains("BUILD SHEET 0001")
 }
 
+test "each sheet on the screen has its own assembly's parts" {
+  var rig = Rig()
+  second = rig.dialog_after("a\ra", "sheets/assembly-0002.txt") else panic("it's shown")
+  expect second.contains("Lens L2") and second.contains("Barrel B1")
+  first = rig.dialog_after(left, "sheets/assembly-0001.txt") else panic("it's shown")
+  expect first.contains("Lens L1") and first.contains("Barrel B2")
+  expect rig.dialog_after(right, "sheets/assembly-0002.txt") == second
+}
+
+test "after a decision the next lens down comes up, or else the first" {
+  var rig = Rig(tray_of(["L1", "L2", "L3"].map(id => lens(id)), []))
+  expect rig.press(down + "x\ry").contains("Barrels for L3")
+  expect rig.press("x\ry").contains("Barrels for L1")
+}
+
 test "a deferred lens goes to the back, and the next one comes up" {
   var rig = Rig()
   screen = rig.press("d")
@@ -162,6 +178,12 @@ test "a damaged spacer is one of its thickness" {
   var rig = Rig()
   expect rig.press("x" + down + down + "\r").contains("pairs stays at 2.")
   expect rig.press("y").contains("Spacers in stock: 1 of 10 µm, 1 of 20 µm")
+}
+
+test "there's no spacer to report from an empty drawer" {
+  var rig = Rig(tray_of([], [], [10, 20]))
+  _ = rig.press("x\ryx")
+  expect rig.app.dialog == :choose_damaged([:spacer(20)], 0)
 }
 
 test "a damaged lens leaves the queue, unless she goes back" {

@@ -5,6 +5,7 @@ expect stack([50, 50, 25, 10, 10, 10]) == "2×50 + 25 + 3×10"
 
 test "a long list of lenses is cut short" {
   expect some_of(["a", "b", "c"]) == "a, b and c"
+  expect some_of(["a", "b", "c", "d"]) == "a, b, c and d"
   expect some_of(["a", "b", "c", "d", "e", "f"]) == "a, b, c, d and 2 more"
 }
 
