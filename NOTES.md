@@ -38,8 +38,9 @@
 - Measurements run from 1 to 1,000,000 µm and limits from 0, so there are no interference fits.
 - Ids in one file may not differ only in case. A lens and a barrel may have the same id. Extra
   columns and empty rows are ignored, and cells may be separated by commas, semicolons or tabs.
-- The program won't start if decisions.json uses a part that the CSV files don't list, if the next
-  sheet's number is already taken, or if another run has the folder open. It says why and exits with 1.
+- The program won't start if decisions.json uses a part that the CSV files don't list, if there's
+  a sheet for an assembly that it doesn't have, or if another run has the folder open. It says why
+  and exits with 1.
 - A decision that can't be saved isn't made, and the screen says so. If the disk reported a failure
   but kept the write, the decision may be there at the next start.
 - A missing sheet is written at the next start, and one that's there is left alone. A sheet keeps

@@ -121,10 +121,9 @@ fn restore_sheets(folder: Path, assemblies: [Assembly]) {
   }
 
   // The record must have been deleted or replaced, and would offer that sheet's parts again.
-  next = assemblies.size + 1
-  if io.exists(sheet_path(folder, next)) {
+  if sheet_numbers(folder).first_where(number => number > assemblies.size) is some(stray) {
     fail Problem {
-      message: "sheets/{sheet_name(next)} is for an assembly that isn't in {record_name}",
+      message: "sheets/{sheet_name(stray)} is for an assembly that isn't in {record_name}",
     }
   }
 
@@ -133,6 +132,17 @@ fn restore_sheets(folder: Path, assemblies: [Assembly]) {
 
     if not io.exists(sheet_path(folder, index + 1)) { save_sheet(folder, index + 1, assembly) }
   }
+}
+
+fn sheet_numbers(folder: Path) -> List<Int> {
+  names = io.list_names("{folder}/sheets") catch io.Error { reason: :missing | :not_folder, .. } {
+    return []
+  }
+
+  names.filter_map(name => {
+    number = try name.trim_prefix("assembly-").trim_suffix(".txt").to_int()
+    if name == sheet_name(number) { number } else { none }
+  })
 }
 
 spec fn has_sheet(folder: Path, number: Int) -> Bool {

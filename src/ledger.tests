@@ -103,6 +103,20 @@ test "a record that's been deleted is noticed by its sheets" {
   expect complaint() == "sheets/assembly-0001.txt is for an assembly that isn't in decisions.json"
 }
 
+test "a deleted record is noticed by a later sheet, if the first has been taken away" {
+  save_two_sets()
+  _ = resume("job")
+  io.remove("job/decisions.json")
+  io.remove("job/sheets/assembly-0001.txt")
+  expect complaint() == "sheets/assembly-0002.txt is for an assembly that isn't in decisions.json"
+}
+
+test "other files among the sheets are ignored" {
+  name = each("notes.txt", "assembly-0002.txt.bak", "assembly-2.txt", "assembly-0002 copy.txt")
+  Fs.files["job/sheets/{name}"] = []
+  expect complaint() == "none"
+}
+
 test "a record that can't be read isn't taken for an empty one" {
   _ = saved_bench()
   Fs.denied.push("job/decisions.json")
