@@ -115,8 +115,9 @@ fn restore_sheets(folder: Path, assemblies: [Assembly]) {
   }
 
   // A sheet is only written where there's none, and is for the assembly that has its number.
-  claim before save_sheet(_, number, assembly) {
-    assemblies.get(number - 1) == assembly
+  claim before save_sheet(into, number, assembly) {
+    into == folder
+      and assemblies.get(number - 1) == assembly
       and last io.exists(sheet_path(folder, number)) returned false
   }
 

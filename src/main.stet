@@ -26,6 +26,7 @@ const time_to_stop = 5s
 // There's no other way to move the screen on, or to change a file.
 claim never uses App.advance except [carry_out]
 claim never uses ledger.save except [carry_out]
+claim never uses ledger.save_sheet except [carry_out, ledger.resume]
 claim never uses files except [files.read, ledger.lock, ledger.save, ledger.save_sheet]
 
 // Saves a decision, and only then lets the screen move on.
@@ -40,8 +41,9 @@ fn carry_out(folder: Path, edit app: App, decision: Decision) {
   }
 
   // A set that's been saved gets its sheet, under its own number, unless that write fails.
-  claim before ledger.save_sheet(_, number, assembly) {
+  claim before ledger.save_sheet(into, number, assembly) {
     last ledger.save(_, saved) returned _
+      and into == folder
       and number == saved.assemblies().size
       and saved.assemblies().last() == assembly
   }
