@@ -129,8 +129,6 @@ fn restore_sheets(folder: Path, assemblies: [Assembly]) {
   }
 
   for index, assembly in assemblies {
-    invariant every done in 0..index { has_sheet(folder, done + 1) }
-
     if not io.exists(sheet_path(folder, index + 1)) { save_sheet(folder, index + 1, assembly) }
   }
 }

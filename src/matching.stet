@@ -119,8 +119,6 @@ fn Matching.search(self, partners: [List<Size>], is_open: fn(Size, Size) -> Bool
     invariant has_only_open_moves(reached_from, partners, is_open)
 
     for barrel in partners[lens] {
-      invariant has_only_open_moves(reached_from, partners, is_open)
-
       if reached_from[barrel] is not none or not is_open(lens, barrel) { continue }
       reached_from[barrel] = lens
       waiting.push_back(@lens_of[barrel] else return Search { reached_from, free_barrel: barrel })

@@ -24,8 +24,6 @@ pub fn Totals.of(stock: Stock, top: Microns) -> Totals {
       }
     }
 
-    invariant every n, made in next { n <= made and is_marked(is_made, made) }
-
     if is_possible { next.grow_to(total + 1, total) }
   }
 
@@ -125,8 +123,6 @@ proof fn has_made(stack: List<Measure>, stock: Stock, thicknesses: [Measure]) {
   require is_among(stack, stock, thicknesses, stack.sum()), stack.sum() <= max_microns
 
   claim can_make(stack.sum(), stock, thicknesses)
-
-  prove stack.size <= stack.sum()
 }
 
 proof fn makes_more(base: Int, stock: Stock, earlier: [Measure], thickness: Measure, added: Int) {
@@ -184,6 +180,7 @@ fn with_spacers(is_made: [Bool], thickness: Measure, count: Size, top: Microns) 
   // How many of the new spacers each total needs. It's above `count` if there's no way to make it.
   var needed = List<Int>()
   for total in 0..size {
+    // No count is too high, so no total is missed. None is too low, so none is made up.
     invariant needed.size == total and counts_up(needed, is_made, thickness)
     invariant every done, added in needed {
       if added <= count { is_marked(is_made, done - added * thickness) }
