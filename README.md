@@ -55,22 +55,51 @@ sheets/. So the files list everything that came in: leave used and damaged parts
 restock, add rows and start the program again.
 
 ## What's proved
-- Every set on offer meets both limits, and its parts are all among those that are left.
+**Offers**
+- Every lens that's left is in the queue, and every barrel that suits the selected lens is on offer.
+- Every set on offer meets both limits, and its parts are all among those that are left. Those have
+  the measurements and limits that were loaded.
+- The number of lenses that can be paired is exact, judging each pair against the whole stock.
+
+**Warnings**
+- A set is only accepted with no warning if it costs nothing: it leaves no other lens without a
+  partner, it's one of several sets that can all be built, each with its own spacers, and no other
+  choice of barrels and spacers gives more pairs.
+- An offer lists exactly the lenses whose last partner it takes. It never counts fewer lost pairs
+  than there would be, or more under Others than could be paired.
+- A set that has a warning is only accepted by `y`, once the dialog has been given a sentence for
+  each kind of harm: lost pairs, lenses with no partner, and few spacers. The numbers and names in
+  those sentences, and how the dialog is drawn, are only tested.
+
+**The record and the sheets**
 - Each part that came in is either left, in one assembly or reported damaged. No two assemblies
   have the same lens or barrel, and no more spacers are used than came in.
-- Accepting a set either opens its warning, or costs nothing: the set is one of several that can all
-  be built, each with its own spacers, and no other choice of barrels and spacers gives more pairs.
-  The upper limit on pairs is checked each time it's worked out, and each set as it's offered. The
-  program would stop if one of those checks failed.
-- The screen moves on to a new decision, and its sheet is written, only after a save has succeeded.
-  What that save holds is only tested.
+- The screen moves on to a new decision only after a save has succeeded, and that save holds every
+  earlier decision and then the new one. A start replays all that the record holds, or else fails.
+- Once a set is saved, the program goes on to write its sheet, under its own number. A start only
+  succeeds if each assembly had a sheet or has been given its own, and it writes over none. What a
+  sheet says about its assembly is only tested.
+
+These proofs stop at the calls that read and save files. They don't cover a crash, and they don't
+say that the program never stops with a panic.
+
+## What's checked as it runs
+The program would stop if one of these failed, and the proofs above rely on that.
+- The upper limit on pairs, each time it's worked out.
+- That a set fits and is in stock, as it's offered. Its limits and its parts are checked again when
+  it's accepted, and when it's read back from the record.
 
 ## What's only tested
-- Against a model that tries every combination: that every suitable barrel is offered, the numbers
-  under Others and Effect, and the warning about another lens's only partner.
-- That a stack has the fewest spacers, and that there are no false alarms when spacers are plentiful.
-- The screen and its keys, the sheets, and reading the CSV files.
-- Resuming a batch, also after a crash, a power cut or a full disk, and keeping out a second run.
+- Against a model, under many limits and on trays of up to 60 barrels: that the numbers under Others
+  and Effect are exact, and so raise no false alarm. On trays of four lenses and four barrels, the
+  model tries every combination, and also checks the rows and warnings on the screen, and the
+  effect that's shown for a damaged part.
+- That a stack has the fewest spacers, the order of the offers, and that there are no false alarms
+  when spacers are plentiful.
+- That spacers which were found for all the pairs stay found from one decision to the next.
+- The screen and its keys, the words on the sheets, and reading the CSV files.
+- Resuming a batch after a crash, a power cut or a full disk, noticing a lost record by its sheets,
+  and keeping out a second run.
 
 With 1,000 lenses and 1,000 barrels a key takes about a tenth of a second. With 5,000 of each, a
 decision takes over a second and the program needs about 650 MB.
