@@ -1,6 +1,7 @@
 // These tests run the real main on a fake terminal. Time is simulated, so waiting takes no time.
 import sockets { FakeSignals }
 import system { FakeEnv, FakeLog, FakeStdin, FakeStdout }
+import tasks
 import unix { FakeTerminal }
 import ./samples
 
@@ -91,4 +92,35 @@ test "a sheet that can't be written is reported, and can still be read" {
   Stdin.after(3s, "\rq")
   expect main() == 0
   expect Stdout.out.contains("The set is accepted") and Stdout.out.contains("BUILD SHEET 0001")
+}
+
+// Runs main, while someone else does something to the disk at the end of its second second.
+fn run_beside(meddle: fn() fails io.Error) {
+  (exit_code, _) = tasks.all(
+    () => main(),
+    () => {
+      _ = tasks.sleep(2s)
+      meddle()
+    },
+  )
+
+  expect exit_code == 0
+}
+
+fn put_away_and_start_another_batch() {
+  io.rename("job", "earlier")
+  io.make_folders("job")
+  for (name, text) in samples.files { io.save("job/{name}", text) }
+}
+
+test "a window that's left open doesn't write over the batch that has taken its folder's name" {
+  run_as_written()
+  record = `{"decisions":[{"damaged":{"lens":"L1"}}]}`
+  Stdin.after(3s, "a\rq")
+  run_beside(() => {
+    put_away_and_start_another_batch()
+    io.save("job/decisions.json", record)
+  })
+
+  expect io.read_text("job/decisions.json") == record and not io.exists("job/sheets")
 }
