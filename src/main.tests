@@ -94,18 +94,22 @@ test "a sheet that can't be written is reported, and can still be read" {
   expect Stdout.out.contains("The set is accepted") and Stdout.out.contains("BUILD SHEET 0001")
 }
 
-// Runs main, while someone else does something to the disk at the end of its second second.
-fn run_beside(meddle: fn() fails io.Error) {
-  (exit_code, _) = tasks.all(
+// Runs main, while someone else changes the disk after 2 s. Returns the files as they left them.
+fn run_beside(change: fn() fails io.Error) -> Map<Text, List<u8>> {
+  (exit_code, files) = tasks.all(
     () => main(),
     () => {
       _ = tasks.sleep(2s)
-      meddle()
+      change()
+      copy Fs.files
     },
   )
 
   expect exit_code == 0
+  files
 }
+
+const foreign_record = `{"decisions":[{"damaged":{"lens":"L1"}}]}`
 
 fn put_away_and_start_another_batch() {
   io.rename("job", "earlier")
@@ -115,12 +119,52 @@ fn put_away_and_start_another_batch() {
 
 test "a window that's left open doesn't write over the batch that has taken its folder's name" {
   run_as_written()
-  record = `{"decisions":[{"damaged":{"lens":"L1"}}]}`
   Stdin.after(3s, "a\rq")
-  run_beside(() => {
+  _ = run_beside(() => {
     put_away_and_start_another_batch()
-    io.save("job/decisions.json", record)
+    io.save("job/decisions.json", foreign_record)
   })
 
-  expect io.read_text("job/decisions.json") == record and not io.exists("job/sheets")
+  expect io.read_text("job/decisions.json") == foreign_record and not io.exists("job/sheets")
+}
+
+type Meddling =
+  | folder_replaced
+  | folder_replaced_by_copy
+  | record_replaced
+  | record_deleted
+  | record_cut_short
+  | older_record_put_back
+  | restocked
+
+fn meddle(meddling: Meddling) {
+  match meddling {
+    :folder_replaced => put_away_and_start_another_batch()
+    :folder_replaced_by_copy => {
+      put_away_and_start_another_batch()
+      if io.exists("earlier/decisions.json") {
+        io.copy_file("earlier/decisions.json", "job/decisions.json")
+      }
+    }
+    :record_replaced => io.save("job/decisions.json", foreign_record)
+    :record_deleted => io.remove("job/decisions.json")
+    :record_cut_short => io.save("job/decisions.json", foreign_record[..20])
+    :older_record_put_back => io.save("job/decisions.json", `{"decisions":[]}`)
+    :restocked => io.append_lines("job/spacers.csv", "10,5\n")
+  }
+}
+
+test "a decision is saved in its own batch or not at all, and never over someone else's" {
+  run_as_written()
+  meddling = each(Meddling.all)
+  earlier = each(0, 1)
+  Stdin.after(1s, "d".repeat(earlier))
+  Stdin.after(3s, each("a", "d", "x\ry"))
+  Stdin.after(4s, "\rq")
+  files = run_beside(() => meddle(meddling))
+  if meddling is :folder_replaced | :folder_replaced_by_copy | :record_replaced {
+    expect Fs.files == files and Stdout.out.contains("don't act on it")
+  } else {
+    expect ledger.resume("job").decisions.size == earlier + 1
+  }
 }
