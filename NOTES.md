@@ -42,6 +42,9 @@
   a sheet for an assembly that it doesn't have, or if another run has the folder open. It says why
   and exits with 1.
 - A decision that can't be saved isn't made, and the screen says so. If the disk reported a failure
-  but kept the write, the decision may be there at the next start.
+  but kept the write, the decision may be there at the next start, and no other is saved till then.
+- A decision is refused if the folder has been moved or replaced since the start, or if
+  decisions.json has gained decisions from elsewhere. If that file has been deleted, damaged or put
+  back to an older copy, the next decision writes it again in full.
 - A missing sheet is written at the next start, and one that's there is left alone. A sheet keeps
   the measurements and limits from when its set was accepted, and gives that time in UTC.

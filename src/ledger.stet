@@ -13,15 +13,30 @@ const record_name = "decisions.json"
 data Record { decisions: List<Decision> }
 Record is Json { is_saved = true }
 
+// The lock stays with the folder that it was taken on, even if another is given that one's name.
+pub type Hold { lock: io.Lock, folder: io.Stat }
+
 // Two runs on one folder could each give away the same part.
-pub fn lock(folder: Path) -> io.Lock {
-  io.lock("{folder}/", 0s) catch e {
+pub fn lock(folder: Path) -> Hold {
+  held = io.lock("{folder}/", 0s) catch e {
     if e.reason is :busy {
       fail Problem { message: "this batch is open in another window" }
     }
 
     fail Problem { message: "{e.unquoted()}" }
   }
+
+  stat = io.stat(folder) catch e { fail Problem { message: "{e.unquoted()}" } }
+  Hold { lock: held, folder: stat else fail Problem { message: "the folder has gone" } }
+}
+
+// Whether a save would now go to some other batch, or erase decisions that the bench doesn't have.
+// A record that's missing or damaged has none to erase, and the save mends it.
+pub fn is_taken_over(folder: Path, hold: Hold, bench: Bench) -> Bool {
+  if not (io.stat(folder) is some(now) and now.is_same_file(hold.folder)) { return true }
+  bytes = io.read(record_path(folder)) catch io.Error { reason: :missing, .. } { return false }
+  record = json.decode_saved<Record>(bytes) catch _ { return false }
+  record.decisions != bench.decisions.first_items(record.decisions.size)
 }
 
 // Returns the bench as the last run left it, and writes any sheets that are missing.

@@ -30,7 +30,7 @@ claim never uses ledger.save_sheet except [carry_out, ledger.resume]
 claim never uses files except [files.read, ledger.lock, ledger.save, ledger.save_sheet]
 
 // Saves a decision, and only then lets the screen move on.
-fn carry_out(folder: Path, edit app: App, decision: Decision) {
+fn carry_out(folder: Path, hold: ledger.Hold, edit app: App, decision: Decision) {
   claim before App.advance(_, shown) {
     last ledger.save(_, saved) returned _ and identical(saved, shown)
   }
@@ -38,6 +38,13 @@ fn carry_out(folder: Path, edit app: App, decision: Decision) {
   // What's saved is every earlier decision, and then this one.
   claim before ledger.save(into, saved) {
     into == folder and saved.decisions == old app.bench.decisions + [decision]
+  }
+
+  // Nothing is saved without a look at what it would replace.
+  claim before ledger.save(into, _) {
+    last ledger.is_taken_over(checked, _, known) returned false
+      and checked == into
+      and identical(known, old app.bench)
   }
 
   // A set that's been saved gets its sheet, under its own number, unless that write fails.
@@ -51,9 +58,17 @@ fn carry_out(folder: Path, edit app: App, decision: Decision) {
   claim after ledger.save(_, _) returned _ { decision is not :built(_) or ledger.save_sheet called }
 
   next = app.bench_after(decision)
-  ledger.save(folder, next) catch e {
-    app.dialog = :failure("That decision hasn't been made, so don't act on it. {e.unquoted()}")
-    return
+  {
+    if ledger.is_taken_over(folder, hold, app.bench) {
+      return refuse(
+        edit app,
+        "The batch's folder or its record has been moved or replaced. Quit, and start again.",
+      )
+    }
+
+    ledger.save(folder, next)
+  } catch e {
+    return refuse(edit app, e.unquoted())
   }
 
   app.advance(next)
@@ -65,13 +80,17 @@ fn carry_out(folder: Path, edit app: App, decision: Decision) {
   }
 }
 
+fn refuse(edit app: App, reason: Str) {
+  app.dialog = :failure("That decision hasn't been made, so don't act on it. {reason}")
+}
+
 // Takes over the terminal, runs the view until it ends, and then puts the terminal back.
-fn run_on_screen(folder: Path, edit app: App) -> ui.Ending {
+fn run_on_screen(folder: Path, hold: ledger.Hold, edit app: App) -> ui.Ending {
   (ending, received) = terminal.full_screen(time_to_stop, screen => with ScreenIo = screen.io() {
     // Undoing an event after a panic could forget a decision that's already on the disk.
     ui.run_without_undo((edit provider) => with ui.View = edit provider {
       if view.show(edit app, Clock.now()) is some(decision) {
-        carry_out(folder, edit app, decision)
+        carry_out(folder, hold, edit app, decision)
       }
     })
   })
@@ -82,9 +101,9 @@ fn run_on_screen(folder: Path, edit app: App) -> ui.Ending {
 }
 
 fn run(folder: Path) -> ui.Ending {
-  _lock = ledger.lock(folder)
+  hold = ledger.lock(folder)
   var app = App.new(ledger.resume(folder))
-  run_on_screen(folder, edit app) catch e {
+  run_on_screen(folder, hold, edit app) catch e {
     fail Problem { message: "can't use the terminal: {e}" }
   }
 }
