@@ -180,6 +180,13 @@ test "a damaged spacer is one of its thickness" {
   expect rig.press("y").contains("Spacers in stock: 1 of 10 µm, 1 of 20 µm")
 }
 
+test "she's told if a damaged spacer leaves too few for all the pairs" {
+  barrels = [barrel("B1", short_by: 10), barrel("B2", short_by: 10)]
+  var rig = Rig(tray_of([lens("L1"), lens("L2")], barrels, [10, 10]))
+  dialog = rig.dialog_after("x" + down + down + "\r", "Damaged part") else panic("it asks")
+  expect dialog.contains("Spacers may run short: enough were found for 1 of the 2 pairs.")
+}
+
 test "there's no spacer to report from an empty drawer" {
   var rig = Rig(tray_of([], [], [10, 20]))
   _ = rig.press("x\ryx")
