@@ -303,7 +303,7 @@ test "each set's row and warning say what the model says" {
 }
 
 test "before any part is reported damaged, she's told what the model says that it costs" {
-  var losses = 0
+  var losses = 0, hidden_losses = 0
   for seed in 0..20 {
     tray = Sketch.crowded(seed).tray()
     pile = pile_of(tray)
@@ -318,8 +318,14 @@ test "before any part is reported damaged, she's told what the model says that i
         if after < before { "from {before} to {after}." } else { "stays at {before}." }
       )
       losses += before - after
+
+      // That number only stands alone if all those pairs can be built, each with its own spacers.
+      buildable = pile.without_damaged(part).most_assemblies()
+      expect buildable == after or dialog.contains("Spacers may run short")
+      for count in buildable + 1..=after { expect not dialog.contains("found for {count} of") }
+      hidden_losses += Int(after == before and buildable < pile.most_assemblies())
     }
   }
 
-  expect losses > 0
+  expect losses > 0 and hidden_losses > 0
 }
