@@ -33,8 +33,8 @@
 - The plan isn't saved, so when spacers are tight, a restart may change the stacks and the warnings
   about few spacers.
 - A deferred lens still counts toward the number of pairs, and its only partner still gets a warning.
-- A damaged part is confirmed first, with its effect on the number of pairs. A damaged spacer is one
-  of that thickness.
+- A damaged part is confirmed first, with its effect on the number of pairs, and a warning if
+  spacers may then run short. A damaged spacer is one of that thickness.
 - Measurements run from 1 to 1,000,000 µm and limits from 0, so there are no interference fits.
 - Ids in one file may not differ only in case. A lens and a barrel may have the same id. Extra
   columns and empty rows are ignored, and cells may be separated by commas, semicolons or tabs.

@@ -2,14 +2,13 @@
 // only proposes a decision, and `advance` is called once that has been saved.
 import ./bench { Assembly, Bench, Decision, Waiting, has_every_lens }
 import ./outlook { Offer, Outlook, costs_nothing, is_honest, offers_every_partner, strands }
-import ./pairs { Pairs }
 import ./tray { Part }
 
 pub type Dialog =
   // About the selected offer.
   | warning
   | choose_damaged(parts: List<Part>, row: Size)
-  | confirm_damaged(part: Part, pairs_after: Size)
+  | confirm_damaged(part: Part, pairs_after: Size, supplied: Size)
   | sheet(number: Int)
   | failure(message: Text)
 
@@ -110,7 +109,8 @@ pub fn App.report_damage(edit self) {
 
 // Asks her to confirm, since a damaged part never comes back.
 pub fn App.choose_damaged(edit self, part: Part) {
-  @dialog = :confirm_damaged(part, Pairs.of(@bench_after(:damaged(part)).tray).greatest())
+  after = Outlook.of(@bench_after(:damaged(part)).tray, @outlook.plan_after(none))
+  @dialog = :confirm_damaged(part, after.pairs.greatest(), after.supplied())
 }
 
 // Returns the bench as it would be after a decision that this app has proposed.

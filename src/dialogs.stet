@@ -15,7 +15,8 @@ pub fn show(edit app: App, now: Moment) -> Decision? {
   match try app.dialog {
     :warning => return warning(edit app, now)
     :choose_damaged(parts, row) => choose_damaged(edit app, parts, row)
-    :confirm_damaged(part, pairs_after) => return confirm_damaged(edit app, part, pairs_after)
+    :confirm_damaged(part, pairs_after, supplied) =>
+      return confirm_damaged(edit app, part, pairs_after, supplied)
     :sheet(number) => build_sheet(edit app, number)
     :failure(message) => failure(edit app, message)
   }
@@ -53,8 +54,8 @@ fn choose_damaged(edit app: App, parts: [Part], row: Size) {
   })
 }
 
-fn confirm_damaged(edit app: App, part: Part, pairs_after: Size) -> Decision? {
-  effect = wording.change_in_pairs(app.outlook.pairs.greatest(), pairs_after)
+fn confirm_damaged(edit app: App, part: Part, pairs_after: Size, supplied: Size) -> Decision? {
+  effect = wording.damage(app.outlook.pairs.greatest(), pairs_after, supplied)
   question = "Take {part.title()} out of use for good?"
   if not is_confirmed(edit app, "Damaged part", question, effect, "it's damaged") { return none }
   :damaged(part)

@@ -93,6 +93,9 @@ pub fn Outlook.of(tray: Tray, earlier: [Kit] = []) -> Outlook {
   Outlook { pairs, planned: plan.picks, spare: plan.spare }
 }
 
+// How many pairs separate spacers have been found for.
+pub fn Outlook.supplied(self) -> Size { @planned.size }
+
 // Returns the plan to carry on from, after a set is accepted or else after any other decision.
 pub fn Outlook.plan_after(self, accepted: Pick?) -> List<Kit> {
   picks = if accepted is some(pick) { @weigh(pick).1 } else { @planned }

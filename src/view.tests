@@ -176,7 +176,8 @@ test "a damaged barrel is taken off every offer, once she has seen what that cos
 
 test "a damaged spacer is one of its thickness" {
   var rig = Rig()
-  expect rig.press("x" + down + down + "\r").contains("pairs stays at 2.")
+  screen = rig.press("x" + down + down + "\r")
+  expect screen.contains("pairs stays at 2.") and not screen.contains("run short")
   expect rig.press("y").contains("Spacers in stock: 1 of 10 µm, 1 of 20 µm")
 }
 

@@ -89,7 +89,15 @@ pub fn warning(offer: Offer, tray: Tray) -> Text {
   consequences(offer, tray).join("\n")
 }
 
-pub fn change_in_pairs(before: Size, after: Size) -> Text {
+// What she reads before she reports a damaged part. Of the pairs that there would be `after` it,
+// separate spacers have been found for `supplied`.
+pub fn damage(before: Size, after: Size, supplied: Size) -> Text {
+  change = change_in_pairs(before, after)
+  if supplied == after { return change }
+  "{change}\nSpacers may run short: enough were found for {supplied} of the {after} pairs."
+}
+
+fn change_in_pairs(before: Size, after: Size) -> Text {
   if after == before { return "The greatest number of pairs stays at {before}." }
   "This lowers the greatest number of pairs from {before} to {after}."
 }
