@@ -144,6 +144,14 @@ test "after a decision the next lens down comes up, or else the first" {
   expect rig.press("x\ry").contains("Barrels for L1")
 }
 
+test "reporting another lens doesn't change the set that a accepts" {
+  var rig = Rig(tray_of(["L1", "L2", "L3"].map(id => lens(id)), ["B1", "B2"].map(id => barrel(id))))
+  expect rig.press(down + right + down + "x" + down.repeat(3) + "\r").contains("Take lens L1")
+  _ = rig.press("ya")
+  kit = rig.app.bench.assemblies()[0].kit
+  expect (kit.lens.id, kit.barrel.id) == ("L2", "B2")
+}
+
 test "a deferred lens goes to the back, and the next one comes up" {
   var rig = Rig()
   screen = rig.press("d")
