@@ -1,3 +1,4 @@
+import ./model { Sketch }
 import ./samples { workshop }
 
 fn App.decide(edit self, decision: Decision) { @advance(@bench_after(decision)) }
@@ -43,4 +44,33 @@ test "a full plan isn't lost from one decision to the next, though spacers are t
 
   // Otherwise these batches would pass even if the plan were dropped each time.
   expect times_rescued > 0
+}
+
+fn App.lens_id(self) -> Text? { @bench.tray.lenses[try @lens()].id }
+
+fn App.barrel_id(self, offer: Offer) -> Text { @bench.tray.barrels[offer.pick.barrel].id }
+
+test "a damage report leaves the same lens and barrel selected, if they're still on offer" {
+  for seed in 0..20 {
+    var app = App.new(Bench.new(Sketch.crowded(seed).tray()))
+    app.decide(:deferred("L{seed % 4}"))
+    for row in 0..app.queue.size {
+      app.select_lens(row)
+      for offer_row in 0..max(app.offers.size, 1) {
+        app.offer_row = offer_row
+        for part in app.bench.tray.parts() { check_selection_after(app, part) }
+      }
+    }
+  }
+}
+
+fn check_selection_after(app: App, damaged: Part) {
+  if damaged is :lens(id) and app.lens_id() == id { return }
+  var after = copy app
+  after.decide(:damaged(damaged))
+  expect after.lens_id() == app.lens_id()
+
+  chosen = app.barrel_id(app.offer() else return)
+  expect after.offer_row
+    == (after.offers.find_where(offer => after.barrel_id(offer) == chosen) else 0)
 }
