@@ -34,7 +34,8 @@
   about few spacers.
 - A deferred lens still counts toward the number of pairs, and its only partner still gets a warning.
 - A damaged part is confirmed first, with its effect on the number of pairs, and a warning if
-  spacers may then run short. A damaged spacer is one of that thickness.
+  spacers may then run short. A damaged spacer is one of that thickness. The selected lens and
+  barrel stay selected if they're still on offer.
 - Measurements run from 1 to 1,000,000 µm and limits from 0, so there are no interference fits.
 - Ids in one file may not differ only in case. A lens and a barrel may have the same id. Extra
   columns and empty rows are ignored, and cells may be separated by commas, semicolons or tabs.

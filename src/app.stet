@@ -122,8 +122,8 @@ pub fn App.bench_after(self, decision: Decision) -> Bench {
   next
 }
 
-// Moves on to a bench that has one more decision. The selection stays on its row, where the next
-// lens appears if this one has gone. If there's none below it, it goes back to the top.
+// Moves on to a bench that has one more decision. If the selected lens has gone or been deferred,
+// the next one down comes up, or else the first. Otherwise the same lens and barrel stay selected.
 pub fn App.advance(edit self, take next: Bench) {
   claim identical(@bench, next)
 
@@ -135,10 +135,22 @@ pub fn App.advance(edit self, take next: Bench) {
   }
 
   outlook = Outlook.of(next.tray, @outlook.plan_after(accepted))
-  has_lens_gone = decision is :deferred(_) or next.tray.lenses.size < @queue.size
-  row = if has_lens_gone and @lens_row + 1 == @queue.size { 0 } else { @lens_row }
-  self = App.at_row(next, outlook, row)
+  same_row = if decision is :deferred(_) { none } else { @row_of_lens_in(next) }
+  row_below = if @lens_row + 1 == @queue.size { 0 } else { @lens_row }
+  barrel = @offer().map(offer => copy @bench.tray.barrels[offer.pick.barrel])
+  self = App.at_row(next, outlook, same_row else row_below)
+  if same_row is not none {
+    @offer_row =
+      @offers.find_where(offer => @bench.tray.barrels[offer.pick.barrel] == barrel) else 0
+  }
+
   if accepted is not none { @open_last_sheet() }
+}
+
+// Where the selected lens is in the queue of a later bench.
+fn App.row_of_lens_in(self, later: Bench) -> Size? {
+  selected = @bench.tray.lenses[try @lens()]
+  later.queue().find_where(waiting => later.tray.lenses[waiting.lens] == selected)
 }
 
 pub fn App.open_last_sheet(edit self) { @dialog = :sheet(@bench.assembly_count()) }
