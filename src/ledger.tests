@@ -89,6 +89,15 @@ test "new parts join the tray, and a built part stays used if it's measured agai
   expect Fs.files[first_sheet].contains("diameter 25,008 µm")
 }
 
+test "a lens that was only deferred can have its id corrected, or be taken off the list" {
+  saved = saved_bench()
+  (row, left) = each(("L7,25000,5000\n", 1), ("", 0))
+  rewrite("job/lenses.csv", "L1,25000,5000\n", row)
+  expect complaint() == "none"
+  bench = resume("job")
+  expect bench.decisions == saved.decisions and bench.queue().size == left
+}
+
 test "a used part can't come back under another spelling" {
   _ = saved_bench()
   rewrite("job/lenses.csv", "L2", "l2")
