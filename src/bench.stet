@@ -51,11 +51,8 @@ pub fn Bench.apply(edit self, decision: Decision) {
   claim if succeeds { @decisions == old @decisions + [decision] } else { identical(self, old self) }
   claim identical(@received, old @received)
 
-  // A set or a damaged part is only refused if the tray hasn't got its parts.
-  claim if decision is not :deferred(_)
-      and every part: Part { decision.uses(part) <= old @tray.count(part) } {
-    succeeds
-  }
+  // A decision is only refused if the tray hasn't got the parts that it uses up.
+  claim if (every part: Part { decision.uses(part) <= old @tray.count(part) }) { succeeds }
 
   var tray = copy @tray
   match decision {
