@@ -41,7 +41,7 @@
   columns and empty rows are ignored, and cells may be separated by commas, semicolons or tabs.
 - The program won't start if decisions.json uses a part that the CSV files don't list, if there's
   a sheet for an assembly that it doesn't have, or if another run has the folder open. It says why
-  and exits with 1.
+  and exits with 1. Deferring a lens doesn't use it, so its row may be corrected or removed.
 - A decision that can't be saved isn't made, and the screen says so. If the disk reported a failure
   but kept the write, the decision may be there at the next start, and no other is saved till then.
 - A decision is refused if the folder has been moved or replaced since the start, or if

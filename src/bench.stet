@@ -58,9 +58,7 @@ pub fn Bench.apply(edit self, decision: Decision) {
   match decision {
     :built(assembly) => take_kit(edit tray, assembly.kit)
     :damaged(part) => take_part(edit tray, part)
-    :deferred(id) => if not tray.lenses.any(lens => lens.id == id) {
-      fail Unavailable { part: :lens(id) }
-    }
+    :deferred(_) => {}  // The lens may since have been taken off the list.
   }
 
   @tray = tray

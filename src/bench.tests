@@ -45,8 +45,9 @@ test "a lens and a barrel may have the same id" {
 test "a deferred lens stays on the tray" {
   var bench = new_bench()
   bench.apply(:deferred("L1"))
+  bench.apply(:deferred("L9"))
   expect bench.tray == new_bench().tray
-  expect bench.apply(:deferred("L9")) fails Unavailable { part: :lens("L9") }
+  expect bench.queue().map(waiting => waiting.is_deferred) == [false, true]
 }
 
 test "the queue ends with the lens that was deferred last" {
