@@ -1,6 +1,7 @@
 // A Session runs the view with no terminal.
 import ./bench { Bench }
 import ./model { Pile, Sketch, pile_of }
+import ./parts { Measure }
 import ./samples { barrel, lens, tray_in_files, tray_of }
 import ./tray { Tray }
 
@@ -59,6 +60,12 @@ test "a lens appears with its barrels, their spacers and their effect on the oth
   expect screen.contains("Clearance 12 µm (limits 10 to 20) Length 15,000 µm")
   expect screen.contains("Length 15,000 µm (limits 15,000 to 15,004)")
   expect screen.contains("No pair is lost. 1 other lens can still be paired.")
+}
+
+test "she can read a set's whole stack before she accepts it" {
+  spacers: List<Measure> = [1000, 500, 200, 100, 50, 20, 5]
+  var rig = Rig(tray_of([lens("L1")], [barrel("B1", short_by: 1875)], spacers))
+  expect rig.press("").contains("1000 + 500 + 200 + 100 + 50 + 20 + 5")
 }
 
 test "selecting a barrel spells out its warning" {
