@@ -68,6 +68,19 @@ test "she can read a set's whole stack before she accepts it" {
   expect rig.press("").contains("1000 + 500 + 200 + 100 + 50 + 20 + 5")
 }
 
+test "every part of the selected set is named in full, with long ids and stacks too" {
+  prefix = "X".repeat(each(1, 12, 19, 36))
+  spacers = List<Measure>.filled_by(each(1..=12), at => 2048 >> at)
+  barrels = ["-B1", "-B2"].map(ending => barrel(prefix + ending, short_by: spacers.sum()))
+  var rig = Rig(tray_of([lens(prefix + "-L1")], barrels, spacers))
+  for (keys, ending) in [(right, "-B1"), (down, "-B2")] {
+    (above, some(selected)) = rig.press(keys).cut_text("Selected set") else panic("it's shown")
+    expect above.contains(prefix + "-L1") and selected.contains(prefix + ending)
+    expect selected.contains(spacers.map(thickness => "{thickness}").join(" + "))
+    expect selected.contains("No pair is lost. 0 other lenses can still be paired.")
+  }
+}
+
 test "selecting a barrel spells out its warning" {
   var rig = Rig()
   expect rig.press(right + down)
