@@ -40,7 +40,7 @@ pub fn show(edit app: App, now: Moment) -> Decision? {
     ui.panel(offers_title(app), width: :fill, () => offer_list(edit app))
   })
 
-  ui.panel("Selected set", height: :fixed(8), padding: (1, 0), () => selected_set(app))
+  ui.panel("Selected set", height: :fixed(9), padding: (1, 0), () => selected_set(app))
   decision = keys(edit app, now)
   confirmed = dialogs.show(edit app, now)
   decision else confirmed
@@ -148,6 +148,9 @@ fn selected_set(app: App) {
 
   offer = app.offer() else return
   kit = offer.pick.kit(tray)
+
+  // The set's row may have cut these short.
+  ui.text("Barrel     {kit.barrel.id}, spacers {wording.stack(kit.spacers)}")
   ui.label("Clearance  {wording.within(kit.clearance(), tray.limits.clearance)}")
   ui.label("Length     {wording.within(kit.length(), tray.limits.length)}")
   ui.text(wording.consequences(offer, tray).join(" "), style: effect_style(offer))
