@@ -64,6 +64,13 @@ test "an id can't be blank, repeated or able to disturb the screen" {
     == "barrels.csv: B is listed twice"
 }
 
+test "an invisible character doesn't make a second part out of one id" {
+  invisible = each("\u{200b}", "\u{feff}", "\u{ad}", "\u{2060}")
+  pasted = each("{invisible}L1", "L{invisible}1", "L1{invisible}", "L1 {invisible}")
+  expect complaint("lenses.csv", "{lens_header}L1,25000,5000\n{pasted},25000,5000\n")
+    == "lenses.csv: {pasted} is listed twice"
+}
+
 test "there's one row of limits, each the right way round" {
   header = "min_clearance_um,max_clearance_um,min_length_um,max_length_um\n"
   expect complaint("limits.csv", header) == "limits.csv: it has to have exactly one row of limits"
