@@ -37,8 +37,9 @@
   spacers may then run short. A damaged spacer is one of that thickness. The selected lens and
   barrel stay selected if they're still on offer.
 - Measurements run from 1 to 1,000,000 µm and limits from 0, so there are no interference fits.
-- Ids in one file may not differ only in case. A lens and a barrel may have the same id. Extra
-  columns and empty rows are ignored, and cells may be separated by commas, semicolons or tabs.
+- Ids in one file may not differ only in case or by invisible characters. A lens and a barrel may
+  have the same id. Extra columns and empty rows are ignored, and cells may be separated by commas,
+  semicolons or tabs.
 - The program won't start if decisions.json uses a part that the CSV files don't list, if there's
   a sheet for an assembly that it doesn't have, or if another run has the folder open. It says why
   and exits with 1. Deferring a lens doesn't use it, so its row may be corrected or removed.

@@ -71,11 +71,13 @@ fn range(name: Str, min: Microns, max: Microns) -> Range {
   Range { min, max }
 }
 
-// A part that's listed twice could be built twice, even if one line has it in lower case.
+// A part that's listed twice could be built twice, even if one line has it in lower case, or with
+// a character that can't be seen.
 fn refuse_repeats(file: Str, ids: [Text]) {
   var seen = Set<Text>()
   for id in ids {
-    if not seen.add(unicode.name_key(id)) {
+    visible = unicode.split_where(id, unicode.is_default_ignorable).join("")
+    if not seen.add(unicode.name_key(visible)) {
       fail Problem { message: "{file}: {id} is listed twice" }
     }
   }
