@@ -118,3 +118,18 @@ folder = pathlib.Path("large")
 lenses, barrels = write_batch(folder, 2000, 4000)
 type_keys(folder, b"ay\r" * 3)
 assert count_good_sheets(folder, lenses, barrels, 4000) == 3
+
+
+def seconds_to_browse(per_drawer):
+    """The processor time that it takes to start, and to look at three more of 1,000 lenses."""
+    folder = pathlib.Path(f"drawers-of-{per_drawer}")
+    write_batch(folder, 1000, per_drawer)
+    before = os.times().children_user
+    type_keys(folder, b"\x1b[B" * 3)
+    return os.times().children_user - before
+
+
+# Times are compared with each other, so that the machine's speed doesn't matter.
+with_plenty = seconds_to_browse(4000)
+seconds = seconds_to_browse(1)
+assert seconds < 25 * with_plenty, (seconds, with_plenty)
