@@ -131,5 +131,6 @@ def seconds_to_browse(per_drawer):
 
 # Times are compared with each other, so that the machine's speed doesn't matter.
 with_plenty = seconds_to_browse(4000)
-seconds = seconds_to_browse(1)
-assert seconds < 25 * with_plenty, (seconds, with_plenty)
+for per_drawer in [500, 100, 20, 3, 2, 1, 0]:
+    seconds = seconds_to_browse(per_drawer)
+    assert seconds < 25 * with_plenty, (per_drawer, seconds, with_plenty)
