@@ -98,7 +98,7 @@ pub fn Outlook.supplied(self) -> Size { @planned.size }
 
 // Returns the plan to carry on from, after a set is accepted or else after any other decision.
 pub fn Outlook.plan_after(self, accepted: Pick?) -> List<Kit> {
-  picks = if accepted is some(pick) { @weigh(pick).1 } else { @planned }
+  picks = if accepted is some(pick) { @weigh(pick, @rematch_for_stack(pick)).1 } else { @planned }
   picks.map(pick => pick.kit(@pairs.tray))
 }
 
@@ -107,14 +107,16 @@ pub fn Outlook.offers(self, lens: Size) -> List<Offer> {
   claim every offer in result { is_honest(offer, @pairs.tray) }
   claim offers_every_partner(result, lens, @pairs.tray)
 
-  var offers = List<Offer>()
+  var offers = List<Offer>(), by_stack = Map<List<Measure>, Matching>()
   for at, barrel in @pairs.partners[lens] {
     invariant offers.size == at
     invariant every done in 0..at {
       offers[done].pick.lens == lens and offers[done].pick.barrel == @pairs.partners[lens][done]
     }
 
-    offers.push(@weigh(@pick_for(lens, barrel)).0)
+    pick = @pick_for(lens, barrel)
+    start = by_stack.get_or_insert_by(pick.spacers, () => @rematch_for_stack(pick))
+    offers.push(@weigh(pick, start).0)
   }
 
   offers.sorted_by(
@@ -139,8 +141,8 @@ fn Outlook.pick_for(self, lens: Size, barrel: Size) -> Pick {
   Pick { lens, barrel, spacers }
 }
 
-// Returns the offer, and the plan that it's based on.
-fn Outlook.weigh(self, pick: Pick) -> (Offer, List<Pick>) {
+// Returns the offer, and the plan that it's based on. `start` is from `rematch_for_stack`.
+fn Outlook.weigh(self, pick: Pick, start: Matching) -> (Offer, List<Pick>) {
   claim result.0.pick == pick and is_honest(result.0, @pairs.tray)
 
   tray = @pairs.tray
@@ -148,7 +150,7 @@ fn Outlook.weigh(self, pick: Pick) -> (Offer, List<Pick>) {
   if not plan.add(pick) { panic("an offered set doesn't fit") }
 
   totals = Totals.of(plan.spare, @pairs.widest_gap)
-  matching = @rematch(pick, totals)
+  matching = @rematch(pick, totals, start)
   for other in @planned {
     invariant identical(plan.tray, tray) and plan.picks.has(pick)
 
@@ -186,24 +188,51 @@ spec fn is_left_by(totals: Totals, pick: Pick, tray: Tray) -> Bool {
 fn outlasts(lens: Size, barrel: Size, pick: Pick, tray: Tray, totals: Totals) -> Bool {
   claim if is_left_by(totals, pick, tray) { result == still_suits(pick, lens, barrel, tray) }
 
-  lens != pick.lens and barrel != pick.barrel and filling(tray, totals, lens, barrel) is not none
+  barrel != pick.barrel and outlasts_stack(lens, barrel, pick, tray, totals)
 }
 
-// Returns a greatest matching of what the pick leaves, which keeps to the plan where it can.
-fn Outlook.rematch(self, pick: Pick, totals: Totals) -> Matching {
+fn outlasts_stack(lens: Size, barrel: Size, pick: Pick, tray: Tray, totals: Totals) -> Bool {
+  lens != pick.lens and filling(tray, totals, lens, barrel) is not none
+}
+
+// Pairs the other lenses without the pick's spacers, keeping to the plan where it can. Its barrel
+// is left in, so this serves every offer that has the same stack.
+fn Outlook.rematch_for_stack(self, pick: Pick) -> Matching {
+  tray = @pairs.tray
+  var left = copy tray.spacers
+  if not left.draw(pick.spacers) { panic("an offered stack isn't in stock") }
+
+  totals = Totals.of(left, @pairs.widest_gap)
+  var matching = Matching.new(tray.lenses.size, tray.barrels.size)
+  for other in @planned {
+    if outlasts_stack(other.lens, other.barrel, pick, tray, totals) {
+      matching.pair_if_free(other.lens, other.barrel)
+    }
+  }
+
+  for lens, partner in @pairs.matching.barrel_of {
+    if partner is some(barrel) and outlasts_stack(lens, barrel, pick, tray, totals) {
+      matching.pair_if_free(lens, barrel)
+    }
+  }
+
+  matching.grow(
+    @pairs.partners,
+    @pairs.greatest() - 1,
+    (lens, barrel) => outlasts_stack(lens, barrel, pick, tray, totals),
+  )
+  matching
+}
+
+// Returns a greatest matching of what the pick leaves, which keeps to `start` where it can.
+fn Outlook.rematch(self, pick: Pick, totals: Totals, start: Matching) -> Matching {
   proved require is_left_by(totals, pick, @pairs.tray)
 
   claim is_left_open(result, pick, @pairs.tray)
 
   tray = @pairs.tray
   var matching = Matching.new(tray.lenses.size, tray.barrels.size)
-  for other in @planned {
-    if outlasts(other.lens, other.barrel, pick, tray, totals) {
-      matching.pair_if_free(other.lens, other.barrel)
-    }
-  }
-
-  for lens, partner in @pairs.matching.barrel_of {
+  for lens, partner in start.barrel_of {
     if partner is some(barrel) and outlasts(lens, barrel, pick, tray, totals) {
       matching.pair_if_free(lens, barrel)
     }

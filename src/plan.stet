@@ -108,7 +108,9 @@ pub fn Plan.complete(
 
   for lens, barrels in pairs.partners {
     for barrel in barrels {
-      if @uses_lens[lens] { break }
+      // The later barrels need at least as much filling as this one.
+      gap = @tray.limits.gap(@tray.lenses[lens], @tray.barrels[barrel])
+      if @uses_lens[lens] or gap is some(needed) and needed.least > totals.thickest() { break }
       @supply(lens, barrel, edit totals, pairs.widest_gap)
     }
   }

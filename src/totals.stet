@@ -36,6 +36,8 @@ pub fn Totals.thinnest(self, gap: Gap) -> Size? {
   if total <= gap.most { total } else { none }
 }
 
+pub fn Totals.thickest(self) -> Size { @next.last() else panic("0 can always be made") }
+
 // The table misses no stack that's in stock, up to `top`.
 pub spec fn Totals.covers(self, stock: Stock, top: Int) -> Bool {
   every stack: List<Measure> {
