@@ -66,7 +66,8 @@ restock, add rows and start the program again.
   partner, it's one of several sets that can all be built, each with its own spacers, and no other
   choice of barrels and spacers gives more pairs.
 - An offer lists exactly the lenses whose last partner it takes. It never counts fewer lost pairs
-  than there would be, or more under Others than could be paired.
+  than there would be, or more under Others than could be paired. Those numbers judge each pair by
+  itself, so if the offer also says that spacers may run short, it may cost more assemblies.
 - A set that has a warning is only accepted by `y`, once the dialog has been given a sentence for
   each kind of harm: lost pairs, lenses with no partner, and few spacers. The numbers and names in
   those sentences, and how the dialog is drawn, are only tested.
@@ -76,9 +77,11 @@ restock, add rows and start the program again.
   have the same lens or barrel, and no more spacers are used than came in.
 - The screen moves on to a new decision only after a save has succeeded, and that save holds every
   earlier decision and then the new one. A start replays all that the record holds, or else fails.
+- Each save comes after a check that the folder and the record haven't been replaced. What that
+  check notices is only tested.
 - Once a set is saved, the program goes on to write its sheet, under its own number. A start only
-  succeeds if each assembly had a sheet or has been given its own, and it writes over none. What a
-  sheet says about its assembly is only tested.
+  succeeds if each assembly had a sheet or has been given its own, and it writes over none. It goes
+  by a sheet's name, and doesn't read it. What a new sheet says about its assembly is only tested.
 
 These proofs stop at the calls that read and save files. They don't cover a crash, and they don't
 say that the program never stops with a panic.
@@ -93,7 +96,7 @@ The program would stop if one of these failed, and the proofs above rely on that
 - Against a model, under many limits and on trays of up to 60 barrels: that the numbers under Others
   and Effect are exact, and so raise no false alarm. On trays of four lenses and four barrels, the
   model tries every combination, and also checks the rows and warnings on the screen, and the
-  effect that's shown for a damaged part.
+  effect that's shown for a damaged part, with its warning about spacers.
 - That a stack has the fewest spacers, the order of the offers, and that there are no false alarms
   when spacers are plentiful.
 - That spacers which were found for all the pairs stay found from one decision to the next.
@@ -101,5 +104,7 @@ The program would stop if one of these failed, and the proofs above rely on that
 - Resuming a batch after a crash, a power cut or a full disk, noticing a lost record by its sheets,
   and keeping out a second run.
 
-With 1,000 lenses and 1,000 barrels a key takes about a tenth of a second. With 5,000 of each, a
-decision takes over a second and the program needs about 650 MB.
+With 1,000 lenses and 1,000 barrels a key takes a tenth to half of a second. With 5,000 of each, a
+decision takes three or four seconds and the program needs about 650 MB. It's slowest when every
+drawer is down to its last spacer: about a second for 1,000, seven for 2,000, and more than a minute
+and a half for 5,000.
