@@ -1,30 +1,13 @@
 # Notes
 
 ## Open questions
-- **Does "the greatest possible number of pairs" have to share out the spacers?** The number on the
-  screen counts a lens and a barrel as a pair if the spacers in stock could fit that pair. Several
-  pairs may be counting on the same spacers, and the exact number that can all be built is a packing
-  problem with no quick answer. So that she's warned on either reading, a set goes without a warning
-  only if the program has found a whole plan around it, with separate spacers for every pair.
-  Otherwise it says that spacers may run short, which can be a false alarm. If there aren't enough for
-  all the pairs, every set has a warning, even one that takes no spacers.
-- **Should she be able to choose another stack for a barrel?** Each is offered with one. Now and
-  then that one costs an assembly where another wouldn't. She's warned, but can't pick the other.
 - **Should the plan be saved?** It isn't, so when spacers are tight, a restart may fail to find
   again a way to build every pair. Then all the sets have warnings, and she may build fewer.
-- **What is "length"?** It's taken to be the barrel's seat (from its mounting face to where the
-  spacers rest), plus the spacers, plus the lens's thickness. Clearance is the bore less the lens's
-  diameter. One pair of limits for each covers the whole batch, and both ends are allowed.
-- **Do spacers have serial numbers?** They're taken to be kept by thickness, with a count of each.
-  A set may have any number of them, or none.
 - **What if a part breaks after its set was accepted?** The brief has no way to take a decision
   back, so the set's other parts stay used. Nor can she undo an `a` that she pressed by mistake.
 - **Should a cell that runs over several lines be refused?** It's allowed, since spreadsheets write
   notes that way. But two ditto marks (`"`) typed by hand in a column of notes look the same, and
   the rows after the first, down to the second, are then silently taken as part of the note.
-- **Does the record need a second copy?** If decisions.json is lost or an older one is put back
-  between runs, only a sheet can give that away. Lost damage reports go unnoticed, and so do lost
-  sets whose sheets were taken out of the folder. Their parts are then offered again.
 
 ## What must always hold
 1. Every set that I'm offered meets the clearance and length limits, in whole microns.
@@ -38,9 +21,17 @@
    accept a set that warns otherwise or report damage to a part that was counted on.
 
 ## Other rules
+- The number of pairs judges each pair against the whole stock, so several may be counting on the
+  same spacers. A set goes without a warning only if a whole plan has been found around it, with
+  separate spacers for every pair. Otherwise it says "few spacers", which can be a false alarm. If
+  there aren't enough for all the pairs, every set has a warning, even one that takes no spacers.
+- Length is seat plus spacers plus thickness. One pair of limits for length, and one for clearance,
+  cover the whole batch, and both ends are allowed.
+- Spacers are kept by thickness, with a count of each. A set may have any number of them, or none.
+- Each barrel is offered with one stack, even where another would save an assembly.
 - A set has the fewest spacers that can be had without taking any that the plan holds for other
   lenses, or failing that, the fewest in the whole stock. A tie goes to the stack nearest the middle
-  of its gap. Each barrel is offered with one stack.
+  of its gap.
 - When spacers are tight, a restart may change the stacks and the warnings about few spacers.
 - A deferred lens still counts toward the number of pairs, and its only partner still gets a warning.
 - A damaged part is confirmed first, with its effect on the number of pairs, and a warning if
@@ -60,3 +51,5 @@
   back to an older copy, the next decision writes it again in full.
 - A missing sheet is written at the next start, and one that's there is left alone. A sheet keeps
   the measurements and limits from when its set was accepted, and gives that time in UTC.
+- The record has no second copy. README.md says what can go unnoticed if it's lost.
+- The speed that README.md gives for nearly empty drawers will do.

@@ -54,6 +54,11 @@ The program never changes those files. It keeps its record in decisions.json, an
 sheets/. So the files list everything that came in: leave used and damaged parts in them, and to
 restock, add rows and start the program again.
 
+There's no second copy of decisions.json. If it's lost between runs, or an older one is put back,
+the program only notices if sheets/ has a sheet for an assembly that the record lacks. Lost damage
+reports and deferrals go unnoticed, and so do lost sets whose sheets were taken out of the folder.
+Those damaged or used parts are then offered again.
+
 ## What's proved
 **Offers**
 - Every lens that's left is in the queue, and every barrel that suits the selected lens is on offer.
