@@ -27,6 +27,31 @@ test "a spreadsheet's export is read, with its extra columns and empty rows" {
   expect load_with("lenses.csv", exported) == samples.tray_in_files()
 }
 
+fn left_open(name: Str, line: Int) -> Text {
+  "{name}: a cell can't run over more than one line, but a quote or a ditto mark is left open on line {line}"
+}
+
+test "ditto marks in a last column of notes are refused" {
+  lines = [
+    "id,bore_um,seat_um,note",
+    "B1,25409,12041,new",
+    "B2,25414,12012,black",
+    `B3,25416,12073,"`,
+    `B4,25418,11996,"`,
+    "B5,25413,12055,plain",
+    "",
+  ]
+
+  text = lines.join(each("\n", "\r\n")).replace(",", each(",", ";"))
+  expect complaint("barrels.csv", text) == left_open("barrels.csv", 4)
+}
+
+test "a quoted cell on one line may hold quotes and separators" {
+  text = "id,note,diameter_um,thickness_um\n" + `L1,"1"" mount, coated",25398,6004`
+  expect load_with("lenses.csv", text).lenses
+    == [Lens { id: "L1", diameter: 25_398, thickness: 6_004 }]
+}
+
 test "rows of spacers of one thickness add up" {
   expect load_with("spacers.csv", "thickness_um,count\n10,1\n20,1\n10,1\n")
     == samples.tray_in_files()

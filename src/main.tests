@@ -46,6 +46,23 @@ test "a mistake in the measurements is reported before the screen opens" {
   expect Log.lines == ["barrels: spacers.csv: thickness_um: must be a whole number, on line 2"]
 }
 
+test "ditto marks stop the start, and the folder is left as it was" {
+  run_as_written()
+  Fs.files["job/lenses.csv"] = copy """
+    id,note,diameter_um,thickness_um
+    L1,coated,25398,6004
+    L2,",25391,5987
+    L3,",25402,6021
+    L4,plain,25409,5996
+    """.bytes
+  before = copy Fs.files
+  Stdin.after(1s, "q")
+  expect main() == 1 and Stdout.out.is_empty() and Fs.files == before
+  expect Log.lines == [
+    "barrels: lenses.csv: a cell can't run over more than one line, but a quote or a ditto mark is left open on line 3",
+  ]
+}
+
 test "an accepted set is saved, with its sheet" {
   run_as_written()
   Stdin.after(1s, "a\rq")
