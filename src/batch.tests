@@ -52,6 +52,45 @@ test "a quoted cell on one line may hold quotes and separators" {
     == [Lens { id: "L1", diameter: 25_398, thickness: 6_004 }]
 }
 
+// What someone might type, or a spreadsheet might write, in a column that's ignored.
+table Note | cell: Str                 | runs_on: Bool {
+  empty    | ""                        | false
+  plain    | "coated"                  | false
+  quoted   | `"a, b; c"`               | false
+  inches   | `"1"" mount"`             | false
+  ditto    | `""""`                    | false
+  by_hand  | `"`                       | true
+  unclosed | `"as above`               | true
+  two_lf   | "\"one\ntwo\""            | true
+  two_crlf | "\"one \"\"\r\n\r\ntwo\"" | true
+  two_cr   | "\"one\rtwo\""            | true
+}
+
+test "each part has the measurements on its own line, or the first cell that runs on is named" (
+  notes: [Note; 3],
+  place: u8,
+  has_blank_lines: Bool,
+) {
+  for (name, text) in samples.files {
+    for (separator, ending) in [(",", "\n"), (",", "\r\n"), (";", "\r\n"), ("\t", "\n")] {
+      var lines = List<Text>(), runs_on_at: Int? = none
+      for at, row in text.lines() {
+        var cells = row.split(',').map(cell => Text(cell))
+        cells.insert(place % (cells.size + 1), notes[at].cell)
+        lines.push(cells.join(separator))
+        if notes[at].runs_on and runs_on_at is none { runs_on_at = lines.size }
+        if has_blank_lines { lines.push("") }
+      }
+
+      if runs_on_at is some(line) {
+        expect complaint(name, lines.join(ending)) == left_open(name, line)
+      } else {
+        expect load_with(name, lines.join(ending)) == samples.tray_in_files()
+      }
+    }
+  }
+}
+
 test "rows of spacers of one thickness add up" {
   expect load_with("spacers.csv", "thickness_um,count\n10,1\n20,1\n10,1\n")
     == samples.tray_in_files()
