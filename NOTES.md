@@ -5,9 +5,6 @@
   again a way to build every pair. Then all the sets have warnings, and she may build fewer.
 - **What if a part breaks after its set was accepted?** The brief has no way to take a decision
   back, so the set's other parts stay used. Nor can she undo an `a` that she pressed by mistake.
-- **Should a cell that runs over several lines be refused?** It's allowed, since spreadsheets write
-  notes that way. But two ditto marks (`"`) typed by hand in a column of notes look the same, and
-  the rows after the first, down to the second, are then silently taken as part of the note.
 
 ## What must always hold
 1. Every set that I'm offered meets the clearance and length limits, in whole microns.
@@ -19,6 +16,7 @@
    fails.
 7. Once spacers have been found for all the pairs, they stay found while the program runs, unless I
    accept a set that warns otherwise or report damage to a part that was counted on.
+8. Every part is loaded with the measurements on its own line, or else the file is refused.
 
 ## Other rules
 - The number of pairs judges each pair against the whole stock, so several may be counting on the

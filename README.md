@@ -50,6 +50,10 @@ Measurements are whole microns. [example/](example) has a small batch.
 
 Clearance is bore less diameter, and length is seat plus spacers plus thickness.
 
+No cell may run over more than one line, even in a column that's ignored, since that can't be told
+from a pair of ditto marks (`"`). The program names the file and the line where such a cell begins,
+writes nothing and exits with 1. A quoted cell on one line is fine, as in `"1"" mount, coated"`.
+
 The program never changes those files. It keeps its record in decisions.json, and the sheets in
 sheets/. So the files list everything that came in: leave used and damaged parts in them, and to
 restock, add rows and start the program again.
@@ -105,7 +109,8 @@ The program would stop if one of these failed, and the proofs above rely on that
 - That a stack has the fewest spacers, the order of the offers, and that there are no false alarms
   when spacers are plentiful.
 - That spacers which were found for all the pairs stay found from one decision to the next.
-- The screen and its keys, the words on the sheets, and reading the CSV files.
+- The screen and its keys, the words on the sheets, and reading the CSV files, which includes
+  refusing a cell of several lines.
 - Resuming a batch after a crash, a power cut or a full disk, noticing a lost record by its sheets,
   and keeping out a second run.
 

@@ -47,12 +47,30 @@ fn read_rows<Row: csv.Csv + Owned>(folder: Path, name: Str) -> List<Row> {
     fail Problem { message: "{name}: its first line has to be {csv.column_names<Row>().join(",")}" }
   }
 
+  // To a CSV reader, two ditto marks are one cell that has swallowed the rows between them.
+  if text.lines().find_where(leaves_quote_open) is some(at) {
+    fail Problem {
+      message: "{name}: a cell can't run over more than one line, but a quote or a ditto mark is left open on line {at + 1}",
+    }
+  }
+
   options = csv.Options { separator: csv.guess_separator(text) }
   csv.decode_with<Row>(text, options, skip_empty_rows: true, records: csv.RecordOptions {
     trim_cells: true,
   }) catch e {
     fail Problem { message: "{name}: {e}" }
   }
+}
+
+// Every separator that could be guessed is tried, since an open quote can upset the guess.
+const separators: List<csv.Separator> = [',', ';', '\t', '|']
+
+// A CR by itself ends a line too, as it does in an editor.
+fn leaves_quote_open(line: Str) -> Bool {
+  separators.any(separator => {
+    _ = csv.rows(line.cut('\r').0, separator) catch e { return e.kind is :unclosed_quote }
+    false
+  })
 }
 
 fn limits_from(rows: [LimitsRow]) -> Limits {

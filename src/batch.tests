@@ -52,6 +52,11 @@ test "a quoted cell on one line may hold quotes and separators" {
     == [Lens { id: "L1", diameter: 25_398, thickness: 6_004 }]
 }
 
+test "a quote in the middle of a cell is refused with its own advice" {
+  expect complaint("lenses.csv", "id,note,diameter_um,thickness_um\nL1,1\" mount,25398,6004\n")
+    .starts_with("lenses.csv: an unquoted cell contains a quote, on line 2")
+}
+
 // What someone might type, or a spreadsheet might write, in a column that's ignored.
 table Note | cell: Str                 | runs_on: Bool {
   empty    | ""                        | false
@@ -72,7 +77,13 @@ test "each part has the measurements on its own line, or the first cell that run
   has_blank_lines: Bool,
 ) {
   for (name, text) in samples.files {
-    for (separator, ending) in [(",", "\n"), (",", "\r\n"), (";", "\r\n"), ("\t", "\n")] {
+    for (separator, ending) in [
+      (",", "\n"),
+      (",", "\r\n"),
+      (";", "\r\n"),
+      ("\t", "\n"),
+      ("|", "\n"),
+    ] {
       var lines = List<Text>(), runs_on_at: Int? = none
       for at, row in text.lines() {
         var cells = row.split(',').map(cell => Text(cell))
