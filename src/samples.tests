@@ -65,3 +65,35 @@ pub fn disk_with_batch() -> FakeDisk {
   for (name, text) in files { disk.files["job/{name}"] = copy text.bytes }
   disk
 }
+
+// All seven lenses can be built, but after the first four a search from scratch misses the way.
+pub fn tight() -> Tray {
+  thicknesses: List<Measure> = [5_990, 6_000, 5_980, 5_990, 5_985, 5_985, 6_000]
+  seats: List<Measure> = [12_100, 12_095, 12_065, 12_050, 12_085, 12_075, 12_095]
+  Tray {
+    limits: Limits { ..limits, length: Range { min: 18_100, max: 18_110 } },
+    lenses: List.filled_by(7, at => Lens {
+      id: "L{at + 1}",
+      diameter: 25_400,
+      thickness: thicknesses[at],
+    }),
+    barrels: List.filled_by(7, at => Barrel { id: "B{at + 1}", bore: 25_415, seat: seats[at] }),
+    spacers: Stock { counts: Map.of_pairs([(10, 4), (20, 3), (30, 4)]) },
+  }
+}
+
+pub fn files_of(tray: Tray) -> List<(Text, Text)> {
+  Limits { clearance, length } = tray.limits
+  lenses = tray.lenses.map(row => "{row.id},{row.diameter},{row.thickness}\n")
+  barrels = tray.barrels.map(row => "{row.id},{row.bore},{row.seat}\n")
+  spacers = tray.spacers.counts.map((thickness, count) => "{thickness},{count}\n")
+  [
+    (
+      "limits.csv",
+      "min_clearance_um,max_clearance_um,min_length_um,max_length_um\n{clearance.min},{clearance.max},{length.min},{length.max}\n",
+    ),
+    ("lenses.csv", "id,diameter_um,thickness_um\n" + lenses.join("")),
+    ("barrels.csv", "id,bore_um,seat_um\n" + barrels.join("")),
+    ("spacers.csv", "thickness_um,count\n" + spacers.join("")),
+  ]
+}

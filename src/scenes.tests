@@ -4,8 +4,8 @@ import server/scenarios { HostProcess, becomes_true, read_file, start_command, w
 import ./main
 import ./samples
 
-fn write_batch() {
-  for (name, text) in samples.files { write_file("job/{name}", text) }
+fn write_batch(files: [(Text, Text)] = samples.files) {
+  for (name, text) in files { write_file("job/{name}", text) }
 }
 
 fn start() -> HostProcess { start_command("job", has_terminal: true) }
@@ -16,6 +16,12 @@ fn shows(run: HostProcess, text: Str) -> Bool {
     _ = pane.push(run.terminal_output().bytes)
     pane.frame(0).text().contains(text)
   })
+}
+
+fn cut_power(run: HostProcess) {
+  run.signal(:kill)
+  _ = run.wait_for_exit(1s)
+  scenarios.power_loss()
 }
 
 test "of two runs that start together on one batch, only one gets the parts" with scenarios {
@@ -44,9 +50,7 @@ test "whatever fails, a set that was confirmed is kept, and has a sheet" with sc
       shows(first, "BUILD SHEET 0001")
     })
 
-    first.signal(:kill)
-    _ = first.wait_for_exit(1s)
-    scenarios.power_loss()
+    cut_power(first)
     second = start()
     expect shows(second, " built")
     is_built = shows(second, "1 built")
@@ -77,9 +81,7 @@ test "whatever fails later on, earlier decisions stand, and no part comes back" 
       (true, shows(first, "BUILD SHEET 0002"))
     })
 
-    first.signal(:kill)
-    _ = first.wait_for_exit(1s)
-    scenarios.power_loss()
+    cut_power(first)
     second = start()
     expect shows(second, " built") and sheet_has(1, "Lens L1")
     if shows(second, "2 built") {
@@ -89,5 +91,54 @@ test "whatever fails later on, earlier decisions stand, and no part comes back" 
       expect shows(second, "1 built  1 of 1 lens") and shows(second, "Barrels for L2")
       expect shows(second, "1 of 10 µm") or not was_reported
     }
+  })
+}
+
+// Takes the first offer for each of these sheets. A warning would keep its sheet from showing.
+fn build(run: HostProcess, first: Int, last: Int) {
+  for number in first..=last {
+    expect shows(run, "No pair is lost.")
+    run.type_text("a")
+    expect shows(run, "BUILD SHEET 000{number}")
+    run.type_text("\r")
+  }
+}
+
+fn quit(run: HostProcess) {
+  run.type_text("q")
+  expect becomes_true(2s, () => run.exit_code() == 0)
+}
+
+fn start_tight_batch_and_build_four() -> HostProcess {
+  write_batch(samples.files_of(samples.tight()))
+  run = start()
+  build(run, 1, 4)
+  run
+}
+
+test "quitting doesn't cost the tight batch an assembly" with scenarios {
+  scenarios.run(main.main, autostart: false, () => {
+    first = start_tight_batch_and_build_four()
+    defers = each(false, true)
+    if defers { first.type_text("d") }
+    quit(first)
+
+    second = start()
+    expect shows(second, if defers { "Barrels for L6" } else { "Barrels for L5" })
+    build(second, 5, 7)
+    expect shows(second, "7 built")
+  })
+}
+
+test "nor does a kill and a power cut after every set" with scenarios {
+  scenarios.run(main.main, autostart: false, () => {
+    write_batch(samples.files_of(samples.tight()))
+    for number in 1..=7 {
+      run = start()
+      build(run, number, number)
+      cut_power(run)
+    }
+
+    expect shows(start(), "7 built")
   })
 }
