@@ -100,9 +100,11 @@ fn run_on_screen(folder: Path, hold: ledger.Hold, edit app: App) -> ui.Ending {
   ending
 }
 
+fn open(folder: Path) -> App { App.new(ledger.resume(folder)) }
+
 fn run(folder: Path) -> ui.Ending {
   hold = ledger.lock(folder)
-  var app = App.new(ledger.resume(folder))
+  var app = open(folder)
   run_on_screen(folder, hold, edit app) catch e {
     fail Problem { message: "can't use the terminal: {e}" }
   }

@@ -1,9 +1,12 @@
 // These tests run the real main on a fake terminal. Time is simulated, so waiting takes no time.
+import random
 import sockets { FakeSignals }
 import system { FakeEnv, FakeLog, FakeStdin, FakeStdout }
 import tasks
 import unix { FakeTerminal }
+import ./outlook { Offer }
 import ./samples
+import ./tray { Tray }
 
 with Env = FakeEnv { vars: Map(), arguments: ["job"] },
   Fs, Disk, FileInfo, FileControl = samples.disk_with_batch(),
@@ -184,4 +187,52 @@ test "a decision is saved in its own batch or not at all, and never over someone
   } else {
     expect ledger.resume("job").decisions.size == earlier + 1
   }
+}
+
+fn write_batch(folder: Path, tray: Tray) {
+  io.make_folders(folder)
+  for (name, text) in samples.files_of(tray) { io.save("{folder}/{name}", text) }
+}
+
+fn App.has_full_plan(self) -> Bool { @outlook.supplied() == @outlook.pairs.greatest() }
+
+fn App.every_offer(self) -> List<Offer> {
+  @queue.flat_map(waiting => @outlook.offers(waiting.lens))
+}
+
+// Mostly a lens's first offer, and otherwise any offer, a deferral or any damaged part.
+fn App.draw_decision(edit self, edit rng: random.Rng) -> Decision? {
+  if @queue.is_empty() { return none }
+  @select_lens(rng.below(@queue.size))
+  kind = rng.below(10)
+  if kind == 0 { return :damaged(try rng.choice(@bench.tray.parts())) }
+  if kind == 1 or @offers.is_empty() { return @defer() }
+  @offer_row = if kind == 2 { rng.below(@offers.size) } else { 0 }
+  @accept(Moment.epoch()) else @accept_despite_warning(Moment.epoch())
+}
+
+test "after any decision, a start has the same offers, unless it finds spacers for all the pairs" {
+  run_as_written()
+  var times_rescued = 0
+  for seed in 0..16 {
+    folder: Path = "./batch-{seed}"
+    write_batch(folder, samples.workshop(u64(seed), 20, 8 + seed % 5))
+    hold = ledger.lock(folder)
+    var rng = random.new(u64(seed)), app = open(folder)
+    for _ in 0..20 {
+      carry_out(folder, hold, edit app, app.draw_decision(edit rng) else break)
+      restarted = open(folder)
+      expect restarted.bench.decisions == app.bench.decisions
+      if app.has_full_plan() or not restarted.has_full_plan() {
+        expect restarted.has_full_plan() == app.has_full_plan()
+        expect restarted.every_offer() == app.every_offer()
+      }
+
+      if app.has_full_plan() and not App.new(app.bench).has_full_plan() { times_rescued += 1 }
+      if rng.below(2) == 0 { app = restarted }
+    }
+  }
+
+  // Otherwise these batches would pass even if each start searched from scratch.
+  expect times_rescued > 0
 }
