@@ -1,8 +1,6 @@
 # Notes
 
 ## Open questions
-- **Should the plan be saved?** It isn't, so when spacers are tight, a restart may fail to find
-  again a way to build every pair. Then all the sets have warnings, and she may build fewer.
 - **What if a part breaks after its set was accepted?** The brief has no way to take a decision
   back, so the set's other parts stay used. Nor can she undo an `a` that she pressed by mistake.
 
@@ -14,9 +12,11 @@
 5. Every barrel that suits a lens is offered for it.
 6. Every assembly has a build sheet, and no decision that I saw confirmed is lost, even if the power
    fails.
-7. Once spacers have been found for all the pairs, they stay found while the program runs, unless I
-   accept a set that warns otherwise or report damage to a part that was counted on.
+7. Once spacers have been found for all the pairs, they stay found, unless I accept a set that warns
+   otherwise or report damage to a part that was counted on. Stopping and starting again with the
+   same files never loses them, even by a kill or a power cut.
 8. Every part is loaded with the measurements on its own line, or else the file is refused.
+9. After any start, a set with no warning costs nothing, judged by the files as they are now.
 
 ## Other rules
 - The number of pairs judges each pair against the whole stock, so several may be counting on the
@@ -30,7 +30,14 @@
 - A set has the fewest spacers that can be had without taking any that the plan holds for other
   lenses, or failing that, the fewest in the whole stock. A tie goes to the stack nearest the middle
   of its gap.
-- When spacers are tight, a restart may change the stacks and the warnings about few spacers.
+- The plan for spacers is saved with each decision. A start with the same files makes the same
+  offers, unless it finds spacers for all the pairs where the last run hadn't.
+- If the CSV files have changed, they rule. A start keeps each planned set whose parts are still
+  there and still fit, and looks for the rest. If that leaves a pair without spacers, a search from
+  scratch may replace the plan with a larger one.
+- The plan never costs a decision. One that's missing or can't be read is searched for afresh. If
+  the disk has room for the decisions but not for the plan, they're saved without it, and the screen
+  says so until a later decision saves it.
 - A deferred lens still counts toward the number of pairs, and its only partner still gets a warning.
 - A damaged part is confirmed first, with its effect on the number of pairs, and a warning if
   spacers may then run short. A damaged spacer is one of that thickness. The selected lens and

@@ -56,7 +56,8 @@ writes nothing and exits with 1. A quoted cell on one line is fine, as in `"1"" 
 
 The program never changes those files. It keeps its record in decisions.json, and the sheets in
 sheets/. So the files list everything that came in: leave used and damaged parts in them, and to
-restock, add rows and start the program again.
+restock, add rows and start the program again. The record also has the plan for sharing out the
+spacers, so stopping doesn't lose it. A start checks that plan against the files as they are then.
 
 There's no second copy of decisions.json. If it's lost between runs, or an older one is put back,
 the program only notices if sheets/ has a sheet for an assembly that the record lacks. Lost damage

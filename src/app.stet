@@ -2,6 +2,7 @@
 // only proposes a decision, and `advance` is called once that has been saved.
 import ./bench { Assembly, Bench, Decision, Waiting, has_every_lens }
 import ./outlook { Offer, Outlook, costs_nothing, is_honest, offers_every_partner, strands }
+import ./parts { Kit }
 import ./tray { Part }
 
 pub type Dialog =
@@ -21,6 +22,8 @@ pub type App {
   pub readonly offers: List<Offer>,
   pub offer_row: Size = 0,
   pub dialog: Dialog? = none,
+  // The disk had room for the last decision, but not for the plan.
+  pub is_plan_unsaved: Bool = false,
 }
   // What's on the screen is never out of date.
   claim identical(@outlook.pairs.tray, @bench.tray)
@@ -32,7 +35,9 @@ pub type App {
     offers_every_partner(@offers, waiting.lens, @bench.tray)
   }
 
-pub fn App.new(bench: Bench) -> App { App.at_row(bench, Outlook.of(bench.tray), 0) }
+pub fn App.new(bench: Bench, saved_plan: [Kit] = []) -> App {
+  App.at_row(bench, Outlook.resume(bench.tray, saved_plan), 0)
+}
 
 fn App.at_row(take bench: Bench, take outlook: Outlook, lens_row: Size) -> App {
   proved require identical(outlook.pairs.tray, bench.tray)
@@ -109,7 +114,7 @@ pub fn App.report_damage(edit self) {
 
 // Asks her to confirm, since a damaged part never comes back.
 pub fn App.choose_damaged(edit self, part: Part) {
-  after = Outlook.of(@bench_after(:damaged(part)).tray, @outlook.plan_after(none))
+  after = @outlook_for(@bench_after(:damaged(part)))
   @dialog = :confirm_damaged(part, after.pairs.greatest(), after.supplied())
 }
 
@@ -122,19 +127,28 @@ pub fn App.bench_after(self, decision: Decision) -> Bench {
   next
 }
 
-// Moves on to a bench that has one more decision. If the selected lens has gone or been deferred,
-// the next one down comes up, or else the first. Otherwise the same lens and barrel stay selected.
-pub fn App.advance(edit self, take next: Bench) {
-  claim identical(@bench, next)
+// Carries the plan over to a bench that has one more decision.
+pub fn App.outlook_for(self, next: Bench) -> Outlook {
+  claim identical(result.pairs.tray, next.tray)
 
-  decision = next.decisions.last() else panic("there's a new decision")
-  accepted = if decision is :built(assembly) {
+  accepted = if next.decisions.last() is some(:built(assembly)) {
     @outlook.pairs.locate([assembly.kit]).pop()
   } else {
     none
   }
 
-  outlook = Outlook.of(next.tray, @outlook.plan_after(accepted))
+  earlier = if accepted is some(pick) { @outlook.plan_after(pick) } else { @outlook.plan() }
+  Outlook.of(next.tray, earlier)
+}
+
+// Moves on to a bench that has one more decision. If the selected lens has gone or been deferred,
+// the next one down comes up, or else the first. Otherwise the same lens and barrel stay selected.
+pub fn App.advance(edit self, take next: Bench, take outlook: Outlook) {
+  proved require identical(outlook.pairs.tray, next.tray)
+
+  claim identical(@bench, next) and identical(@outlook, outlook)
+
+  decision = next.decisions.last() else panic("there's a new decision")
   same_row = if decision is :deferred(_) { none } else { @row_of_lens_in(next) }
   row_below = if @lens_row + 1 == @queue.size { 0 } else { @lens_row }
   barrel = @offer().map(offer => copy @bench.tray.barrels[offer.pick.barrel])
@@ -144,7 +158,7 @@ pub fn App.advance(edit self, take next: Bench) {
       @offers.find_where(offer => @bench.tray.barrels[offer.pick.barrel] == barrel) else 0
   }
 
-  if accepted is not none { @open_last_sheet() }
+  if decision is :built(_) { @open_last_sheet() }
 }
 
 // Where the selected lens is in the queue of a later bench.

@@ -1,9 +1,12 @@
 import ./model { Sketch }
 import ./samples { workshop }
 
-fn App.decide(edit self, decision: Decision) { @advance(@bench_after(decision)) }
+fn App.decide(edit self, decision: Decision) {
+  next = @bench_after(decision)
+  @advance(next, @outlook_for(next))
+}
 
-fn App.planned(self) -> Int { @outlook.plan_after(none).size }
+fn App.planned(self) -> Int { @outlook.plan().size }
 
 // Selects the first lens that has a set which loses no pair and leaves spacers for all the others.
 fn App.select_safe_set(edit self) -> Bool {
@@ -34,7 +37,7 @@ test "a full plan isn't lost from one decision to the next, though spacers are t
       // Nor is it lost by deferring, or by damage to a barrel that it has no use for.
       app.decide(app.defer() else continue)
       expect app.planned() == left
-      kits = app.outlook.plan_after(none)
+      kits = app.outlook.plan()
       unplanned =
         app.bench.tray.barrels.first_where(barrel => kits.all(kit => kit.barrel != barrel))
       app.decide(:damaged(:barrel(unplanned?.id else continue)))

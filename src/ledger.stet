@@ -6,12 +6,25 @@ import io
 import json { Json }
 import ./batch { Problem }
 import ./bench { Assembly, Bench, Decision }
+import ./parts { Kit }
 import ./sheet
 
 const record_name = "decisions.json"
 
-data Record { decisions: List<Decision> }
+// The plan is saved with the decisions, so that no crash can leave it a decision behind.
+data Record { decisions: List<Decision>, plan: List<Kit>? = none }
 Record is Json { is_saved = true }
+
+// The same file, with its plan skipped.
+data BareRecord { decisions: List<Decision> }
+
+BareRecord is Json {
+  is_saved = true
+  removed = ["plan"]
+}
+
+// The CSV files may have changed since `plan` was saved, so its sets have yet to be checked.
+pub data Resumed { bench: Bench, plan: List<Kit> }
 
 // The lock stays with the folder that it was taken on, even if another is given that one's name.
 pub type Hold { lock: io.Lock, folder: io.Stat }
@@ -35,27 +48,33 @@ pub fn lock(folder: Path) -> Hold {
 pub fn is_taken_over(folder: Path, hold: Hold, bench: Bench) -> Bool {
   if not (io.stat(folder) is some(now) and now.is_same_file(hold.folder)) { return true }
   bytes = io.read(record_path(folder)) catch io.Error { reason: :missing, .. } { return false }
-  record = json.decode_saved<Record>(bytes) catch _ { return false }
+  record = decode(bytes) catch _ { return false }
   record.decisions != bench.decisions.first_items(record.decisions.size)
 }
 
-// Returns the bench as the last run left it, and writes any sheets that are missing.
-pub fn resume(folder: Path) -> Bench {
-  claim if succeeds { read_decisions(folder) returned result.decisions }
+// Returns the bench and the plan as the last run left them, and writes any sheets that are missing.
+pub fn resume(folder: Path) -> Resumed {
   claim if succeeds {
-    last batch.load(_) returned loaded and identical(result.received, proof_only(loaded))
+    last read_record(from) returned record
+      and from == folder
+      and result.bench.decisions == record.decisions
+      and result.plan == (record.plan else [])
+  }
+
+  claim if succeeds {
+    last batch.load(_) returned loaded and identical(result.bench.received, proof_only(loaded))
   }
 
   claim if succeeds {
     any restore_sheets(into, assemblies) returned _ {
-      into == folder and assemblies == result.assemblies()
+      into == folder and assemblies == result.bench.assemblies()
     }
   }
 
   var bench = Bench.new(batch.load(folder))
-  decisions = read_decisions(folder)
-  for at, decision in decisions {
-    invariant bench.decisions == decisions[..at]
+  record = read_record(folder)
+  for at, decision in record.decisions {
+    invariant bench.decisions == record.decisions[..at]
 
     bench.apply(decision) catch e {
       fail Problem {
@@ -68,19 +87,35 @@ pub fn resume(folder: Path) -> Bench {
     fail Problem { message: "{e.unquoted()}" }
   }
 
-  bench
+  Resumed { bench, plan: record.plan else [] }
 }
 
-pub fn save(folder: Path, bench: Bench) {
+// Returns false if there was only room for the decisions, which never wait for the plan.
+pub fn save(folder: Path, bench: Bench, plan: List<Kit>) -> Bool {
+  claim if succeeds {
+    last write_record(into, record) returned _
+      and into == folder
+      and record.decisions == bench.decisions
+      and (if result { record.plan == plan })
+  }
+
+  record = Record { decisions: bench.decisions, plan }
+  write_record(folder, record) catch io.Error { reason: :full | :too_large, .. } {
+    write_record(folder, Record { ..record, plan: none })
+    return false
+  }
+
+  true
+}
+
+fn write_record(folder: Path, record: Record) {
   claim if succeeds {
     any io.save(path, bytes, is_durable) returned _ {
-      path == record_path(folder)
-        and json.spells(bytes, Record { decisions: bench.decisions })
-        and is_durable
+      path == record_path(folder) and json.spells(bytes, record) and is_durable
     }
   }
 
-  io.save(record_path(folder), json.encode(Record { decisions: bench.decisions }))
+  io.save(record_path(folder), json.encode(record))
 }
 
 pub fn save_sheet(folder: Path, number: Int, assembly: Assembly) {
@@ -102,25 +137,34 @@ fn record_path(folder: Path) -> Path { "{folder}/{record_name}" }
 
 fn sheet_path(folder: Path, number: Int) -> Path { "{folder}/sheets/{sheet_name(number)}" }
 
-fn read_decisions(folder: Path) -> List<Decision> {
+fn read_record(folder: Path) -> Record {
   // A record that can't be read is never taken for an empty one.
   claim if succeeds {
     io.read(record_path(folder), _) failed io.Error { reason: :missing, .. }
       or any io.read(path, _) returned saved {
-        path == record_path(folder) and json.decode_saved<Record>(saved).decisions == result
+        path == record_path(folder) and decode(saved) == result
       }
   }
 
   bytes = io.read(record_path(folder)) catch e {
-    if e.reason is :missing { return [] }
+    if e.reason is :missing { return Record { decisions: [] } }
     fail Problem { message: "{e.unquoted()}" }
   }
 
-  record = json.decode_saved<Record>(bytes) catch e {
-    fail Problem { message: "{record_name}: {e}" }
+  decode(bytes) catch e { fail Problem { message: "{record_name}: {e}" } }
+}
+
+// A plan that can't be read is only a search to do again, so it's dropped.
+fn decode(bytes: [u8]) -> Record {
+  claim if succeeds {
+    json.decode_saved<Record>(bytes) returned result
+      or (json.decode_saved<Record>(bytes) failed _
+        and result.decisions == json.decode_saved<BareRecord>(bytes).decisions)
   }
 
-  record.decisions
+  json.decode_saved<Record>(bytes) catch _ {
+    Record { decisions: json.decode_saved<BareRecord>(bytes).decisions }
+  }
 }
 
 fn restore_sheets(folder: Path, assemblies: [Assembly]) {

@@ -9,12 +9,12 @@ const second_sheet = "job/sheets/assembly-0002.txt"
 
 // Saves a decision of each kind, but no sheet.
 fn saved_bench() -> Bench {
-  var bench = resume("job")
+  var bench = resume("job").bench
   kit = Kit { lens: lens("L2", 8), barrel: barrel("B1", 20, 30), spacers: [20, 10] }
   bench.apply(:built(Assembly { kit, limits, accepted_at: Moment.epoch() }))
   bench.apply(:damaged(:spacer(10)))
   bench.apply(:deferred("L1"))
-  save("job", bench)
+  _ = save("job", bench, [])
   bench
 }
 
@@ -29,7 +29,7 @@ fn complaint() -> Text {
 
 test "a bench is resumed where it was left" {
   saved = saved_bench()
-  resumed = resume("job")
+  resumed = resume("job").bench
   expect resumed.decisions == saved.decisions and resumed.tray == saved.tray
 }
 
@@ -44,14 +44,14 @@ test "a missing sheet is written, and one that's there is left alone" {
 
 // Saves both lenses' sets, with other decisions before and between them, but no sheet.
 fn save_two_sets() {
-  var bench = resume("job")
+  var bench = resume("job").bench
   first = Kit { lens: lens("L2", 8), barrel: barrel("B1", 20, 30), spacers: [20, 10] }
   second = Kit { lens: lens("L1"), barrel: barrel("B2", 12), spacers: [] }
   bench.apply(:deferred("L1"))
   bench.apply(:built(Assembly { kit: first, limits, accepted_at: Moment.epoch() }))
   bench.apply(:damaged(:spacer(10)))
   bench.apply(:built(Assembly { kit: second, limits, accepted_at: Moment.epoch() + 1h }))
-  save("job", bench)
+  _ = save("job", bench, [])
 }
 
 test "whichever sheets are missing, each comes back with its own assembly's parts" {
@@ -83,7 +83,7 @@ test "new parts join the tray, and a built part stays used if it's measured agai
   _ = saved_bench()
   rewrite("job/lenses.csv", "L2,25008,5000", "L2,25009,5000\nL3,25000,5000")
   rewrite("job/spacers.csv", "20,1", "20,1\n20,5")
-  bench = resume("job")
+  bench = resume("job").bench
   expect bench.tray.lenses.map(each_lens => each_lens.id) == ["L1", "L3"]
   expect bench.tray.spacers.count(20) == 5
   expect Fs.files[first_sheet].contains("diameter 25,008 µm")
@@ -94,7 +94,7 @@ test "a lens that was only deferred can have its id corrected, or be taken off t
   (row, left) = each(("L7,25000,5000\n", 1), ("", 0))
   rewrite("job/lenses.csv", "L1,25000,5000\n", row)
   expect complaint() == "none"
-  bench = resume("job")
+  bench = resume("job").bench
   expect bench.decisions == saved.decisions and bench.queue().size == left
 }
 

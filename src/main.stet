@@ -29,19 +29,21 @@ claim never uses ledger.save except [carry_out]
 claim never uses ledger.save_sheet except [carry_out, ledger.resume]
 claim never uses files except [files.read, ledger.lock, ledger.save, ledger.save_sheet]
 
-// Saves a decision, and only then lets the screen move on.
+// Saves a decision with the plan that follows from it, and only then lets the screen move on.
 fn carry_out(folder: Path, hold: ledger.Hold, edit app: App, decision: Decision) {
-  claim before App.advance(_, shown) {
-    last ledger.save(_, saved) returned _ and identical(saved, shown)
+  claim before App.advance(_, shown, outlook) {
+    last ledger.save(_, saved, plan) returned _
+      and identical(saved, shown)
+      and plan == outlook.plan()
   }
 
   // What's saved is every earlier decision, and then this one.
-  claim before ledger.save(into, saved) {
+  claim before ledger.save(into, saved, _) {
     into == folder and saved.decisions == old app.bench.decisions + [decision]
   }
 
   // Nothing is saved without a look at what it would replace.
-  claim before ledger.save(into, _) {
+  claim before ledger.save(into, _, _) {
     last ledger.is_taken_over(checked, _, known) returned false
       and checked == into
       and identical(known, old app.bench)
@@ -49,16 +51,19 @@ fn carry_out(folder: Path, hold: ledger.Hold, edit app: App, decision: Decision)
 
   // A set that's been saved gets its sheet, under its own number, unless that write fails.
   claim before ledger.save_sheet(into, number, assembly) {
-    last ledger.save(_, saved) returned _
+    last ledger.save(_, saved, _) returned _
       and into == folder
       and number == saved.assemblies().size
       and saved.assemblies().last() == assembly
   }
 
-  claim after ledger.save(_, _) returned _ { decision is not :built(_) or ledger.save_sheet called }
+  claim after ledger.save(_, _, _) returned _ {
+    decision is not :built(_) or ledger.save_sheet called
+  }
 
   next = app.bench_after(decision)
-  {
+  next_outlook = app.outlook_for(next)
+  is_plan_saved = {
     if ledger.is_taken_over(folder, hold, app.bench) {
       return refuse(
         edit app,
@@ -66,12 +71,13 @@ fn carry_out(folder: Path, hold: ledger.Hold, edit app: App, decision: Decision)
       )
     }
 
-    ledger.save(folder, next)
+    ledger.save(folder, next, next_outlook.plan())
   } catch e {
     return refuse(edit app, e.unquoted())
   }
 
-  app.advance(next)
+  app.advance(next, next_outlook)
+  app.is_plan_unsaved = not is_plan_saved
   :built(assembly) = decision else return
   ledger.save_sheet(folder, app.bench.assembly_count(), assembly) catch e {
     app.dialog = :failure(
@@ -100,7 +106,10 @@ fn run_on_screen(folder: Path, hold: ledger.Hold, edit app: App) -> ui.Ending {
   ending
 }
 
-fn open(folder: Path) -> App { App.new(ledger.resume(folder)) }
+fn open(folder: Path) -> App {
+  resumed = ledger.resume(folder)
+  App.new(resumed.bench, resumed.plan)
+}
 
 fn run(folder: Path) -> ui.Ending {
   hold = ledger.lock(folder)

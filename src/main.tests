@@ -71,7 +71,7 @@ test "an accepted set is saved, with its sheet" {
   Stdin.after(1s, "a\rq")
   expect main() == 0
   expect Fs.files["job/sheets/assembly-0001.txt"].contains("Barrel B2")
-  expect ledger.resume("job").assembly_count() == 1
+  expect ledger.resume("job").bench.assembly_count() == 1
 }
 
 test "a sheet has the time at which its set was accepted" {
@@ -90,7 +90,7 @@ test "each kind of decision is saved, and each set gets its own sheet" {
   expect main() == 0
   expect Fs.files["job/sheets/assembly-0001.txt"].contains("Lens L2")
   expect Fs.files["job/sheets/assembly-0002.txt"].contains("Lens L1")
-  expect ledger.resume("job").decisions[..]
+  expect ledger.resume("job").bench.decisions[..]
     is [:deferred("L1"), :built(_), :damaged(:spacer(10)), :built(_)]
 }
 
@@ -101,7 +101,7 @@ test "a decision that can't be saved isn't made" {
   Stdin.after(2s, "\rq")
   expect main() == 0
   expect Stdout.out.contains("don't act on it") and not Stdout.out.contains("BUILD SHEET")
-  expect ledger.resume("job").decisions.is_empty()
+  expect ledger.resume("job").bench.decisions.is_empty()
 }
 
 test "a sheet that can't be written is reported, and can still be read" {
@@ -185,7 +185,7 @@ test "a decision is saved in its own batch or not at all, and never over someone
   if meddling is :folder_replaced | :folder_replaced_by_copy | :record_replaced {
     expect Fs.files == files and Stdout.out.contains("don't act on it")
   } else {
-    expect ledger.resume("job").decisions.size == earlier + 1
+    expect ledger.resume("job").bench.decisions.size == earlier + 1
   }
 }
 

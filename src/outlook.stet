@@ -93,13 +93,33 @@ pub fn Outlook.of(tray: Tray, earlier: [Kit] = []) -> Outlook {
   Outlook { pairs, planned: plan.picks, spare: plan.spare }
 }
 
+// Takes up the plan that the last run saved, as far as it holds on this tray. Even a larger plan
+// may lose a set that had no warning, so one that's intact only gives way to a plan for every pair.
+pub fn Outlook.resume(tray: Tray, saved: [Kit]) -> Outlook {
+  claim identical(result.pairs.tray, tray)
+
+  pairs = Pairs.of(tray)
+  var plan = Plan.keeping(pairs, pairs.locate(saved))
+  if plan.picks.size < pairs.greatest() {
+    is_intact = plan.picks.map(pick => pick.kit(tray)) == saved
+    fresh = Plan.search(pairs)
+    if fresh.picks.size == pairs.greatest()
+        or (not is_intact and fresh.picks.size > plan.picks.size) {
+      plan = fresh
+    }
+  }
+
+  Outlook { pairs, planned: plan.picks, spare: plan.spare }
+}
+
+pub fn Outlook.plan(self) -> List<Kit> { @planned.map(pick => pick.kit(@pairs.tray)) }
+
 // How many pairs separate spacers have been found for.
 pub fn Outlook.supplied(self) -> Size { @planned.size }
 
-// Returns the plan to carry on from, after a set is accepted or else after any other decision.
-pub fn Outlook.plan_after(self, accepted: Pick?) -> List<Kit> {
-  picks = if accepted is some(pick) { @weigh(pick, @rematch_for_stack(pick)).1 } else { @planned }
-  picks.map(pick => pick.kit(@pairs.tray))
+// Returns the plan to carry on from, once this set has been accepted.
+pub fn Outlook.plan_after(self, accepted: Pick) -> List<Kit> {
+  @weigh(accepted, @rematch_for_stack(accepted)).1.map(pick => pick.kit(@pairs.tray))
 }
 
 // Returns a set for each barrel that suits the lens, with the least harmful first.

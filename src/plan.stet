@@ -57,6 +57,16 @@ pub fn Plan.add(edit self, pick: Pick) -> Bool {
   true
 }
 
+// Keeps each of the `earlier` sets that can still be built, and then adds what it can.
+pub fn Plan.keeping(pairs: Pairs, earlier: [Pick], priority: Map<Size, Int> = Map()) -> Plan {
+  from pairs
+
+  var plan = Plan.new(pairs.tray)
+  for pick in earlier { _ = plan.add(pick) }
+  plan.complete(pairs, pairs.matching, priority)
+  plan
+}
+
 const max_attempts = 8
 
 // Plans the whole tray. The first attempt keeps what it can of an `earlier` plan. A lens that goes
@@ -65,12 +75,7 @@ pub fn Plan.search(pairs: Pairs, earlier: [Pick] = []) -> Plan {
   var best = Plan.new(pairs.tray), missed = Map<Size, Int>()
   for attempt in 0..max_attempts {
     if best.picks.size == pairs.greatest() { break }
-    var plan = Plan.new(pairs.tray)
-    if attempt == 0 {
-      for pick in earlier { _ = plan.add(pick) }
-    }
-
-    plan.complete(pairs, pairs.matching, missed)
+    plan = Plan.keeping(pairs, if attempt == 0 { earlier } else { [] }, missed)
     for lens, is_used in plan.uses_lens {
       if not is_used { missed.increment(lens) }
     }

@@ -80,6 +80,13 @@ fn heading(app: App) {
     ui.label("Spacers in stock: {wording.drawers(app.bench.tray.spacers)}", style: Style {
       dim: true,
     })
+
+    if app.is_plan_unsaved {
+      ui.text(
+        "There was no room to save the plan for spacers, so a restart may lose it.",
+        style: Style { color: :yellow },
+      )
+    }
   })
 }
 

@@ -21,7 +21,8 @@ fn Rig.draw(edit self, keys: Str) -> Text {
   @session.send_keys(keys)
   frame = @session.render((edit provider) => with ui.View = edit provider {
     if show(edit @app, Moment.epoch()) is some(decision) {
-      @app.advance(@app.bench_after(decision))
+      next = @app.bench_after(decision)
+      @app.advance(next, @app.outlook_for(next))
     }
   })
 
