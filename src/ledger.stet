@@ -93,16 +93,25 @@ pub fn resume(folder: Path) -> Resumed {
 // Returns false if there was only room for the decisions, which never wait for the plan.
 pub fn save(folder: Path, bench: Bench, plan: List<Kit>) -> Bool {
   claim if succeeds {
-    last write_record(into, record) returned _
-      and into == folder
+    any write_record(into, record) returned _ {
+      into == folder and record.decisions == bench.decisions and (if result { record.plan == plan })
+    }
+  }
+
+  // No write has other decisions, and none leaves out the plan unless the disk has refused it.
+  claim before write_record(into, record) {
+    into == folder
       and record.decisions == bench.decisions
-      and (if result { record.plan == plan })
+      and (record.plan == plan
+        or write_record(_, _) failed io.Error { reason: :full | :too_large, .. })
   }
 
   record = Record { decisions: bench.decisions, plan }
   write_record(folder, record) catch io.Error { reason: :full | :too_large, .. } {
     write_record(folder, Record { ..record, plan: none })
-    return false
+
+    // That has freed the room that the last plan took. The decisions are safe if this fails.
+    write_record(folder, record) catch _ { return false }
   }
 
   true

@@ -137,3 +137,26 @@ test "a record that's damaged, or has a set outside its limits, is refused" {
   rewrite("job/decisions.json", "[20,10]", each("[20]", "[20,"))
   expect complaint().starts_with("decisions.json: ")
 }
+
+test "a plan that can't be read costs no decision" {
+  saved = saved_bench()
+  bad = each(
+    "7",
+    "null",
+    `"x"`,
+    "[[]]",
+    `[{"lens":"L1"}]`,
+    `{"a":1,"a":2}`,
+    "[".repeat(500) + "]".repeat(500),
+  )
+  rewrite("job/decisions.json", `"plan":[]`, `"plan":` + bad)
+  expect Fs.files["job/decisions.json"].contains(bad)
+  resumed = resume("job")
+  expect resumed.bench.decisions == saved.decisions and resumed.plan.is_empty()
+}
+
+test "a record that has anything else that's unknown is still refused" {
+  _ = saved_bench()
+  rewrite("job/decisions.json", `"plan"`, `"later"`)
+  expect complaint().starts_with("decisions.json: ")
+}

@@ -4,7 +4,9 @@ import sockets { FakeSignals }
 import system { FakeEnv, FakeLog, FakeStdin, FakeStdout }
 import tasks
 import unix { FakeTerminal }
+import ./model { Pile, pile_of }
 import ./outlook { Offer }
+import ./parts { Kit }
 import ./samples
 import ./tray { Tray }
 
@@ -152,6 +154,7 @@ type Meddling =
   | folder_replaced
   | folder_replaced_by_copy
   | record_replaced
+  | record_replaced_with_bad_plan
   | record_deleted
   | record_cut_short
   | older_record_put_back
@@ -167,6 +170,8 @@ fn meddle(meddling: Meddling) {
       }
     }
     :record_replaced => io.save("job/decisions.json", foreign_record)
+    :record_replaced_with_bad_plan =>
+      io.save("job/decisions.json", foreign_record.replace("]}", `],"plan":7}`))
     :record_deleted => io.remove("job/decisions.json")
     :record_cut_short => io.save("job/decisions.json", foreign_record[..20])
     :older_record_put_back => io.save("job/decisions.json", `{"decisions":[]}`)
@@ -182,7 +187,8 @@ test "a decision is saved in its own batch or not at all, and never over someone
   Stdin.after(3s, each("a", "d", "x\ry"))
   Stdin.after(4s, "\rq")
   files = run_beside(() => meddle(meddling))
-  if meddling is :folder_replaced | :folder_replaced_by_copy | :record_replaced {
+  if meddling is :folder_replaced | :folder_replaced_by_copy | :record_replaced
+      | :record_replaced_with_bad_plan {
     expect Fs.files == files and Stdout.out.contains("don't act on it")
   } else {
     expect ledger.resume("job").bench.decisions.size == earlier + 1
@@ -235,4 +241,146 @@ test "after any decision, a start has the same offers, unless it finds spacers f
 
   // Otherwise these batches would pass even if each start searched from scratch.
   expect times_rescued > 0
+}
+
+type Correction =
+  | rows_reordered
+  | lens_removed
+  | lens_measured_again
+  | barrel_removed
+  | barrel_measured_again
+  | drawer_emptied
+  | restocked
+  | limits_narrowed
+
+// Changes the batch's tray. Only the parts that are `left` can be taken off it.
+fn correct(edit tray: Tray, left: Tray, correction: Correction) {
+  match correction {
+    :rows_reordered => {
+      tray.lenses.reverse()
+      tray.barrels.reverse()
+    }
+    :lens_removed => tray.lenses.retain(lens => lens != left.lenses[0])
+    :lens_measured_again => for edit lens in tray.lenses {
+      if lens.id == left.lenses[0].id { lens.thickness += 7 }
+    }
+    :barrel_removed => tray.barrels.retain(barrel => barrel != left.barrels[0])
+    :barrel_measured_again => for edit barrel in tray.barrels {
+      if barrel.id == left.barrels[0].id { barrel.bore += 6 }
+    }
+    :drawer_emptied => tray.spacers.counts[20] -= left.spacers.count(20)
+    :restocked => tray.spacers.put_back([10, 30])
+    :limits_narrowed => tray.limits.length.min += 2
+  }
+}
+
+// Returns the pile that's left once the sets are built, or none if they can't all be.
+fn Pile.after_building(self, kits: [Kit]) -> Pile? {
+  var rest = copy self
+  for kit in kits {
+    if not (rest.lenses.has(kit.lens) and rest.barrels.has(kit.barrel)) { return none }
+    if not rest.stacks(kit.lens, kit.barrel).any(stack => stack.sorted() == kit.spacers.sorted()) {
+      return none
+    }
+
+    rest = rest.without(kit.lens, kit.barrel, kit.spacers)
+  }
+
+  rest
+}
+
+test "changed files rule, and a start keeps what still holds of the plan" {
+  run_as_written()
+  var tray = samples.tight()
+  write_batch("job", tray)
+  hold = ledger.lock("job")
+  var app = open("job")
+  for _ in 0..each(3, 4, 5) {
+    carry_out("job", hold, edit app, app.accept(Moment.epoch()) else panic("it has no warning"))
+  }
+
+  correct(edit tray, app.bench.tray, each(Correction.all))
+  write_batch("job", tray)
+  restarted = open("job")
+  left = restarted.bench.tray
+  pile = pile_of(left)
+  plan = restarted.outlook.plan()
+  expect pile.after_building(plan) is not none
+  expect plan.size >= App.new(restarted.bench).outlook.supplied()
+
+  still_good = app.outlook.plan().filter(kit => pile.after_building([kit]) is not none)
+  if pile.after_building(still_good) is not none { expect plan.size >= still_good.size }
+
+  for offer in restarted.every_offer() {
+    rest = pile.after_building([offer.pick.kit(left)]) else panic("it can't be built")
+    expect offer.needs_warning() or 1 + rest.most_assemblies() == pile.most_assemblies()
+  }
+}
+
+test "a folder from before the plan was saved opens as it was left" {
+  run_as_written()
+  write_batch("job", samples.tight())
+  decisions = [
+    `{"built":{"kit":{"lens":{"id":"L1","diameter":25400,"thickness":5990},"barrel":{"id":"B2","bore":25415,"seat":12095},"spacers":[20]},"limits":{"clearance":{"min":10,"max":20},"length":{"min":18100,"max":18110}},"accepted_at":"2027-01-07T14:09:26.877114Z"}}`,
+    `{"built":{"kit":{"lens":{"id":"L2","diameter":25400,"thickness":6000},"barrel":{"id":"B1","bore":25415,"seat":12100},"spacers":[]},"limits":{"clearance":{"min":10,"max":20},"length":{"min":18100,"max":18110}},"accepted_at":"2027-01-07T14:09:27.498044Z"}}`,
+    `{"built":{"kit":{"lens":{"id":"L3","diameter":25400,"thickness":5980},"barrel":{"id":"B7","bore":25415,"seat":12095},"spacers":[30]},"limits":{"clearance":{"min":10,"max":20},"length":{"min":18100,"max":18110}},"accepted_at":"2027-01-07T14:09:28.113134Z"}}`,
+    `{"built":{"kit":{"lens":{"id":"L4","diameter":25400,"thickness":5990},"barrel":{"id":"B5","bore":25415,"seat":12085},"spacers":[30]},"limits":{"clearance":{"min":10,"max":20},"length":{"min":18100,"max":18110}},"accepted_at":"2027-01-07T14:09:28.723175Z"}}`,
+  ]
+
+  io.save("job/decisions.json", `{"decisions":[` + decisions.join(",") + "]}")
+  io.make_folders("job/sheets")
+  for number in 1..=4 {
+    io.save("job/sheets/{ledger.sheet_name(number)}", "sheet {number}")
+  }
+
+  before = copy Fs.files
+  app = open("job")
+  expect (app.bench.assembly_count(), app.outlook.pairs.greatest(), app.queue.size) == (4, 3, 3)
+  Stdin.after(1s, "q")
+  expect main() == 0 and Fs.files == before
+}
+
+test "a decision is saved though there's no room for the plan, and she's told" {
+  run_as_written()
+  room = `{"decisions":[{"deferred":"L1"}]}`.size
+  if each(true, false) { Fs.free_bytes = room } else { Fs.max_file_size = room }
+  Stdin.after(1s, "d")
+  Stdin.after(2s, "q")
+  expect main() == 0 and Stdout.out.contains("no room to save the plan")
+  expect ledger.resume("job").bench.decisions == [:deferred("L1")]
+}
+
+test "a plan is saved if it fits in the room that the last one took" {
+  run_as_written()
+  hold = ledger.lock("job")
+  var app = open("job")
+  carry_out("job", hold, edit app, :deferred("L1"))
+  Fs.free_bytes = 150
+  carry_out("job", hold, edit app, :deferred("L2"))
+  expect not app.is_plan_unsaved and ledger.resume("job").plan.size == 2
+}
+
+test "the next decision that has room saves the plan again" {
+  run_as_written()
+  hold = ledger.lock("job")
+  var app = open("job")
+  for (room, planned) in [(100, 0), (10_000, 2)] {
+    Fs.free_bytes = room
+    carry_out("job", hold, edit app, :deferred("L1"))
+    expect app.is_plan_unsaved == (planned == 0) and ledger.resume("job").plan.size == planned
+  }
+}
+
+test "a start checks a saved plan, and trusts none of it" (sets: List<(u8, u8, List<u8>)>) {
+  run_as_written()
+  tray = samples.tray_in_files()
+  plan = sets.map(((lens, barrel, tens)) => Kit {
+    lens: samples.lens("L{lens % 3}"),
+    barrel: samples.barrel("B{barrel % 3}"),
+    spacers: tens.map(ten => 10 + 10 * Int(ten % 3)),
+  })
+
+  _ = ledger.save("job", ledger.resume("job").bench, plan)
+  app = open("job")
+  expect app.has_full_plan() and pile_of(tray).after_building(app.outlook.plan()) is not none
 }

@@ -61,9 +61,10 @@ pub fn Pile.fits(self, lens: Lens, barrel: Barrel, total: Int) -> Bool {
 }
 
 pub fn Pile.stacks(self, lens: Lens, barrel: Barrel) -> List<List<Measure>> {
-  var all: List<List<Measure>> = [[]]
-  for thickness in @spacers { all.append(all.map(stack => stack + [thickness])) }
-  all.filter(stack => @fits(lens, barrel, stack.sum()))
+  var all = Set<List<Measure>>()
+  _ = all.add([])
+  for thickness in @spacers { all.extend(all.map(stack => stack + [thickness])) }
+  all.keys().filter(stack => @fits(lens, barrel, stack.sum()))
 }
 
 pub fn Pile.suitable(self, lens: Lens) -> List<Barrel> {

@@ -206,3 +206,15 @@ test "with plenty of spacers there are no false alarms" (sketch: Sketch) {
     expect offers.is_empty() or offers[0].pairs_lost == 0
   }
 }
+
+test "a saved plan that falls short never keeps a start from a full one" {
+  // L1 is planned with the one barrel that suits L2, so nothing can be added.
+  tray = tray_of([lens("L1"), lens("L2", 8)], [barrel("B1", 20), barrel("B2", 12)])
+  saved = [Pick { lens: 0, barrel: 0, spacers: [] }.kit(tray)]
+  expect Outlook.resume(tray, saved).supplied() == 2
+}
+
+test "with no saved plan, a start plans from scratch" {
+  tray = workshop(u64(each(0..12)), 20, each(3, 8, 12))
+  expect Outlook.resume(tray, []).planned == Outlook.of(tray).planned
+}

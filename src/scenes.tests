@@ -109,16 +109,16 @@ fn quit(run: HostProcess) {
   expect becomes_true(2s, () => run.exit_code() == 0)
 }
 
-fn start_tight_batch_and_build_four() -> HostProcess {
+fn start_tight_batch_and_build(sets: Int) -> HostProcess {
   write_batch(samples.files_of(samples.tight()))
   run = start()
-  build(run, 1, 4)
+  build(run, 1, sets)
   run
 }
 
 test "quitting doesn't cost the tight batch an assembly" with scenarios {
   scenarios.run(main.main, autostart: false, () => {
-    first = start_tight_batch_and_build_four()
+    first = start_tight_batch_and_build(4)
     defers = each(false, true)
     if defers { first.type_text("d") }
     quit(first)
@@ -140,5 +140,42 @@ test "nor does a kill and a power cut after every set" with scenarios {
     }
 
     expect shows(start(), "7 built")
+  })
+}
+
+test "whatever fails as a set is saved, the rest of the tight batch can be built" with scenarios {
+  scenarios.run(main.main, autostart: false, () => {
+    first = start_tight_batch_and_build(3)
+    (was_confirmed, was_told_of_no_room) = simulate(() => {
+      first.type_text("a")
+      (shows(first, "BUILD SHEET 0004"), shows(first, "no room to save the plan"))
+    })
+
+    cut_power(first)
+    second = start()
+    built = if shows(second, "4 built") { 4 } else { 3 }
+    expect built == 4 or not was_confirmed
+    if read_file("job/decisions.json") is some(record) and record.contains(`"plan"`) {
+      build(second, built + 1, 7)
+    } else {
+      // A full disk left the plan out. She's told so, unless the run died before it could confirm.
+      expect built == 4 and (was_told_of_no_room or not was_confirmed)
+    }
+  })
+}
+
+test "a planned barrel whose row has gone isn't offered or counted" with scenarios {
+  scenarios.run(main.main, autostart: false, () => {
+    quit(start_tight_batch_and_build(4))
+    var tray = samples.tight()
+    tray.barrels.retain(barrel => barrel.id != "B6")
+    write_batch(samples.files_of(tray))
+
+    second = start()
+    for words in ["4 built  2 of 3 lenses can be paired", "L5               2", "│B3 ", "│B4 "] {
+      expect shows(second, words)
+    }
+
+    expect not shows(second, "B6")
   })
 }
