@@ -1,6 +1,9 @@
 # Notes
 
 ## Open questions
+- **Should a decision wait if the disk has no room for its plan?** The ticket says that the plan may
+  never cost a decision, and also that a restart never loses it. Here they clash, and the decision
+  wins: it's saved alone and she's told, so a restart before the next full save may lose the plan.
 - **What if a part breaks after its set was accepted?** The brief has no way to take a decision
   back, so the set's other parts stay used. Nor can she undo an `a` that she pressed by mistake.
 
@@ -14,7 +17,7 @@
    fails.
 7. Once spacers have been found for all the pairs, they stay found, unless I accept a set that warns
    otherwise or report damage to a part that was counted on. Stopping and starting again with the
-   same files never loses them, even by a kill or a power cut.
+   same files never loses them, even by a kill or a power cut, if the disk had room for the plan.
 8. Every part is loaded with the measurements on its own line, or else the file is refused.
 9. After any start, a set with no warning costs nothing, judged by the files as they are now.
 

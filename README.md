@@ -93,6 +93,13 @@ Those damaged or used parts are then offered again.
   succeeds if each assembly had a sheet or has been given its own, and it writes over none. It goes
   by a sheet's name, and doesn't read it. What a new sheet says about its assembly is only tested.
 
+**The plan for spacers**
+- The plan that the screen moves on to is in the same save as the decision. It's only left out after
+  the disk has refused it for lack of room.
+- If a saved plan's sets can all still be built, a start plans at least as many. Finding their parts
+  by id is only tested. Whatever a saved plan holds, all that's proved of offers and warnings holds
+  for the files that were loaded.
+
 These proofs stop at the calls that read and save files. They don't cover a crash, and they don't
 say that the program never stops with a panic.
 
@@ -109,7 +116,9 @@ The program would stop if one of these failed, and the proofs above rely on that
   effect that's shown for a damaged part, with its warning about spacers.
 - That a stack has the fewest spacers, the order of the offers, and that there are no false alarms
   when spacers are plentiful.
-- That spacers which were found for all the pairs stay found from one decision to the next.
+- That spacers which were found for all the pairs stay found from one decision to the next, and that
+  a restart makes the same offers. That a start keeps what holds of the plan if the files have
+  changed, and that a plan which can't be read or doesn't fit on the disk costs no decision.
 - The screen and its keys, the words on the sheets, and reading the CSV files, which includes
   refusing a cell of several lines.
 - Resuming a batch after a crash, a power cut or a full disk, noticing a lost record by its sheets,

@@ -98,6 +98,11 @@ pub fn Outlook.of(tray: Tray, earlier: [Kit] = []) -> Outlook {
 pub fn Outlook.resume(tray: Tray, saved: [Kit]) -> Outlook {
   claim identical(result.pairs.tray, tray)
 
+  // **A restart loses no spacers.** If the saved sets can all still be built, as many are planned.
+  claim if can_build_all(tray, result.pairs.locate(saved)) {
+    result.supplied() >= result.pairs.locate(saved).size
+  }
+
   pairs = Pairs.of(tray)
   var plan = Plan.keeping(pairs, pairs.locate(saved))
   if plan.picks.size < pairs.greatest() {

@@ -31,6 +31,16 @@ pub type Plan {
   }
   claim @uses_lens.size == @tray.lenses.size and @uses_barrel.size == @tray.barrels.size
   claim every pick in @picks { @uses_lens[pick.lens] and @uses_barrel[pick.barrel] }
+  claim every lens, is_used in @uses_lens {
+    if is_used {
+      any pick in @picks { pick.lens == lens }
+    }
+  }
+  claim every barrel, is_used in @uses_barrel {
+    if is_used {
+      any pick in @picks { pick.barrel == barrel }
+    }
+  }
 
 pub fn Plan.new(tray: Tray) -> Plan {
   Plan {
@@ -46,6 +56,7 @@ pub fn Plan.new(tray: Tray) -> Plan {
 pub fn Plan.add(edit self, pick: Pick) -> Bool {
   claim identical(@tray, old @tray)
   claim @picks == if result { old @picks + [pick] } else { old @picks }
+  claim if can_build_all(@tray, old @picks + [pick]) { result }
 
   if @uses_lens[pick.lens] or @uses_barrel[pick.barrel] { return false }
   fits = @tray.limits.allow(@tray.lenses[pick.lens], @tray.barrels[pick.barrel], pick.spacers)
@@ -60,9 +71,16 @@ pub fn Plan.add(edit self, pick: Pick) -> Bool {
 // Keeps each of the `earlier` sets that can still be built, and then adds what it can.
 pub fn Plan.keeping(pairs: Pairs, earlier: [Pick], priority: Map<Size, Int> = Map()) -> Plan {
   from pairs
+  claim if can_build_all(pairs.tray, earlier) { earlier.is_prefix_of(result.picks) }
 
   var plan = Plan.new(pairs.tray)
-  for pick in earlier { _ = plan.add(pick) }
+  for at, pick in earlier {
+    invariant identical(plan.tray, pairs.tray)
+    invariant if can_build_all(pairs.tray, earlier) { plan.picks == earlier[..at] }
+
+    _ = plan.add(pick)
+  }
+
   plan.complete(pairs, pairs.matching, priority)
   plan
 }
