@@ -3,6 +3,7 @@ import ./bench { Bench }
 import ./model { Pile, Sketch, pile_of }
 import ./parts { Measure }
 import ./samples { barrel, lens, tray_in_files, tray_of }
+import ./stock { Stock }
 import ./tray { Tray }
 
 const down = "\x1b[B"
@@ -358,4 +359,43 @@ test "before any part is reported damaged, she's told what the model says that i
   }
 
   expect losses > 0 and hidden_losses > 0
+}
+
+// Two lenses that each suit both barrels, and these drawers as (thickness, count).
+fn tray_with(drawers: [(Measure, Size)]) -> Tray {
+  Tray {
+    ..tray_of([lens("L1"), lens("L2")], [barrel("B1"), barrel("B2")]),
+    spacers: Stock { counts: Map.of_pairs(drawers) },
+  }
+}
+
+const eight_drawers: List<(Measure, Size)> = [
+  (100, 0),
+  (5, 3_000),
+  (10, 40),
+  (15, 20),
+  (20, 20),
+  (25, 20),
+  (50, 12),
+  (75, 6),
+]
+
+fn Rig.stock_line(edit self) -> Text { @draw("").lines()[1].trim() }
+
+test "the stock line cuts no entry, and says how many it leaves out" {
+  var rig = Rig(tray_with(eight_drawers))
+  expect rig.stock_line() == "Spacers in stock: 3,000 of 5 µm, 40 of 10 µm, 20 of 15 µm and 5 more"
+}
+
+// Each lens suits just the barrel that has its number.
+fn separate_pairs(count: Size) -> Tray {
+  tray_of(
+    List.filled_by(count, at => lens("L-{at.zero_pad(4)}", 20 * at)),
+    List.filled_by(count, at => barrel("B-{at.zero_pad(4)}", 15 + 20 * at)),
+  )
+}
+
+test "the heading writes both of its counts with a comma" {
+  var rig = Rig(separate_pairs(1_000))
+  expect rig.press("").contains("1,000 of 1,000 lenses can be paired")
 }
