@@ -1,7 +1,7 @@
 // A Session runs the view with no terminal.
-import ./bench { Bench }
+import ./bench { Assembly, Bench }
 import ./model { Pile, Sketch, pile_of }
-import ./parts { Measure }
+import ./parts { Kit, Measure }
 import ./samples { barrel, lens, tray_in_files, tray_of }
 import ./stock { Stock }
 import ./tray { Tray }
@@ -387,6 +387,31 @@ test "the stock line cuts no entry, and says how many it leaves out" {
   expect rig.stock_line() == "Spacers in stock: 3,000 of 5 µm, 40 of 10 µm, 20 of 15 µm and 5 more"
 }
 
+test "at any width, each thickness is either whole on the stock line or counted as left out" (
+  drawers: List<(Measure, u32)>,
+  extra_columns: u8,
+) {
+  tray = tray_with(drawers.first_items(40).map(((thickness, count)) => (thickness, Int(count))))
+  entries = tray.spacers.counts.keys()
+    .sorted()
+    .map(
+      thickness => "{tray.spacers.count(thickness).with_commas()} of {thickness.with_commas()} µm"
+    )
+
+  // These are all the true lines, from the one that shows the least.
+  var lines: List<Text> = [if entries.is_empty() { "none" } else { "{entries.size} not shown" }]
+  for shown in 1..=entries.size {
+    left_out = if shown < entries.size { " and {entries.size - shown} more" } else { "" }
+    lines.push(entries[..shown].join(", ") + left_out)
+  }
+
+  columns = 32 + Int(extra_columns)
+  var rig = Rig(tray, (columns, 24))
+  expect rig.stock_line() == lines
+    .map(line => "Spacers in stock: {line}")
+    .last_where(line => line.char_count() <= columns - 2)
+}
+
 // Each lens suits just the barrel that has its number.
 fn separate_pairs(count: Size) -> Tray {
   tray_of(
@@ -398,4 +423,32 @@ fn separate_pairs(count: Size) -> Tray {
 test "the heading writes both of its counts with a comma" {
   var rig = Rig(separate_pairs(1_000))
   expect rig.press("").contains("1,000 of 1,000 lenses can be paired")
+}
+
+// The words that begin with four digits.
+fn bare_numbers(screen: Str) -> List<Str> {
+  screen.split_in(ascii_set(" ,.:()"))
+    .filter(word => word.size >= 4 and word.bytes[..4].all(byte => byte.is_digit()))
+}
+
+test "no count on any screen lacks its comma" {
+  // Once 1,000 sets are built, the next two lenses share a barrel that needs 1,200 spacers.
+  var tray = separate_pairs(2_003)
+  tray.spacers.counts[1] = 5_000
+  tray.lenses[1_001].diameter = tray.lenses[1_000].diameter
+  tray.barrels[1_000].seat -= 1_200
+  var bench = Bench.new(tray)
+  for at in 0..1_000 {
+    kit = Kit { lens: tray.lenses[at], barrel: tray.barrels[at], spacers: [] }
+    bench.apply(:built(Assembly { kit, limits: tray.limits, accepted_at: Moment.epoch() }))
+  }
+
+  var rig = Rig { app: App.new(bench), session: ui.Session.new((80, 24)) }
+  expect rig.press("").contains("1,000 built 1,002 of 1,003 lenses")
+  for keys in ["", "a", "n" + down + down, "x\r", "nx" + down + "\r"] {
+    expect bare_numbers(rig.press(keys)).is_empty()
+  }
+
+  rig = Rig(tray_of([lens("L1")], List.filled_by(1_000, at => barrel("B-{at}"))))
+  expect rig.press("").contains("L1 1,000 B-0")
 }

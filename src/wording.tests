@@ -31,3 +31,26 @@ test "each kind of warning has its own words" {
     "Spacers may run short: enough were found for 2 of the 3 other lenses that could be paired.",
   ]
 }
+
+test "every count in a warning has its comma" {
+  tray = tray_of(List.filled_by(1_004, at => lens("L{at}")), [])
+  offer = Offer {
+    pick: Pick { lens: 0, barrel: 0, spacers: [] },
+    others: 3_000,
+    pairs_lost: 1_000,
+    supplied: 2_000,
+    stranded: List.filled_by(1_004, at => at),
+  }
+
+  expect effect(offer) == "! loses 1,000 pairs"
+  expect consequences(offer, tray) == [
+    "This lowers the greatest number of pairs from 4,001 to 3,001, counting this one.",
+    "It leaves L0, L1, L2, L3 and 1,000 more with no partner.",
+    "Spacers may run short: enough were found for 2,000 of the 3,000 other lenses that could be paired.",
+  ]
+  expect damage(3_000, 3_000, 3_000) == "The greatest number of pairs stays at 3,000."
+  expect damage(3_000, 2_000, 1_000).lines() == [
+    "This lowers the greatest number of pairs from 3,000 to 2,000.",
+    "Spacers may run short: enough were found for 1,000 of the 2,000 pairs.",
+  ]
+}
