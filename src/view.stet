@@ -7,11 +7,6 @@ import ./dialogs
 import ./outlook { Offer }
 import ./wording
 
-const queue_columns = [
-  ui.TableColumn { title: "Lens" },
-  ui.TableColumn { title: "Fits", width: :fixed(4), align: :right },
-]
-
 const offer_columns = [
   ui.TableColumn { title: "Barrel", width: :at_most(20) },
   ui.TableColumn { title: "Spacers, µm" },
@@ -73,12 +68,12 @@ fn heading(app: App) {
   ui.column(padding: (1, 0), () => {
     ui.row(gap: 2, () => {
       ui.label("A Barrel for Each Lens", style: Style { bold: true }, width: :fill)
-      ui.label("{app.bench.assembly_count()} built")
-      ui.label("{app.outlook.pairs.greatest()} of {lenses} can be paired")
+      ui.label("{app.bench.assembly_count().with_commas()} built")
+      ui.label("{app.outlook.pairs.greatest().with_commas()} of {lenses} can be paired")
     })
 
-    ui.label("Spacers in stock: {wording.drawers(app.bench.tray.spacers)}", style: Style {
-      dim: true,
+    ui.with_size(height: :fixed(1), (columns, _) => {
+      ui.label(wording.stock_line(app.bench.tray.spacers, columns), style: Style { dim: true })
     })
 
     if app.is_plan_unsaved {
@@ -91,7 +86,13 @@ fn heading(app: App) {
 }
 
 fn lens_queue(edit app: App) {
-  row = ui.table_list("lenses", queue_columns, app.queue.size, app.lens_row, (row, column) => {
+  fits_width = max("Fits".size, app.bench.tray.barrels.size.with_commas().size)
+  columns = [
+    ui.TableColumn { title: "Lens" },
+    ui.TableColumn { title: "Fits", width: :fixed(fits_width), align: :right },
+  ]
+
+  row = ui.table_list("lenses", columns, app.queue.size, app.lens_row, (row, column) => {
     Waiting { lens, is_deferred } = app.queue[row]
     fits = app.outlook.pairs.partners[lens].size
     style = Style { color: if fits == 0 { :red } else if fits == 1 { :yellow } else { :usual } }
@@ -99,7 +100,7 @@ fn lens_queue(edit app: App) {
       id = app.bench.tray.lenses[lens].id
       ui.label(if is_deferred { "{id} (later)" } else { id }, style: Style { dim: is_deferred })
     } else {
-      ui.label("{fits}", style: style, align: :right)
+      ui.label("{fits.with_commas()}", style: style, align: :right)
     }
   })
 
@@ -127,7 +128,7 @@ fn offer_list(edit app: App) {
       match column {
         0 => ui.label(app.bench.tray.barrels[offer.pick.barrel].id)
         1 => ui.label(wording.stack(offer.pick.spacers))
-        2 => ui.label("{offer.others}", align: :right)
+        2 => ui.label("{offer.others.with_commas()}", align: :right)
         else => ui.label(wording.effect(offer), style: effect_style(offer))
       }
     },

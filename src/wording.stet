@@ -10,12 +10,28 @@ pub fn within(amount: Int, range: Range) -> Text {
   "{microns(amount)} (limits {range.min.with_commas()} to {range.max.with_commas()})"
 }
 
-pub fn drawers(spacers: Stock) -> Text {
-  if spacers.counts.is_empty() { return "none" }
+// An entry for each thickness, thinnest first. Empty drawers are listed too.
+pub fn drawers(spacers: Stock) -> List<Text> {
   spacers.counts.keys()
     .sorted()
-    .map(thickness => "{spacers.count(thickness)} of {microns(thickness)}")
-    .join(", ")
+    .map(thickness => "{spacers.count(thickness).with_commas()} of {microns(thickness)}")
+}
+
+// Has as many whole entries as fit in `columns`, and says how many are left out.
+pub fn stock_line(spacers: Stock, columns: Size) -> Text {
+  entries = drawers(spacers)
+  if entries.is_empty() { return "Spacers in stock: none" }
+
+  var line = "Spacers in stock: {entries.size.with_commas()} not shown"
+  for shown in 1..=entries.size {
+    start = "Spacers in stock: {entries[..shown].join(", ")}"
+    if start.char_count() > columns { break }
+    left_out = entries.size - shown
+    longer = if left_out == 0 { start } else { "{start} and {left_out.with_commas()} more" }
+    if longer.char_count() <= columns { line = longer }
+  }
+
+  line
 }
 
 // Such as "2×50 + 10".
@@ -23,7 +39,7 @@ pub fn stack(spacers: [Measure]) -> Text {
   if spacers.is_empty() { return "none" }
   spacers
     .chunks_by(thickness => thickness)
-    .map(run => if run.size == 1 { "{run[0]}" } else { "{run.size}×{run[0]}" })
+    .map(run => if run.size == 1 { "{run[0]}" } else { "{run.size.with_commas()}×{run[0]}" })
     .join(" + ")
 }
 
@@ -62,7 +78,7 @@ pub fn consequences(offer: Offer, tray: Tray) -> List<Text> {
   if offer.pairs_lost > 0 {
     after = offer.others + 1
     sentences.push(
-      "This lowers the greatest number of pairs from {after + offer.pairs_lost} to {after}, counting this one."
+      "This lowers the greatest number of pairs from {(after + offer.pairs_lost).with_commas()} to {after.with_commas()}, counting this one."
     )
   }
 
@@ -74,7 +90,7 @@ pub fn consequences(offer: Offer, tray: Tray) -> List<Text> {
 
   if offer.supplied < offer.others {
     sentences.push(
-      "Spacers may run short: enough were found for {offer.supplied} of the {others} that could be paired."
+      "Spacers may run short: enough were found for {offer.supplied.with_commas()} of the {others} that could be paired."
     )
   }
 
@@ -94,19 +110,22 @@ pub fn warning(offer: Offer, tray: Tray) -> Text {
 pub fn damage(before: Size, after: Size, supplied: Size) -> Text {
   change = change_in_pairs(before, after)
   if supplied == after { return change }
-  "{change}\nSpacers may run short: enough were found for {supplied} of the {after} pairs."
+  "{change}\nSpacers may run short: enough were found for {supplied.with_commas()} of the {after.with_commas()} pairs."
 }
 
 fn change_in_pairs(before: Size, after: Size) -> Text {
-  if after == before { return "The greatest number of pairs stays at {before}." }
-  "This lowers the greatest number of pairs from {before} to {after}."
+  if after == before {
+    return "The greatest number of pairs stays at {before.with_commas()}."
+  }
+
+  "This lowers the greatest number of pairs from {before.with_commas()} to {after.with_commas()}."
 }
 
 const max_named = 4
 
 fn some_of(ids: [Text]) -> Text {
   if ids.size > max_named {
-    return "{ids[..max_named].join(", ")} and {ids.size - max_named} more"
+    return "{ids[..max_named].join(", ")} and {(ids.size - max_named).with_commas()} more"
   }
 
   if ids.size == 1 { ids[0] } else { "{ids[..ids.size - 1].join(", ")} and {ids[ids.size - 1]}" }
