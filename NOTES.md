@@ -42,7 +42,8 @@
   the disk has room for the decisions but not for the plan, they're saved without it, and the screen
   says so until a later decision saves it.
 - The stock line has as many whole entries as fit, thinnest first, and says how many thicknesses it
-  leaves out. Every count of 1,000 or more is written with a comma.
+  leaves out. `i` lists them all, empty drawers included, and changes nothing.
+- Every count of 1,000 or more is written with a comma.
 - A deferred lens still counts toward the number of pairs, and its only partner still gets a warning.
 - A damaged part is confirmed first, with its effect on the number of pairs, and a warning if
   spacers may then run short. A damaged spacer is one of that thickness. The selected lens and

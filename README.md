@@ -30,6 +30,7 @@ once that set was built. The least harmful set comes first.
 | `x` | Reports a damaged lens, barrel or spacer |
 | `d` | Defers the lens to the back of the queue |
 | `s` | Shows the build sheets |
+| `i` | Lists every thickness of spacer and its count, thinnest first. It scrolls, and Enter or Escape closes it |
 | `q` | Quits. Each decision is saved as it's made |
 
 | Warning | What it means |

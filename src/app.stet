@@ -11,6 +11,7 @@ pub type Dialog =
   | choose_damaged(parts: List<Part>, row: Size)
   | confirm_damaged(part: Part, pairs_after: Size, supplied: Size)
   | sheet(number: Int)
+  | stock
   | failure(message: Text)
 
 pub type App {

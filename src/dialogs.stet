@@ -18,6 +18,7 @@ pub fn show(edit app: App, now: Moment) -> Decision? {
     :confirm_damaged(part, pairs_after, supplied) =>
       return confirm_damaged(edit app, part, pairs_after, supplied)
     :sheet(number) => build_sheet(edit app, number)
+    :stock => stock_list(edit app)
     :failure(message) => failure(edit app, message)
   }
 
@@ -84,6 +85,15 @@ fn build_sheet(edit app: App, number: Int) {
       app.dialog = :sheet(number + 1)
     }
 
+    close_keys(edit app)
+  })
+}
+
+fn stock_list(edit app: App) {
+  drawers = wording.drawers(app.bench.tray.spacers)
+  ui.dialog("stock", "Spacers in stock", height: :fixed(14), gap: 1, () => {
+    if drawers.is_empty() { ui.label("None are listed.") }
+    ui.scroll_list("drawers", drawers.size, at => ui.label(drawers[at]))
     close_keys(edit app)
   })
 }

@@ -58,6 +58,7 @@ fn keys(edit app: App, now: Moment) -> Decision? {
     app.open_last_sheet()
   }
 
+  if ui.is_pressed(:char('i'), help: "stock") { app.dialog = :stock }
   if ui.is_pressed(:char('q'), help: "quit") { ui.quit() }
   ui.key_help()
   decision

@@ -1,6 +1,7 @@
 // A Session runs the view with no terminal.
 import ./bench { Assembly, Bench }
 import ./model { Pile, Sketch, pile_of }
+import ./pairs { Pick }
 import ./parts { Kit, Measure }
 import ./samples { barrel, lens, tray_in_files, tray_of }
 import ./stock { Stock }
@@ -234,7 +235,7 @@ test "a damaged lens leaves the queue, unless she goes back" {
 
 test "a screen of any size can be drawn" (columns: u8, rows: u8) {
   var rig = Rig(size: (Int(columns), Int(rows)))
-  for keys in [right + down, "a", "y", "\r", "x", "\r"] { _ = rig.press(keys) }
+  for keys in [right + down, "a", "y", "\r", "i", down, "\r", "x", "\r"] { _ = rig.press(keys) }
 }
 
 // The model keeps its own pile of parts, and takes each decision's parts off that.
@@ -412,6 +413,36 @@ test "at any width, each thickness is either whole on the stock line or counted 
     .last_where(line => line.char_count() <= columns - 2)
 }
 
+test "i lists every drawer, thinnest first, and closing it changes nothing" {
+  var rig = Rig(tray_with(eight_drawers))
+  before = rig.draw(down + right + down)
+  list = rig.dialog_after("i", "Spacers in stock") else panic("it's shown")
+  expect list.starts_with(
+    "3,000 of 5 µm 40 of 10 µm 20 of 15 µm 20 of 20 µm 20 of 25 µm 12 of 50 µm 6 of 75 µm 0 of 100 µm"
+  )
+
+  // The list takes every key, so none of these reaches the queue.
+  _ = rig.press(left + "\x1b[A\taxdq")
+  expect rig.draw(each("\r", escape)) == before and rig.app.bench.decisions.is_empty()
+  expect rig.app.offer()?.pick == Pick { lens: 1, barrel: 1, spacers: [] }
+}
+
+test "scrolling reaches each of 40 thicknesses, on a small screen too" {
+  drawers = List<(Measure, Size)>.filled_by(40, at => (5 * (40 - at), at))
+  var rig = Rig(tray_with(drawers), each((80, 24), (50, 16), (40, 10))), seen = ""
+  for keys in ["i"] + List.filled(40, down) {
+    seen += " {rig.dialog_after(keys, "Spacers in stock") else panic("it's shown")} "
+  }
+
+  for (thickness, count) in drawers { expect seen.contains(" {count} of {thickness} µm") }
+}
+
+test "the list says so if there are no drawers" {
+  var rig = Rig(tray_of([], []))
+  expect rig.press("i").contains("None are listed.")
+  expect not rig.press(down + escape).contains("None are listed.")
+}
+
 // Each lens suits just the barrel that has its number.
 fn separate_pairs(count: Size) -> Tray {
   tray_of(
@@ -445,7 +476,7 @@ test "no count on any screen lacks its comma" {
 
   var rig = Rig { app: App.new(bench), session: ui.Session.new((80, 24)) }
   expect rig.press("").contains("1,000 built 1,002 of 1,003 lenses")
-  for keys in ["", "a", "n" + down + down, "x\r", "nx" + down + "\r"] {
+  for keys in ["", "a", "n" + down + down, "x\r", "nx" + down + "\r", "ni"] {
     expect bare_numbers(rig.press(keys)).is_empty()
   }
 
