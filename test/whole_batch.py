@@ -120,13 +120,17 @@ type_keys(folder, b"ay\r" * 3)
 assert count_good_sheets(folder, lenses, barrels, 4000) == 3
 
 
+def processor_seconds(folder, keys):
+    before = os.times().children_user
+    type_keys(folder, keys)
+    return os.times().children_user - before
+
+
 def seconds_to_browse(per_drawer):
     """The processor time that it takes to start, and to look at three more of 1,000 lenses."""
     folder = pathlib.Path(f"drawers-of-{per_drawer}")
     write_batch(folder, 1000, per_drawer)
-    before = os.times().children_user
-    type_keys(folder, b"\x1b[B" * 3)
-    return os.times().children_user - before
+    return processor_seconds(folder, b"\x1b[B" * 3)
 
 
 # Times are compared with each other, so that the machine's speed doesn't matter.
@@ -134,3 +138,10 @@ with_plenty = seconds_to_browse(4000)
 for per_drawer in [500, 100, 20, 3, 2, 1, 0]:
     seconds = seconds_to_browse(per_drawer)
     assert seconds < 25 * with_plenty, (per_drawer, seconds, with_plenty)
+
+# A start reads the saved plan. Working it out again would take as long as the decisions did.
+folder = pathlib.Path("long")
+write_batch(folder, 500, 150)
+to_decide = processor_seconds(folder, ROUND * 100)
+to_start = processor_seconds(folder, b"")
+assert to_start < to_decide / 10, (to_start, to_decide)
