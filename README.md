@@ -59,6 +59,7 @@ The program never changes those files. It keeps its record in decisions.json, an
 sheets/. So the files list everything that came in: leave used and damaged parts in them, and to
 restock, add rows and start the program again. The record also has the plan for sharing out the
 spacers, so stopping doesn't lose it. A start checks that plan against the files as they are then.
+A folder from before plans were saved opens too, and is planned afresh.
 
 There's no second copy of decisions.json. If it's lost between runs, or an older one is put back,
 the program only notices if sheets/ has a sheet for an assembly that the record lacks. Lost damage
@@ -97,9 +98,10 @@ Those damaged or used parts are then offered again.
 **The plan for spacers**
 - The plan that the screen moves on to is in the same save as the decision. It's only left out after
   the disk has refused it for lack of room.
-- If a saved plan's sets can all still be built, a start plans at least as many. Finding their parts
-  by id is only tested. Whatever a saved plan holds, all that's proved of offers and warnings holds
-  for the files that were loaded.
+- If a saved plan's sets can all still be built, the step that takes it up plans at least as many.
+  That a start hands it to that step, and finds its parts by their ids, is only tested.
+- Whatever a saved plan holds, all that's proved of offers and warnings is true of the files that
+  were loaded.
 
 These proofs stop at the calls that read and save files. They don't cover a crash, and they don't
 say that the program never stops with a panic.
@@ -126,6 +128,6 @@ The program would stop if one of these failed, and the proofs above rely on that
   and keeping out a second run.
 
 With 1,000 lenses and 1,000 barrels a key takes a tenth to half of a second. With 5,000 of each, a
-decision takes three or four seconds and the program needs about 650 MB. It's slowest when every
-drawer is down to its last spacer: about a second for 1,000, seven for 2,000, and more than a minute
-and a half for 5,000.
+decision or a start takes three to twenty seconds, depending on the lens that comes up, and the
+program needs about 650 MB. It's slowest when every drawer is down to its last spacer: about a
+second for 1,000, seven for 2,000, and more than a minute and a half for 5,000.
