@@ -155,12 +155,11 @@ test "whatever fails as a set is saved, the rest of the tight batch can be built
     second = start()
     built = if shows(second, "4 built") { 4 } else { 3 }
     expect built == 4 or not was_confirmed
-    if read_file("job/decisions.json") is some(record) and record.contains(`"plan"`) {
-      build(second, built + 1, 7)
-    } else {
-      // A full disk left the plan out. She's told so, unless the run died before it could confirm.
-      expect built == 4 and (was_told_of_no_room or not was_confirmed)
-    }
+
+    // A full disk may leave the plan out. She's told so, unless the run died before it confirmed.
+    has_plan = read_file("job/decisions.json") is some(record) and record.contains(`"plan"`)
+    expect has_plan or (built == 4 and (was_told_of_no_room or not was_confirmed))
+    if has_plan { build(second, built + 1, 7) }
   })
 }
 
