@@ -1,15 +1,12 @@
 # Notes
 
 ## Open questions
-- **Should a decision wait if the disk has no room for its plan?** The ticket says that the plan may
-  never cost a decision, and also that a restart never loses it. Here they clash, and the decision
-  wins: it's saved alone and she's told, so a restart before the next full save may lose the plan.
-- **What if a part breaks after its set was accepted?** The brief has no way to take a decision
-  back, so the set's other parts stay used. Nor can she undo an `a` that she pressed by mistake.
+None.
 
 ## What must always hold
 1. Every set that I'm offered meets the clearance and length limits, in whole microns.
-2. No part is used twice, and a damaged part is never offered again.
+2. No part is used twice. Every part that came in is left, in one standing assembly, or out as
+   damaged, and none comes back twice. A damaged part isn't offered unless I restore it.
 3. I'm always warned before a choice lowers the greatest possible number of pairs.
 4. I'm warned before I take another lens's only partner.
 5. Every barrel that suits a lens is offered for it.
@@ -18,8 +15,13 @@
 7. Once spacers have been found for all the pairs, they stay found, unless I accept a set that warns
    otherwise or report damage to a part that was counted on. Stopping and starting again with the
    same files never loses them, even by a kill or a power cut, if the disk had room for the plan.
+   Parts that come back may add pairs that have no spacers, but never leave fewer with spacers.
 8. Every part is loaded with the measurements on its own line, or else the file is refused.
 9. After any start, a set with no warning costs nothing, judged by the files as they are now.
+10. No lens or barrel is ever on two sheets that aren't void, whatever write fails and whenever the
+    power goes.
+11. I'm always warned before taking a set apart lowers the number built plus the number that can be
+    paired.
 
 ## Other rules
 - The number of pairs judges each pair against the whole stock, so several may be counting on the
@@ -48,13 +50,25 @@
 - A damaged part is confirmed first, with its effect on the number of pairs, and a warning if
   spacers may then run short. A damaged spacer is one of that thickness. The selected lens and
   barrel stay selected if they're still on offer.
+- Any standing assembly can be taken apart from its sheet, with any of its parts marked damaged, in
+  one decision. Its number is never given again, and "built" counts only those that stand.
+- A part that's out as damaged can be restored, which changes no sheet. They're listed latest
+  first, and the parts of one set as lens, spacers, barrel.
+- Taking apart and restoring are confirmed first, with the numbers built and that can be paired,
+  before and after, and a warning if their sum would fall or spacers may then run short.
+- A part that comes back has the measurements that the CSV files gave at this start, and counts as
+  never used, so its row may be corrected or removed. A lens takes its place in the file's order,
+  isn't deferred, and is selected. Otherwise the selection stays.
+- When parts come back, the plan keeps its sets, and gains a set that came back whole and still
+  fits. As after any decision, it only gives way to a plan with spacers for more pairs.
 - Measurements run from 1 to 1,000,000 µm and limits from 0, so there are no interference fits.
 - Ids in one file may not differ only in case or by invisible characters. A lens and a barrel may
   have the same id. Extra columns and empty rows are ignored, and cells may be separated by commas,
   semicolons or tabs.
 - The program won't start if decisions.json uses a part that the CSV files don't list, if there's
-  a sheet for an assembly that it doesn't have, or if another run has the folder open. It says why
-  and exits with 1. Deferring a lens doesn't use it, so its row may be corrected or removed.
+  a sheet for an assembly that it doesn't have, a void sheet for one that stands, or if another run
+  has the folder open. It says why and exits with 1. Deferring a lens doesn't use it, so its row may
+  be corrected or removed.
 - A decision that can't be saved isn't made, and the screen says so. If the disk reported a failure
   but kept the write, the decision may be there at the next start, and no other is saved till then.
 - A decision is refused if the folder has been moved or replaced since the start, or if
@@ -62,5 +76,9 @@
   back to an older copy, the next decision writes it again in full.
 - A missing sheet is written at the next start, and one that's there is left alone. A sheet keeps
   the measurements and limits from when its set was accepted, and gives that time in UTC.
+- The sheet of a set that's taken apart gives way to a void one. If that can't be done at once, the
+  screen says so, and the next start does it, or else exits with 1. While the old sheet can't be
+  removed, a set with its lens or barrel can be accepted, but its own sheet waits for that start.
+- After `g`, only digits are taken. A number with no sheet says so and asks again.
 - The record has no second copy. README.md says what can go unnoticed if it's lost.
 - The speed that README.md gives for nearly empty drawers will do.
