@@ -1,5 +1,5 @@
 // What the assembler has decided so far, and the parts that are left. Every decision goes through
-// `Bench.apply`, whether it's new or is read back from the disk.
+// `Used.note`, whether it's new or is read back from the disk.
 import json { Json }
 import ./parts { Kit, Limits }
 import ./tray { Part, Tray }
@@ -9,60 +9,180 @@ import ./tray { Part, Tray }
 pub data Assembly { kit: Kit, limits: Limits, accepted_at: Moment }
   where limits.allow(kit.lens, kit.barrel, kit.spacers), "a set doesn't meet its limits"
 
-pub type Decision = built(Assembly) | damaged(Part) | deferred(lens_id: Text)
+// Assembly `number` was taken apart, and all but its `damaged` parts went back on the tray.
+pub data Teardown { number: Size, damaged: List<Part>, taken_apart_at: Moment }
+
+pub type Decision =
+  | built(Assembly)
+  | damaged(Part)
+  | deferred(lens_id: Text)
+  | taken_apart(Teardown)
+
 pub Decision is Json
 
+// An assembly keeps its number, and has a sheet, even once it has been taken apart.
+pub data Build { assembly: Assembly, teardown: Teardown? = none }
+
+pub fn Build.stands(self) -> Bool { @teardown is none }
+
+// Where the parts are that aren't on the tray. Both lists start with the oldest, so assembly number
+// 1 is the first of the builds.
+pub data Used { builds: List<Build> = [], damaged: List<Part> = [] }
+
 pub type Bench {
-  pub readonly received: ProofOnly<Tray>,
+  pub readonly received: Tray,
   pub readonly tray: Tray,
   pub readonly decisions: List<Decision>,
+  pub readonly used: Used,
 }
-  // **No part is used twice.** Each part that came in is on the tray, in one assembly or damaged.
+  // **No part is used twice.** Each part that came in is on the tray, in one standing assembly or
+  // damaged.
   claim every part: Part {
-    @tray.count(part) + times_used(@decisions, part) == @received.count(part)
+    @tray.count(part) + @used.count(part) == @received.count(part)
   }
+
+  // What's used is just what the decisions say.
+  claim @used.builds == builds_after(@decisions) and @used.damaged == damaged_after(@decisions)
 
   // What's left is judged by the limits and the measurements that came in.
   claim @tray.is_part_of(@received)
 
-pub spec fn times_used(decisions: [Decision], part: Part) -> Int {
-  decisions.sum(decision => decision.uses(part))
+pub spec fn Used.count(self, part: Part) -> Int {
+  times_built(@builds, part) + @damaged.count_of(part)
 }
 
-pub spec fn Decision.uses(self, part: Part) -> Int {
+pub spec fn times_built(builds: [Build], part: Part) -> Int {
+  builds.sum(build => build.holds(part))
+}
+
+pub spec fn Build.holds(self, part: Part) -> Int {
   claim result >= 0
 
-  match (self, part) {
-    (:built(assembly), :lens(id)) => Int(assembly.kit.lens.id == id)
-    (:built(assembly), :barrel(id)) => Int(assembly.kit.barrel.id == id)
-    (:built(assembly), :spacer(thickness)) => assembly.kit.spacers.count_of(thickness)
-    (:damaged(damaged), _) => Int(damaged == part)
-    (:deferred(_), _) => 0
+  if @teardown is none { times_in(@assembly.kit, part) } else { 0 }
+}
+
+pub spec fn times_in(kit: Kit, part: Part) -> Int {
+  claim result >= 0
+
+  match part {
+    :lens(id) => Int(kit.lens.id == id)
+    :barrel(id) => Int(kit.barrel.id == id)
+    :spacer(thickness) => kit.spacers.count_of(thickness)
   }
+}
+
+pub spec fn builds_after(decisions: [Decision]) -> [Build] {
+  latest = decisions.last() else return []
+  builds = builds_after(decisions[..decisions.size - 1])
+  match latest {
+    :built(assembly) => builds + [Build { assembly }]
+    :taken_apart(teardown) if 1 <= teardown.number <= builds.size => {
+      at = teardown.number - 1
+      builds[..at] + [Build { ..builds[at], teardown }] + builds[at + 1..]
+    }
+    else => builds
+  }
+}
+
+pub spec fn damaged_after(decisions: [Decision]) -> [Part] {
+  latest = decisions.last() else return []
+  damaged = damaged_after(decisions[..decisions.size - 1])
+  match latest {
+    :damaged(part) => damaged + [part]
+    :taken_apart(teardown) => damaged + teardown.damaged
+    else => damaged
+  }
+}
+
+// In the order that they go together, with each spacer by itself.
+pub fn parts_of(kit: Kit) -> List<Part> {
+  [Part.barrel(kit.barrel.id)]
+    + kit.spacers.map(thickness => Part.spacer(thickness))
+    + [Part.lens(kit.lens.id)]
 }
 
 pub data Unavailable { part: Part }
 
+// A decision gives back parts that aren't out.
+pub data NotOut {}
+
 pub fn Bench.new(take received: Tray) -> Bench {
-  Bench { received: proof_only(received), tray: received, decisions: [] }
+  Bench { received, tray: received, decisions: [], used: Used {} }
+}
+
+// A part that came back counts as never used, so `received` needn't have it any more.
+pub fn Bench.replay(take received: Tray, take decisions: List<Decision>) -> Bench {
+  claim if succeeds {
+    identical(result.received, received) and result.decisions == decisions
+  }
+
+  var used = Used {}
+  for decision in decisions { used.note(decision) }
+  Bench { tray: left_of(received, used), received, decisions, used }
 }
 
 pub fn Bench.apply(edit self, decision: Decision) {
   claim if succeeds { @decisions == old @decisions + [decision] } else { identical(self, old self) }
   claim identical(@received, old @received)
+  claim succeeds == (old self).allows(decision)
 
-  // A decision is only refused if the tray hasn't got the parts that it uses up.
-  claim if (every part: Part { decision.uses(part) <= old @tray.count(part) }) { succeeds }
-
-  var tray = copy @tray
+  var used = copy @used, tray = copy @tray
+  used.note(decision)
   match decision {
     :built(assembly) => take_kit(edit tray, assembly.kit)
     :damaged(part) => take_part(edit tray, part)
     :deferred(_) => {}  // The lens may since have been taken off the list.
+
+    // Parts come back with the measurements, and in the order, that the files have now.
+    :taken_apart(_) => tray = left_of(@received, used)
   }
 
+  @used = used
   @tray = tray
   @decisions.push(decision)
+}
+
+// A decision can only use up parts that are on the tray, and **give back those that are out.**
+pub spec fn Bench.allows(self, decision: Decision) -> Bool {
+  match decision {
+    :built(assembly) => every part: Part { times_in(assembly.kit, part) <= @tray.count(part) }
+    :damaged(part) => @tray.count(part) > 0
+    :deferred(_) => true
+    :taken_apart(teardown) => @used.builds.get(teardown.number - 1) is some(build)
+      and build.teardown is none
+      and every part in teardown.damaged {
+        teardown.damaged.count_of(part) <= times_in(build.assembly.kit, part)
+      }
+  }
+}
+
+fn Used.note(edit self, decision: Decision) {
+  match decision {
+    :built(assembly) => @builds.push(Build { assembly })
+    :damaged(part) => @damaged.push(part)
+    :deferred(_) => {}
+    :taken_apart(teardown) => {
+      edit build = @builds.get(teardown.number - 1) else fail NotOut {}
+      if not build.stands() or not has_all(build.assembly.kit, teardown.damaged) { fail NotOut {} }
+      build.teardown = teardown
+      @damaged.extend(teardown.damaged)
+    }
+  }
+}
+
+fn has_all(kit: Kit, parts: [Part]) -> Bool {
+  own = parts_of(kit)
+  parts.all(part => parts.count(other => other == part) <= own.count(other => other == part))
+}
+
+fn left_of(received: Tray, used: Used) -> Tray {
+  var tray = copy received
+  for build in used.builds {
+    if build.stands() { take_kit(edit tray, build.assembly.kit) }
+  }
+
+  for part in used.damaged { take_part(edit tray, part) }
+  tray
 }
 
 fn take_kit(edit tray: Tray, kit: Kit) {
@@ -86,16 +206,10 @@ fn take_part(edit tray: Tray, part: Part) {
   if not tray.remove(part) { fail Unavailable { part } }
 }
 
-// Assembly number 1 is the first of these.
-pub fn Bench.assemblies(self) -> List<Assembly> {
-  @decisions.filter_map(decision => if decision is :built(assembly) { assembly } else { none })
-}
+pub fn Bench.assemblies(self) -> List<Assembly> { @used.builds.map(build => build.assembly) }
 
-pub fn Bench.assembly_count(self) -> Size {
-  claim result == @assemblies().size
-
-  @decisions.count(decision => decision is :built(_))
-}
+// Counts only the assemblies that stand.
+pub fn Bench.assembly_count(self) -> Size { @used.builds.count(build => build.stands()) }
 
 // `lens` is a position on the tray.
 pub data Waiting { lens: Size, is_deferred: Bool }
@@ -112,7 +226,14 @@ pub fn Bench.queue(self) -> List<Waiting> {
 
   var deferred_at = Map<Text, Size>()
   for at, decision in @decisions {
-    if decision is :deferred(id) { deferred_at[id] = at }
+    match decision {
+      :deferred(id) => deferred_at[id] = at
+
+      // If the lens ever comes back, it isn't deferred.
+      :built(assembly) => _ = deferred_at.swap_remove(assembly.kit.lens.id)
+      :damaged(:lens(id)) => _ = deferred_at.swap_remove(id)
+      else => {}
+    }
   }
 
   lenses = @tray.lenses
@@ -121,24 +242,25 @@ pub fn Bench.queue(self) -> List<Waiting> {
     .sorted_by(waiting => deferred_at.get(lenses[waiting.lens].id) else -1)
 }
 
-// The harm itself, with no counting: two assemblies never name the same lens or the same barrel.
+// The harm itself, with no counting: two standing assemblies never name the same lens or barrel.
 pub proof fn assemblies_share_nothing(bench: Bench, first: Size, second: Size) {
-  require first < second < bench.decisions.size
+  require first < second < bench.used.builds.size
 
-  claim if bench.decisions[first] is :built(a) and bench.decisions[second] is :built(b) {
+  spec builds = bench.used.builds
+  spec a = builds[first].assembly
+  spec b = builds[second].assembly
+  claim if builds[first].stands() and builds[second].stands() {
     a.kit.lens.id != b.kit.lens.id and a.kit.barrel.id != b.kit.barrel.id
   }
 
-  if bench.decisions[first] is :built(a) {
-    counts_both(bench.decisions, first, second, :lens(a.kit.lens.id))
-    counts_both(bench.decisions, first, second, :barrel(a.kit.barrel.id))
-    prove bench.tray.count(:lens(a.kit.lens.id)) >= 0
-    prove bench.tray.count(:barrel(a.kit.barrel.id)) >= 0
-  }
+  counts_both(builds, first, second, :lens(a.kit.lens.id))
+  counts_both(builds, first, second, :barrel(a.kit.barrel.id))
+  prove bench.tray.count(:lens(a.kit.lens.id)) >= 0
+  prove bench.tray.count(:barrel(a.kit.barrel.id)) >= 0
 }
 
-proof fn counts_both(decisions: [Decision], first: Size, second: Size, part: Part) {
-  require first < second < decisions.size
+proof fn counts_both(builds: [Build], first: Size, second: Size, part: Part) {
+  require first < second < builds.size
 
-  claim times_used(decisions, part) >= decisions[first].uses(part) + decisions[second].uses(part)
+  claim times_built(builds, part) >= builds[first].holds(part) + builds[second].holds(part)
 }

@@ -56,3 +56,62 @@ test "the queue ends with the lens that was deferred last" {
   expect bench.queue().map(waiting => waiting.lens) == [1, 3, 2, 0]
   expect bench.queue().map(waiting => waiting.is_deferred) == [false, false, true, true]
 }
+
+fn taken_apart(number: Size, damaged: [Part] = []) -> Decision {
+  :taken_apart(Teardown { number, damaged, taken_apart_at: Moment.epoch() })
+}
+
+test "a set that's taken apart comes back in the files' order, and keeps its number" {
+  var bench = new_bench()
+  bench.apply(built("L1", "B1", [10, 10]))
+  bench.apply(taken_apart(1))
+  expect bench.tray == new_bench().tray and bench.assembly_count() == 0
+
+  bench.apply(built("L1", "B2", [20]))
+  expect bench.used.builds.map(build => build.stands()) == [false, true]
+}
+
+test "the parts that were marked damaged stay out" {
+  var bench = new_bench()
+  bench.apply(built("L1", "B1", [10, 10]))
+  bench.apply(taken_apart(1, [:spacer(10), :lens("L1")]))
+  expect bench.tray == tray_of([lens("L2")], new_bench().tray.barrels, [10, 10, 20])
+  expect bench.used.damaged == [:spacer(10), :lens("L1")]
+}
+
+test "only a standing set can be taken apart, and only its own parts marked" {
+  var bench = new_bench()
+  for decision in [built("L1", "B1", [20]), taken_apart(1), built("L1", "B1", [10, 10])] {
+    bench.apply(decision)
+  }
+
+  bad = each(
+    taken_apart(0),
+    taken_apart(1),
+    taken_apart(3),
+    taken_apart(2, [:lens("L2")]),
+    taken_apart(2, [:lens("L1"), :lens("L1")]),
+    taken_apart(2, [:spacer(10), :spacer(10), :spacer(10)]),
+  )
+  expect bench.apply(bad) fails NotOut {}
+  expect Bench.replay(bench.received, bench.decisions + [bad]) fails NotOut {}
+}
+
+test "a replay needs no row for a part that came back, but does for one that's damaged" {
+  received = tray_of([lens("L2")], [])
+  whole = [built("L1", "B1", [20]), taken_apart(1)]
+  expect Bench.replay(received, whole).tray == received
+
+  part = each(Part.lens("L1"), Part.barrel("B1"), Part.spacer(20))
+  expect Bench.replay(received, [whole[0], taken_apart(1, [part])]) fails Unavailable(e)
+    and e.part == part
+}
+
+test "a lens that comes back isn't deferred" {
+  var bench = new_bench()
+  for decision in [Decision.deferred("L1"), built("L1", "B1", [20]), taken_apart(1)] {
+    bench.apply(decision)
+  }
+
+  expect bench.queue() == new_bench().queue()
+}

@@ -5,7 +5,7 @@
 import io
 import json { Json }
 import ./batch { Problem }
-import ./bench { Assembly, Bench, Decision }
+import ./bench { Assembly, Bench, Decision, NotOut, Unavailable }
 import ./parts { Kit }
 import ./sheet
 
@@ -62,7 +62,7 @@ pub fn resume(folder: Path) -> Resumed {
   }
 
   claim if succeeds {
-    last batch.load(_) returned loaded and identical(result.bench.received, proof_only(loaded))
+    last batch.load(_) returned loaded and identical(result.bench.received, loaded)
   }
 
   claim if succeeds {
@@ -71,15 +71,14 @@ pub fn resume(folder: Path) -> Resumed {
     }
   }
 
-  var bench = Bench.new(batch.load(folder))
+  received = batch.load(folder)
   record = read_record(folder)
-  for at, decision in record.decisions {
-    invariant bench.decisions == record.decisions[..at]
-
-    bench.apply(decision) catch e {
-      fail Problem {
-        message: "{record_name} has {e.part.title()}, which the CSV files don't account for. They have to list used and damaged parts too",
-      }
+  bench = Bench.replay(received, record.decisions) catch e {
+    fail Problem {
+      message: match e {
+        Unavailable(missing) => "{record_name} has {missing.part.title()}, which the CSV files don't account for. They have to list used and damaged parts too"
+        NotOut(_) => "{record_name}: a decision gives back parts that weren't in use or damaged"
+      },
     }
   }
 

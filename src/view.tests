@@ -271,6 +271,7 @@ test "no keys build a bad set, reuse a part or lose a pair without a warning" (
       }
       :damaged(part) => pile = pile.without_damaged(part)
       :deferred(_) => {}
+      :taken_apart(_) => panic("no key does that yet")
     }
 
     expect pile_of(rig.app.bench.tray) == pile
