@@ -159,7 +159,7 @@ pub fn App.advance(edit self, take next: Bench, take outlook: Outlook) {
       @offers.find_where(offer => @bench.tray.barrels[offer.pick.barrel] == barrel) else 0
   }
 
-  if decision is :built(_) { @open_last_sheet() }
+  if @bench.changed_sheet() is some(number) { @dialog = :sheet(number) }
 }
 
 // Where the selected lens is in the queue of a later bench.
@@ -168,4 +168,4 @@ fn App.row_of_lens_in(self, later: Bench) -> Size? {
   later.queue().find_where(waiting => later.tray.lenses[waiting.lens] == selected)
 }
 
-pub fn App.open_last_sheet(edit self) { @dialog = :sheet(@bench.assembly_count()) }
+pub fn App.open_last_sheet(edit self) { @dialog = :sheet(@bench.used.builds.size) }

@@ -206,7 +206,14 @@ fn take_part(edit tray: Tray, part: Part) {
   if not tray.remove(part) { fail Unavailable { part } }
 }
 
-pub fn Bench.assemblies(self) -> List<Assembly> { @used.builds.map(build => build.assembly) }
+// The number of the sheet that the last decision made or voided, if it did either.
+pub fn Bench.changed_sheet(self) -> Size? {
+  match try @decisions.last() {
+    :built(_) => @used.builds.size
+    :taken_apart(teardown) => teardown.number
+    else => none
+  }
+}
 
 // Counts only the assemblies that stand.
 pub fn Bench.assembly_count(self) -> Size { @used.builds.count(build => build.stands()) }

@@ -15,7 +15,7 @@ test "an assembly's parts leave the tray" {
   var bench = new_bench()
   bench.apply(built("L1", "B2", [10, 10]))
   expect bench.tray == tray_of([lens("L2")], [barrel("B1", short_by: 20)], [10, 20])
-  expect bench.assemblies().size == 1
+  expect bench.used.builds.size == 1
 }
 
 test "a set with a used part is refused, and takes none of its other parts" {

@@ -77,11 +77,11 @@ fn is_confirmed(edit app: App, title: Str, question: Str, effect: Str, yes: Str)
 }
 
 fn build_sheet(edit app: App, number: Int) {
-  assemblies = app.bench.assemblies()
-  ui.dialog("sheet", "sheets/{ledger.sheet_name(number)}", width: width, () => {
-    ui.text(sheet.text(number, assemblies[number - 1]))
+  build = app.bench.used.builds[number - 1]
+  ui.dialog("sheet", "sheets/{ledger.sheet_name(number, not build.stands())}", width: width, () => {
+    ui.text(sheet.text(number, build))
     if number > 1 and ui.is_pressed(:left, help: "earlier") { app.dialog = :sheet(number - 1) }
-    if number < assemblies.size and ui.is_pressed(:right, help: "later") {
+    if number < app.bench.used.builds.size and ui.is_pressed(:right, help: "later") {
       app.dialog = :sheet(number + 1)
     }
 

@@ -2,10 +2,11 @@
 //
 // decisions.json is the record. A sheet is only written once its assembly is in there, so a crash
 // can't leave a sheet for parts that are still on offer, and a missing one can be written again.
+// Likewise a sheet is only voided once the record has its set taken apart.
 import io
 import json { Json }
 import ./batch { Problem }
-import ./bench { Assembly, Bench, Decision, NotOut, Unavailable }
+import ./bench { Bench, Build, Decision, NotOut, Unavailable }
 import ./parts { Kit }
 import ./sheet
 
@@ -52,7 +53,7 @@ pub fn is_taken_over(folder: Path, hold: Hold, bench: Bench) -> Bool {
   record.decisions != bench.decisions.first_items(record.decisions.size)
 }
 
-// Returns the bench and the plan as the last run left them, and writes any sheets that are missing.
+// Returns the bench and the plan as the last run left them, and brings the sheets up to date.
 pub fn resume(folder: Path) -> Resumed {
   claim if succeeds {
     last read_record(from) returned record
@@ -66,8 +67,8 @@ pub fn resume(folder: Path) -> Resumed {
   }
 
   claim if succeeds {
-    any restore_sheets(into, assemblies) returned _ {
-      into == folder and assemblies == result.bench.assemblies()
+    any restore_sheets(into, builds) returned _ {
+      into == folder and builds == result.bench.used.builds
     }
   }
 
@@ -82,7 +83,7 @@ pub fn resume(folder: Path) -> Resumed {
     }
   }
 
-  restore_sheets(folder, bench.assemblies()) catch io.Error(e) {
+  restore_sheets(folder, bench.used.builds) catch io.Error(e) {
     fail Problem { message: "{e.unquoted()}" }
   }
 
@@ -126,24 +127,76 @@ fn write_record(folder: Path, record: Record) {
   io.save(record_path(folder), json.encode(record))
 }
 
-pub fn save_sheet(folder: Path, number: Int, assembly: Assembly) {
+// Writes the sheet that has this number, which is void if its set has been taken apart.
+pub fn save_sheet(folder: Path, builds: [Build], number: Int) {
+  require 1 <= number <= builds.size
+
+  spec own = builds[number - 1]
   claim if succeeds {
     any io.save(path, bytes, is_durable) returned _ {
-      path == sheet_path(folder, number)
-        and bytes == sheet.text(number, assembly).bytes
+      path == sheet_path(folder, number, not own.stands())
+        and bytes == sheet.text(number, own).bytes
         and is_durable
     }
   }
 
+  // **No lens or barrel is on two sheets that aren't void.** Any set that had one of these, and has
+  // been taken apart, loses its old sheet first.
+  claim before io.save(_, _, _) {
+    every index in 0..builds.size {
+      if not builds[index].stands()
+          and (builds[index].assembly.kit.lens.id == own.assembly.kit.lens.id
+            or builds[index].assembly.kit.barrel.id == own.assembly.kit.barrel.id) {
+        is_withdrawn(folder, index + 1)
+      }
+    }
+  }
+
+  claim before withdraw_sheet(from, withdrawn) { from == folder and is_void(builds, withdrawn) }
+
+  build = builds[number - 1]
+  kit = build.assembly.kit
   io.make_folders("{folder}/sheets")
-  io.save(sheet_path(folder, number), sheet.text(number, assembly))
+
+  // Don't skip a sheet that seems to be gone. An earlier removal may have failed to reach the disk.
+  for index, other in builds {
+    had = other.assembly.kit
+    if not other.stands() and (had.lens.id == kit.lens.id or had.barrel.id == kit.barrel.id) {
+      withdraw_sheet(folder, index + 1)
+    }
+  }
+
+  io.save(sheet_path(folder, number, not build.stands()), sheet.text(number, build))
 }
 
-pub fn sheet_name(number: Int) -> Text { "assembly-{number.zero_pad(4)}.txt" }
+// Removes the sheet that a set had while it stood.
+pub fn withdraw_sheet(folder: Path, number: Int) {
+  claim before io.remove(path, is_durable) {
+    path == sheet_path(folder, number, false) and is_durable
+  }
+
+  claim if succeeds { io.remove returned _ }
+
+  io.remove(sheet_path(folder, number, false))
+}
+
+spec fn is_withdrawn(folder: Path, number: Int) -> Bool {
+  withdraw_sheet(folder, number) returned _
+}
+
+fn is_void(builds: [Build], number: Int) -> Bool {
+  1 <= number <= builds.size and not builds[number - 1].stands()
+}
+
+pub fn sheet_name(number: Int, void: Bool = false) -> Text {
+  "assembly-{number.zero_pad(4)}{if void { "-void" } else { "" }}.txt"
+}
 
 fn record_path(folder: Path) -> Path { "{folder}/{record_name}" }
 
-fn sheet_path(folder: Path, number: Int) -> Path { "{folder}/sheets/{sheet_name(number)}" }
+fn sheet_path(folder: Path, number: Int, void: Bool) -> Path {
+  "{folder}/sheets/{sheet_name(number, void)}"
+}
 
 fn read_record(folder: Path) -> Record {
   // A record that can't be read is never taken for an empty one.
@@ -175,42 +228,67 @@ fn decode(bytes: [u8]) -> Record {
   }
 }
 
-fn restore_sheets(folder: Path, assemblies: [Assembly]) {
-  // **Every assembly has its sheet.**
+fn restore_sheets(folder: Path, builds: [Build]) {
+  // **Every assembly has its sheet,** and one that was taken apart has only a void one.
   claim if succeeds {
-    every index in 0..assemblies.size { has_sheet(folder, index + 1) }
+    every index in 0..builds.size { has_sheet(folder, index + 1, not builds[index].stands()) }
   }
 
-  // A sheet is only written where there's none, and is for the assembly that has its number.
-  claim before save_sheet(into, number, assembly) {
-    into == folder
-      and assemblies.get(number - 1) == assembly
-      and last io.exists(sheet_path(folder, number)) returned false
-  }
-
-  // The record must have been deleted or replaced, and would offer that sheet's parts again.
-  if sheet_numbers(folder).first_where(number => number > assemblies.size) is some(stray) {
-    fail Problem {
-      message: "sheets/{sheet_name(stray)} is for an assembly that isn't in {record_name}",
+  claim if succeeds {
+    every index in 0..builds.size {
+      builds[index].stands() or has_no_valid_sheet(folder, index + 1)
     }
   }
 
-  for index, assembly in assemblies {
-    if not io.exists(sheet_path(folder, index + 1)) { save_sheet(folder, index + 1, assembly) }
+  // A sheet is only written where there's none, and only removed if its set was taken apart.
+  claim before save_sheet(into, all, number) {
+    into == folder
+      and all == builds
+      and last io.exists(sheet_path(folder, number, is_void(builds, number))) returned false
+  }
+
+  claim before withdraw_sheet(from, number) { from == folder and is_void(builds, number) }
+
+  refuse_stray_sheets(folder, builds)
+  for index, build in builds {
+    if not build.stands() and io.exists(sheet_path(folder, index + 1, false)) {
+      withdraw_sheet(folder, index + 1)
+    }
+  }
+
+  for index, build in builds {
+    if not io.exists(sheet_path(folder, index + 1, not build.stands())) {
+      save_sheet(folder, builds, index + 1)
+    }
   }
 }
 
-fn sheet_numbers(folder: Path) -> List<Int> {
+// A stray sheet shows that the record has been deleted or replaced, and is wrong about its parts.
+fn refuse_stray_sheets(folder: Path, builds: [Build]) {
   names = io.list_names("{folder}/sheets") catch io.Error { reason: :missing | :not_folder, .. } {
-    return []
+    return
   }
 
-  names.filter_map(name => {
-    number = try name.trim_prefix("assembly-").trim_suffix(".txt").to_int()
-    if name == sheet_name(number) { number } else { none }
-  })
+  for name in names {
+    number =
+      name.trim_prefix("assembly-").trim_suffix(".txt").trim_suffix("-void").to_int() else continue
+    if name == sheet_name(number) and number > builds.size {
+      fail Problem { message: "sheets/{name} is for an assembly that isn't in {record_name}" }
+    }
+
+    if name == sheet_name(number, void: true) and not is_void(builds, number) {
+      fail Problem {
+        message: "sheets/{name} is for an assembly that {record_name} doesn't have as taken apart",
+      }
+    }
+  }
 }
 
-spec fn has_sheet(folder: Path, number: Int) -> Bool {
-  io.exists(sheet_path(folder, number)) returned true or save_sheet(folder, number, _) returned _
+spec fn has_sheet(folder: Path, number: Int, void: Bool) -> Bool {
+  io.exists(sheet_path(folder, number, void)) returned true
+    or save_sheet(folder, _, number) returned _
+}
+
+spec fn has_no_valid_sheet(folder: Path, number: Int) -> Bool {
+  io.exists(sheet_path(folder, number, false)) returned false or is_withdrawn(folder, number)
 }

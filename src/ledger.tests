@@ -1,4 +1,5 @@
 import system { FakeDisk }
+import ./bench { Assembly, Teardown }
 import ./parts { Kit }
 import ./samples { barrel, lens, limits }
 
@@ -159,4 +160,58 @@ test "a record that has anything else that's unknown is still refused" {
   _ = saved_bench()
   rewrite("job/decisions.json", `"plan"`, `"later"`)
   expect complaint().starts_with("decisions.json: ")
+}
+
+const first_void = "job/sheets/assembly-0001-void.txt"
+
+// Writes both sets' sheets, and then saves that the first was taken apart, but doesn't void it.
+fn take_first_apart() -> Bench {
+  save_two_sets()
+  var bench = resume("job").bench
+  bench.apply(:taken_apart(Teardown {
+    number: 1,
+    damaged: [:spacer(20)],
+    taken_apart_at: Moment.epoch(),
+  }))
+
+  _ = save("job", bench, [])
+  bench
+}
+
+test "a start leaves just the void sheet, whichever of the two it finds, and writes over none" {
+  saved = take_first_apart()
+  rewrite(second_sheet, "Built by", "Built by Ada")
+  if each(true, false) { io.remove("job/sheets/assembly-0001.txt") }
+  had_void = each(true, false)
+  if had_void { Fs.files[first_void] = copy "her own copy".bytes }
+
+  expect resume("job").bench.tray == saved.tray
+  expect io.list_names("job/sheets") == ["assembly-0001-void.txt", "assembly-0002.txt"]
+  expect Fs.files[first_void].starts_with(
+    if had_void { "her own" } else { "VOID: BUILD SHEET 0001" }
+  )
+  expect Fs.files[second_sheet].contains("Ada")
+}
+
+test "a void sheet for an assembly that stands, or isn't there, stops a start before any change" {
+  _ = take_first_apart()
+  name = "assembly-{each("0000", "0002", "0003", "-9223372036854775808")}-void.txt"
+  Fs.files["job/sheets/{name}"] = []
+  before = copy Fs.files
+  expect complaint()
+    == "sheets/{name} is for an assembly that decisions.json doesn't have as taken apart"
+  expect Fs.files == before
+}
+
+test "it doesn't start if a sheet that should be void can't be removed" {
+  _ = take_first_apart()
+  Fs.denied.push(first_sheet)
+  expect complaint().starts_with(first_sheet)
+}
+
+test "a record that takes a set apart twice is refused" {
+  _ = take_first_apart()
+  again = `{"taken_apart":{"number":1,"damaged":[],"taken_apart_at":"2027-01-07T14:00:00Z"}}`
+  rewrite("job/decisions.json", `],"plan"`, "," + again + `],"plan"`)
+  expect complaint() == "decisions.json: a decision gives back parts that weren't in use or damaged"
 }

@@ -9,7 +9,7 @@ import terminal
 import extra/term_ui as ui
 import ./app { App }
 import ./batch { Problem }
-import ./bench { Decision }
+import ./bench { Build, Decision }
 import ./ledger
 import ./view
 
@@ -27,7 +27,15 @@ const time_to_stop = 5s
 claim never uses App.advance except [carry_out]
 claim never uses ledger.save except [carry_out]
 claim never uses ledger.save_sheet except [carry_out, ledger.resume]
-claim never uses files except [files.read, ledger.lock, ledger.save, ledger.save_sheet]
+claim never uses ledger.withdraw_sheet except [ledger.save_sheet, ledger.resume]
+
+claim never uses files except [
+  files.read,
+  ledger.lock,
+  ledger.save,
+  ledger.save_sheet,
+  ledger.withdraw_sheet,
+]
 
 // Saves a decision with the plan that follows from it, and only then lets the screen move on.
 fn carry_out(folder: Path, hold: ledger.Hold, edit app: App, decision: Decision) {
@@ -49,16 +57,22 @@ fn carry_out(folder: Path, hold: ledger.Hold, edit app: App, decision: Decision)
       and identical(known, old app.bench)
   }
 
-  // A set that's been saved gets its sheet, under its own number, unless that write fails.
-  claim before ledger.save_sheet(into, number, assembly) {
+  // Once it's saved, a new set gets its sheet, and one that's taken apart its void sheet, under its
+  // own number, unless that write fails.
+  claim before ledger.save_sheet(into, builds, number) {
     last ledger.save(_, saved, _) returned _
       and into == folder
-      and number == saved.assemblies().size
-      and saved.assemblies().last() == assembly
+      and builds == saved.used.builds
+      and match decision {
+        :built(assembly) => number == builds.size and builds.last() == Build { assembly }
+        :taken_apart(teardown) =>
+          number == teardown.number and builds[number - 1].teardown == teardown
+        else => false
+      }
   }
 
   claim after ledger.save(_, _, _) returned _ {
-    decision is not :built(_) or ledger.save_sheet called
+    decision is not (:built(_) | :taken_apart(_)) or ledger.save_sheet called
   }
 
   next = app.bench_after(decision)
@@ -78,11 +92,15 @@ fn carry_out(folder: Path, hold: ledger.Hold, edit app: App, decision: Decision)
 
   app.advance(next, next_outlook)
   app.is_plan_unsaved = not is_plan_saved
-  :built(assembly) = decision else return
-  ledger.save_sheet(folder, app.bench.assembly_count(), assembly) catch e {
-    app.dialog = :failure(
-      "The set is accepted, but its sheet won't be written until the next start. Close this and press s to read it. {e.unquoted()}"
-    )
+  number = app.bench.changed_sheet() else return
+  ledger.save_sheet(folder, app.bench.used.builds, number) catch e {
+    outcome = if decision is :built(_) {
+      "The set is accepted, but its sheet won't be written until the next start. Close this and press s to read it."
+    } else {
+      "The set is taken apart, but sheet {number.zero_pad(4)} won't be voided until the next start. Don't build from it."
+    }
+
+    app.dialog = :failure("{outcome} {e.unquoted()}")
   }
 }
 

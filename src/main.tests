@@ -4,6 +4,7 @@ import sockets { FakeSignals }
 import system { FakeEnv, FakeLog, FakeStdin, FakeStdout }
 import tasks
 import unix { FakeTerminal }
+import ./bench { Teardown }
 import ./model { Pile, pile_of }
 import ./outlook { Offer }
 import ./parts { Kit }
@@ -383,4 +384,48 @@ test "a start checks a saved plan, and trusts none of it" (sets: List<(u8, u8, L
   _ = ledger.save("job", ledger.resume("job").bench, plan)
   app = open("job")
   expect app.has_full_plan() and pile_of(tray).after_building(app.outlook.plan()) is not none
+}
+
+fn taken_apart(number: Size) -> Decision {
+  :taken_apart(Teardown { number, damaged: [], taken_apart_at: Moment.epoch() })
+}
+
+fn accept(hold: ledger.Hold, edit app: App) {
+  carry_out("job", hold, edit app, app.accept(Moment.epoch()) else panic("it has no warning"))
+}
+
+test "while a sheet can't be voided, she's told, and its parts get no other sheet" {
+  run_as_written()
+  hold = ledger.lock("job")
+  var app = open("job")
+  accept(hold, edit app)
+  Fs.denied.push("job/sheets/assembly-0001.txt")
+  carry_out("job", hold, edit app, taken_apart(1))
+  expect app.dialog is some(:failure(message))
+    and message.starts_with("The set is taken apart, but sheet 0001 won't be voided")
+
+  // L1 and B2 are built again, and then L2 and B1, which that sheet doesn't have.
+  app.select_lens(0)
+  accept(hold, edit app)
+  expect app.dialog is some(:failure(later)) and later.starts_with("The set is accepted")
+  accept(hold, edit app)
+  expect io.list_names("job/sheets") == ["assembly-0001.txt", "assembly-0003.txt"]
+
+  Fs.denied.clear()
+  expect open("job").bench.assembly_count() == 2
+  expect io.list_names("job/sheets")
+    == ["assembly-0001-void.txt", "assembly-0002.txt", "assembly-0003.txt"]
+}
+
+test "a sheet that couldn't be voided goes before a new one has its parts" {
+  run_as_written()
+  hold = ledger.lock("job")
+  var app = open("job")
+  accept(hold, edit app)
+  Fs.denied.push("job/sheets/assembly-0001.txt")
+  carry_out("job", hold, edit app, taken_apart(1))
+  Fs.denied.clear()
+  app.select_lens(0)
+  accept(hold, edit app)
+  expect app.dialog == :sheet(2) and io.list_names("job/sheets") == ["assembly-0002.txt"]
 }

@@ -1,31 +1,75 @@
-// The build sheet for an assembly.
+// The build sheet for an assembly, and the void sheet that replaces it once it's taken apart.
 import time
-import ./bench { Assembly }
+import ./bench { Assembly, Build }
+import ./parts { Kit }
+import ./tray { Part }
 import ./wording { microns, within }
 
-pub fn text(number: Int, assembly: Assembly) -> Text {
-  kit = assembly.kit
-  clock = time.time_of_day(assembly.accepted_at)
+pub fn text(number: Int, build: Build) -> Text {
+  assembly = build.assembly
+  title = "BUILD SHEET {number.zero_pad(4)}"
+  accepted = "Accepted {when(assembly.accepted_at)}"
+  var lines = List<Text>()
+  if build.teardown is some(teardown) {
+    lines.append([
+      "VOID: {title}",
+      accepted,
+      "Taken apart {when(teardown.taken_apart_at)}",
+      "Damaged: {listed(teardown.damaged)}",
+      "",
+      "Parts, as they were accepted",
+    ])
+    lines.append(part_lines(assembly.kit, "   ") + fit_lines(assembly))
+  } else {
+    lines.append([title, accepted, "", "Parts, in the order that they go together"])
+    lines.append(part_lines(assembly.kit, "[ ]") + fit_lines(assembly))
+    lines.append(["", "Built by ____________________  on ____________"])
+  }
+
+  lines.join("\n") + "\n"
+}
+
+fn when(moment: Moment) -> Text {
+  clock = time.time_of_day(moment)
+  "{time.date(moment)} at {clock.hour.zero_pad(2)}:{clock.minute.zero_pad(2)} UTC"
+}
+
+fn part_lines(kit: Kit, box: Str) -> List<Text> {
   var lines: List<Text> = [
-    "BUILD SHEET {number.zero_pad(4)}",
-    "Accepted {time.date(assembly.accepted_at)} at {clock.hour.zero_pad(2)}:{clock.minute.zero_pad(2)} UTC",
-    "",
-    "Parts, in the order that they go together",
-    "[ ] Barrel {kit.barrel.id}: bore {microns(kit.barrel.bore)}, seat {microns(kit.barrel.seat)}",
+    "{box} Barrel {kit.barrel.id}: bore {microns(kit.barrel.bore)}, seat {microns(kit.barrel.seat)}",
   ]
 
   if kit.spacers.is_empty() { lines.push("    No spacers") }
   for run in kit.spacers.chunks_by(thickness => thickness) {
-    lines.push("[ ] {run.size.with_noun("spacer", "spacers")} of {microns(run[0])}")
+    lines.push("{box} {spacers(run.size, run[0])}")
   }
 
-  lines.append([
-    "[ ] Lens {kit.lens.id}: diameter {microns(kit.lens.diameter)}, thickness {microns(kit.lens.thickness)}",
+  lines.push(
+    "{box} Lens {kit.lens.id}: diameter {microns(kit.lens.diameter)}, thickness {microns(kit.lens.thickness)}"
+  )
+  lines
+}
+
+fn fit_lines(assembly: Assembly) -> List<Text> {
+  [
     "",
-    "Clearance  {within(kit.clearance(), assembly.limits.clearance)}",
-    "Length     {within(kit.length(), assembly.limits.length)}",
-    "",
-    "Built by ____________________  on ____________",
-  ])
-  lines.join("\n") + "\n"
+    "Clearance  {within(assembly.kit.clearance(), assembly.limits.clearance)}",
+    "Length     {within(assembly.kit.length(), assembly.limits.length)}",
+  ]
+}
+
+fn listed(parts: [Part]) -> Text {
+  if parts.is_empty() { return "none" }
+  parts
+    .chunks_by(part => part)
+    .map(run => if run[0] is :spacer(thickness) {
+      spacers(run.size, thickness)
+    } else {
+      run[0].title()
+    })
+    .join(", ")
+}
+
+fn spacers(count: Size, thickness: Int) -> Text {
+  "{count.with_noun("spacer", "spacers")} of {microns(thickness)}"
 }

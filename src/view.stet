@@ -54,7 +54,7 @@ fn keys(edit app: App, now: Moment) -> Decision? {
     decision = app.defer()
   }
 
-  if app.bench.assembly_count() > 0 and ui.is_pressed(:char('s'), help: "sheets") {
+  if not app.bench.used.builds.is_empty() and ui.is_pressed(:char('s'), help: "sheets") {
     app.open_last_sheet()
   }
 

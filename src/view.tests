@@ -142,7 +142,7 @@ test "a warning says all that a set does to the others, on a small screen too" {
 test "the selection can't move from under a warning" {
   var rig = Rig()
   expect rig.press(right + down + "a\x1b[A\t" + left + down + "y").contains("Lens L1")
-  expect rig.app.bench.assemblies()[0].kit.barrel.id == "B1"
+  expect rig.app.bench.used.builds[0].assembly.kit.barrel.id == "B1"
 }
 
 test "earlier sheets can be read again" {
@@ -171,7 +171,7 @@ test "reporting another lens doesn't change the set that a accepts" {
   var rig = Rig(tray_of(["L1", "L2", "L3"].map(id => lens(id)), ["B1", "B2"].map(id => barrel(id))))
   expect rig.press(down + right + down + "x" + down.repeat(3) + "\r").contains("Take lens L1")
   _ = rig.press("ya")
-  kit = rig.app.bench.assemblies()[0].kit
+  kit = rig.app.bench.used.builds[0].assembly.kit
   expect (kit.lens.id, kit.barrel.id) == ("L2", "B2")
 }
 
