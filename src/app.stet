@@ -1,6 +1,6 @@
 // The state of the screen, and what the assembler can do to it. There are no ports here: a key
 // only proposes a decision, and `advance` is called once that has been saved.
-import ./bench { Assembly, Bench, Decision, Waiting, has_every_lens }
+import ./bench { Assembly, Bench, Decision, Teardown, Waiting, has_every_lens, parts_of }
 import ./outlook { Offer, Outlook, costs_nothing, is_honest, offers_every_partner, strands }
 import ./parts { Kit }
 import ./tray { Part }
@@ -10,9 +10,29 @@ pub type Dialog =
   | warning
   | choose_damaged(parts: List<Part>, row: Size)
   | confirm_damaged(part: Part, pairs_after: Size, supplied: Size)
-  | sheet(number: Int)
+  | sheet(number: Size)
+  | take_apart(marks: Marks, row: Size, forecast: Forecast)
   | stock
   | failure(message: Text)
+
+// The parts of assembly `number`, and which of them she has marked.
+pub data Marks { number: Size, parts: List<Part>, is_damaged: List<Bool> }
+
+pub fn Marks.decision(self, now: Moment) -> Decision {
+  var damaged = List<Part>()
+  for row, part in @parts {
+    if @is_damaged[row] { damaged.push(part) }
+  }
+
+  :taken_apart(Teardown { number: @number, damaged, taken_apart_at: now })
+}
+
+// How many assemblies stand, and how many more lenses can be paired.
+pub data Tally { built: Size, pairs: Size }
+
+// What it would do to give parts back. Separate spacers have been found for `supplied` of the pairs
+// that there would be after it.
+pub data Forecast { before: Tally, after: Tally, supplied: Size }
 
 pub type App {
   pub readonly bench: Bench,
@@ -119,12 +139,38 @@ pub fn App.choose_damaged(edit self, part: Part) {
   @dialog = :confirm_damaged(part, after.pairs.greatest(), after.supplied())
 }
 
+// Lists a standing assembly's parts, all good at first.
+pub fn App.open_take_apart(edit self, number: Size, now: Moment) {
+  parts = parts_of(@bench.used.builds[number - 1].assembly.kit)
+  @show_marks(Marks { number, is_damaged: List.filled(parts.size, false), parts }, 0, now)
+}
+
+pub fn App.toggle_mark(edit self, take marks: Marks, row: Size, now: Moment) {
+  var changed = marks
+  changed.is_damaged[row] = not changed.is_damaged[row]
+  @show_marks(changed, row, now)
+}
+
+fn App.show_marks(edit self, marks: Marks, row: Size, now: Moment) {
+  @dialog = :take_apart(marks, row, @forecast(marks.decision(now)))
+}
+
+fn App.forecast(self, decision: Decision) -> Forecast {
+  next = @bench_after(decision)
+  outlook = @outlook_for(next)
+  Forecast {
+    before: Tally { built: @bench.assembly_count(), pairs: @outlook.pairs.greatest() },
+    after: Tally { built: next.assembly_count(), pairs: outlook.pairs.greatest() },
+    supplied: outlook.supplied(),
+  }
+}
+
 // Returns the bench as it would be after a decision that this app has proposed.
 pub fn App.bench_after(self, decision: Decision) -> Bench {
   claim result.decisions == @bench.decisions + [decision]
 
   var next = copy @bench
-  next.apply(decision) catch _ { panic("only parts on the tray are proposed") }
+  next.apply(decision) catch _ { panic("only what the bench allows is proposed") }
   next
 }
 
@@ -138,22 +184,31 @@ pub fn App.outlook_for(self, next: Bench) -> Outlook {
     none
   }
 
-  earlier = if accepted is some(pick) { @outlook.plan_after(pick) } else { @outlook.plan() }
+  var earlier = if accepted is some(pick) { @outlook.plan_after(pick) } else { @outlook.plan() }
+
+  // A set that comes back is tried last, so that it can't take another pair's spacers.
+  if next.decisions.last() is some(:taken_apart(teardown)) {
+    earlier.push(next.used.builds[teardown.number - 1].assembly.kit)
+  }
+
   Outlook.of(next.tray, earlier)
 }
 
-// Moves on to a bench that has one more decision. If the selected lens has gone or been deferred,
-// the next one down comes up, or else the first. Otherwise the same lens and barrel stay selected.
+// Moves on to a bench that has one more decision. A lens that has come back is selected. If the
+// selected lens has gone or been deferred, the next one down comes up, or else the first. Otherwise
+// the same lens and barrel stay selected.
 pub fn App.advance(edit self, take next: Bench, take outlook: Outlook) {
   proved require identical(outlook.pairs.tray, next.tray)
 
   claim identical(@bench, next) and identical(@outlook, outlook)
 
   decision = next.decisions.last() else panic("there's a new decision")
-  same_row = if decision is :deferred(_) { none } else { @row_of_lens_in(next) }
+  returned_row = row_of_returned_lens(next)
+  is_moved_on = decision is :deferred(_) or returned_row is not none
+  same_row = if is_moved_on { none } else { @row_of_lens_in(next) }
   row_below = if @lens_row + 1 == @queue.size { 0 } else { @lens_row }
   barrel = @offer().map(offer => copy @bench.tray.barrels[offer.pick.barrel])
-  self = App.at_row(next, outlook, same_row else row_below)
+  self = App.at_row(next, outlook, returned_row else same_row else row_below)
   if same_row is not none {
     @offer_row =
       @offers.find_where(offer => @bench.tray.barrels[offer.pick.barrel] == barrel) else 0
@@ -166,6 +221,16 @@ pub fn App.advance(edit self, take next: Bench, take outlook: Outlook) {
 fn App.row_of_lens_in(self, later: Bench) -> Size? {
   selected = @bench.tray.lenses[try @lens()]
   later.queue().find_where(waiting => later.tray.lenses[waiting.lens] == selected)
+}
+
+// Where a lens is in the queue, if the last decision gave one back.
+fn row_of_returned_lens(bench: Bench) -> Size? {
+  id = match try bench.decisions.last() {
+    :taken_apart(teardown) => bench.used.builds[teardown.number - 1].assembly.kit.lens.id
+    else => return none
+  }
+
+  bench.queue().find_where(waiting => bench.tray.lenses[waiting.lens].id == id)
 }
 
 pub fn App.open_last_sheet(edit self) { @dialog = :sheet(@bench.used.builds.size) }

@@ -77,3 +77,32 @@ fn check_selection_after(app: App, damaged: Part) {
   expect after.offer_row
     == (after.offers.find_where(offer => after.barrel_id(offer) == chosen) else 0)
 }
+
+test "a set that comes back whole keeps its spacers, and so do the other pairs" {
+  var times_rescued = 0
+  for seed in 0..12 {
+    var app = App.new(Bench.new(workshop(u64(seed), 20, 10 + seed % 3)))
+    for _ in 0..8 {
+      if app.select_safe_set() {
+        app.decide(app.accept(Moment.epoch()) else app.accept_despite_warning(Moment.epoch()))
+      }
+    }
+
+    for index, build in copy app.bench.used.builds {
+      planned = app.planned()
+      damaged = parts_of(build.assembly.kit).last_items(if index % 4 == 3 { 2 } else { 0 })
+      app.decide(:taken_apart(Teardown {
+        number: index + 1,
+        damaged,
+        taken_apart_at: Moment.epoch(),
+      }))
+
+      promised = planned + Int(damaged.is_empty())
+      expect app.planned() >= promised
+      if App.new(app.bench).planned() < promised { times_rescued += 1 }
+    }
+  }
+
+  // Otherwise these batches would pass even if the plan were dropped each time.
+  expect times_rescued > 0
+}

@@ -1,7 +1,7 @@
 // The dialogs that open over the queue. While one is open, it takes every key.
 import extra/term_ui as ui
 import extra/tui { Style }
-import ./app { App }
+import ./app { App, Forecast, Marks }
 import ./bench { Decision }
 import ./ledger
 import ./sheet
@@ -17,7 +17,8 @@ pub fn show(edit app: App, now: Moment) -> Decision? {
     :choose_damaged(parts, row) => choose_damaged(edit app, parts, row)
     :confirm_damaged(part, pairs_after, supplied) =>
       return confirm_damaged(edit app, part, pairs_after, supplied)
-    :sheet(number) => build_sheet(edit app, number)
+    :sheet(number) => build_sheet(edit app, number, now)
+    :take_apart(marks, row, forecast) => return take_apart(edit app, marks, row, forecast, now)
     :stock => stock_list(edit app)
     :failure(message) => failure(edit app, message)
   }
@@ -76,17 +77,61 @@ fn is_confirmed(edit app: App, title: Str, question: Str, effect: Str, yes: Str)
   said_yes
 }
 
-fn build_sheet(edit app: App, number: Int) {
+fn build_sheet(edit app: App, number: Size, now: Moment) {
   build = app.bench.used.builds[number - 1]
   ui.dialog("sheet", "sheets/{ledger.sheet_name(number, not build.stands())}", width: width, () => {
-    ui.text(sheet.text(number, build))
+    // A long sheet scrolls by itself, so that its keys stay in view.
+    ui.scroll("sheet", takes_focus: false, height: :fit, () => ui.text(sheet.text(number, build)))
     if number > 1 and ui.is_pressed(:left, help: "earlier") { app.dialog = :sheet(number - 1) }
     if number < app.bench.used.builds.size and ui.is_pressed(:right, help: "later") {
       app.dialog = :sheet(number + 1)
     }
 
+    if build.stands() and ui.is_pressed(:char('t'), help: "take apart") {
+      app.open_take_apart(number, now)
+    }
+
     close_keys(edit app)
   })
+}
+
+fn take_apart(
+  edit app: App,
+  marks: Marks,
+  row: Size,
+  forecast: Forecast,
+  now: Moment,
+) -> Decision? {
+  var said_yes = false
+  title = "Take assembly {marks.number.zero_pad(4)} apart?"
+  ui.dialog("take apart", title, width: width, height: :fixed(16), gap: 1, () => {
+    // The list has what room is left, so that it can't push a warning off the screen.
+    selected = ui.list("marks", marks.parts.size, row, at => {
+      state = if marks.is_damaged[at] { "damaged" } else { "good   " }
+      ui.label("{state}  {marks.parts[at].title()}")
+    })
+
+    show_forecast(forecast)
+    if selected != row { app.dialog = :take_apart(marks, selected, forecast) }
+    help = if marks.is_damaged[selected] { "mark good" } else { "mark damaged" }
+    if ui.is_pressed(:char(' '), help: help) { app.toggle_mark(marks, selected, now) }
+
+    said_yes = ui.is_pressed(:char('y'), help: "take apart")
+    if ui.is_pressed(:char('n'), help: "go back") or ui.is_pressed(:escape) {
+      app.dialog = :sheet(marks.number)
+    }
+
+    ui.key_help()
+  })
+
+  if said_yes { marks.decision(now) } else { none }
+}
+
+fn show_forecast(forecast: Forecast) {
+  ui.text(wording.tallies(forecast))
+  if wording.return_warning(forecast) is some(words) {
+    ui.text(words, style: Style { color: :yellow })
+  }
 }
 
 fn stock_list(edit app: App) {

@@ -2,7 +2,7 @@
 // none of the program's code.
 import graph
 import random
-import ./parts { Barrel, Lens, Limits, Measure, Range }
+import ./parts { Barrel, Kit, Lens, Limits, Measure, Range }
 import ./samples
 import ./tray { Part, Tray }
 
@@ -121,6 +121,31 @@ pub fn Pile.without_damaged(self, part: Part) -> Pile {
   }
 
   rest
+}
+
+// Puts the parts back where they were in `whole`, the pile that came in.
+pub fn Pile.with_returned(self, parts: [Part], whole: Pile) -> Pile {
+  spacers = parts.filter_map(part => if part is :spacer(thickness) { thickness } else { none })
+  Pile {
+    limits: @limits,
+    lenses: whole.lenses.filter(lens => @lenses.has(lens) or parts.has(:lens(lens.id))),
+    barrels: whole.barrels.filter(barrel => @barrels.has(barrel) or parts.has(:barrel(barrel.id))),
+    spacers: (@spacers + spacers).sorted_by(
+      thickness => whole.spacers.find(thickness) else panic("it came in")
+    ),
+  }
+}
+
+// The parts of a set that aren't among the damaged ones: its barrel, each spacer, and its lens.
+pub fn good_parts(kit: Kit, damaged: [Part] = []) -> List<Part> {
+  var parts: List<Part> = [:barrel(kit.barrel.id)]
+  for thickness in kit.spacers { parts.push(:spacer(thickness)) }
+  parts.push(:lens(kit.lens.id))
+  for part in damaged {
+    _ = parts.remove(parts.find(part) else panic("it's in the set"))
+  }
+
+  parts
 }
 
 // The most pairs, if each may count on the whole stock.

@@ -66,6 +66,24 @@ pub fn disk_with_batch() -> FakeDisk {
   disk
 }
 
+// Its first offers build L1 with B2 and a 25, L2 with B1 and the 50, and L3 with B3 and none.
+pub fn small() -> Tray {
+  Tray {
+    limits: Limits { ..limits, length: Range { min: 18_100, max: 18_108 } },
+    lenses: [
+      Lens { id: "L1", diameter: 25_400, thickness: 6_000 },
+      Lens { id: "L2", diameter: 25_392, thickness: 5_990 },
+      Lens { id: "L3", diameter: 25_408, thickness: 6_010 },
+    ],
+    barrels: [
+      Barrel { id: "B1", bore: 25_411, seat: 12_060 },
+      Barrel { id: "B2", bore: 25_419, seat: 12_080 },
+      Barrel { id: "B3", bore: 25_426, seat: 12_092 },
+    ],
+    spacers: Stock { counts: Map.of_pairs([(10, 3), (25, 2), (50, 1)]) },
+  }
+}
+
 // All seven lenses can be built, but after the first four a search from scratch misses the way.
 pub fn tight() -> Tray {
   thicknesses: List<Measure> = [5_990, 6_000, 5_980, 5_990, 5_985, 5_985, 6_000]

@@ -1,11 +1,11 @@
 // A Session runs the view with no terminal.
 import ./bench { Assembly, Bench }
-import ./model { Pile, Sketch, pile_of }
+import ./model { Pile, Sketch, good_parts, pile_of }
 import ./pairs { Pick }
 import ./parts { Kit, Measure }
 import ./samples { barrel, lens, tray_in_files, tray_of }
 import ./stock { Stock }
-import ./tray { Tray }
+import ./tray { Part, Tray }
 
 const down = "\x1b[B"
 const right = "\x1b[C"
@@ -236,6 +236,7 @@ test "a damaged lens leaves the queue, unless she goes back" {
 test "a screen of any size can be drawn" (columns: u8, rows: u8) {
   var rig = Rig(size: (Int(columns), Int(rows)))
   for keys in [right + down, "a", "y", "\r", "i", down, "\r", "x", "\r"] { _ = rig.press(keys) }
+  for keys in ["n", "s", "t", " ", "y", "\r"] { _ = rig.press(keys) }
 }
 
 // The model keeps its own pile of parts, and takes each decision's parts off that.
@@ -244,8 +245,10 @@ test "no keys build a bad set, reuse a part or lose a pair without a warning" (
   choices: List<u8>,
 ) {
   var rig = Rig(sketch.tray()), pile = pile_of(sketch.tray()), screen = rig.press("")
+  var standing = List<Kit?>()
   for choice in choices.first_items(40) {
-    was_warned = screen.contains("accept anyway")
+    was_warned =
+      screen.contains("accept anyway") or screen.contains("Warning: this lowers their sum")
     decided = rig.app.bench.decisions.size
     events = rig.session.active_events().filter(event => event != :key(:char('q'), :plain))
     rig.session.send_event(
@@ -268,10 +271,16 @@ test "no keys build a bad set, reuse a part or lose a pair without a warning" (
         }
 
         pile = rest
+        standing.push(kit)
       }
       :damaged(part) => pile = pile.without_damaged(part)
       :deferred(_) => {}
-      :taken_apart(_) => panic("no key does that yet")
+      :taken_apart(teardown) => {
+        kit = standing[teardown.number - 1].take() else panic("it was taken apart twice")
+        more = pile.with_returned(good_parts(kit, teardown.damaged), pile_of(sketch.tray()))
+        expect was_warned == (more.most_pairs() - 1 < pile.most_pairs())
+        pile = more
+      }
     }
 
     expect pile_of(rig.app.bench.tray) == pile
@@ -481,6 +490,119 @@ test "no count on any screen lacks its comma" {
     expect bare_numbers(rig.press(keys)).is_empty()
   }
 
+  // A sheet's number isn't a count.
+  asked = rig.dialog_after("\rst ", "Take assembly 1000 apart?") else panic("it asks")
+  expect asked.contains("from 1,000 to 999") and bare_numbers(asked).is_empty()
+
   rig = Rig(tray_of([lens("L1")], List.filled_by(1_000, at => barrel("B-{at}"))))
   expect rig.press("").contains("L1 1,000 B-0")
+}
+
+const marking = "Take assembly 0001 apart?"
+
+test "t lists a set's parts, all good, and Space marks one damaged or good again" {
+  var rig = Rig(samples.small())
+  listed = rig.dialog_after(right + down + "ayt", marking) else panic("it asks")
+  expect listed
+    == [
+      "good barrel B1 good a spacer of 25 µm good a spacer of 10 µm good a spacer of 10 µm",
+      "good lens L1 The number built goes from 1 to 0. The number that can be paired goes from 1 to 3.",
+      "space mark damaged y take apart n go back",
+    ].join(" ")
+  expect rig.press(down.repeat(3) + " ").contains("damaged a spacer of 10 µm")
+  expect rig.dialog_after(" ", marking) == listed
+}
+
+test "only y takes a set apart, and going back forgets the marks" {
+  var rig = Rig(samples.small())
+  sheet = rig.draw("a")
+  expect rig.press("t tt\raxdsq").contains("damaged barrel B2")
+  expect rig.draw(each("n", escape)) == sheet and rig.app.bench.decisions.size == 1
+  expect rig.press("ty").contains("Damaged: none")
+}
+
+test "a void sheet can be read again, though nothing stands, but not taken apart" {
+  var rig = Rig(samples.small())
+  void = rig.draw("aty")
+  expect void.contains("sheets/assembly-0001-void.txt") and void.contains("0 built")
+  expect not void.contains("take apart") and rig.draw("ty") == void and rig.draw("\rs") == void
+}
+
+test "a lens that comes back is selected in its own place, and otherwise the selection stays" {
+  var rig = Rig(
+    tray_of(["L1", "L2", "L3", "L4"].map(id => lens(id)), ["B1", "B2", "B3"].map(id => barrel(id)))
+  )
+  _ = rig.press(down + "d" + down + down + "a\r" + down + down + right + down + "st")
+  if each(true, false) {
+    screen = rig.press("y\r")
+    expect rig.app.queue == Rig(rig.app.bench.received).app.queue
+    expect screen.contains("Barrels for L2") and rig.app.offer_row == 0
+  } else {
+    screen = rig.press(down + " y\r")
+    expect screen.contains("Barrels for L4") and screen.contains("Barrel B3, spacers")
+  }
+}
+
+test "a long sheet hides no key, and a long list of parts no warning" {
+  spacers = List<Measure>.filled_by(12, at => 2048 >> at)
+  barrels = [barrel("B1", short_by: spacers.sum())]
+  var rig = Rig(tray_of([lens("L1")], barrels, spacers), each((80, 24), (50, 16)))
+  expect rig.dialog_after("a", "sheets/assembly-0001.txt") is some(sheet)
+    and sheet.contains("t take apart")
+  asked = rig.dialog_after("t" + down.repeat(13) + " ", marking) else panic("it asks")
+  expect asked.contains("damaged lens L1") and asked.contains("lowers their sum from 1 to 0.")
+}
+
+// Checks a dialog's numbers and warnings for going from one pile to the other.
+fn compare_forecast(dialog: Str, built: (Int, Int), before: Pile, after: Pile) {
+  pairs = (before.most_pairs(), after.most_pairs())
+  for (name, (from, to)) in [("built", built), ("that can be paired", pairs)] {
+    expect dialog.contains(
+      "{name} {if from == to { "stays at" } else { "goes from {from} to" }} {to}."
+    )
+  }
+
+  (from, to) = (built.0 + pairs.0, built.1 + pairs.1)
+  expect dialog.contains("Warning") == (to < from)
+  expect dialog.contains("lowers their sum from {from} to {to}.") == (to < from)
+
+  buildable = after.most_assemblies()
+  expect buildable == pairs.1 or dialog.contains("Spacers may run short")
+  for count in buildable + 1..=pairs.1 { expect not dialog.contains("found for {count} of") }
+}
+
+test "whichever parts are marked, she's told what the model says that taking them apart costs" {
+  var warnings = 0, shortages = 0, gains = 0
+  for seed in 0..20 {
+    tray = Sketch.crowded(seed).tray()
+    var rig = Rig(tray)
+    _ = rig.press("ay\rd".repeat(1 + seed % 3) + "s" + left.repeat(2))
+    kit = rig.app.bench.used.builds.first()?.assembly.kit else continue
+    (pile, built, parts) =
+      (pile_of(rig.app.bench.tray), rig.app.bench.assembly_count(), good_parts(kit))
+    for marks in 0..1 << parts.size {
+      var marker = Rig { app: rig.app, session: ui.Session.new((80, 24)) }
+      var keys = "t"
+      var damaged = List<Part>()
+      for row, part in parts {
+        if marks >> row & 1 == 1 {
+          keys += " "
+          damaged.push(part)
+        }
+
+        keys += down
+      }
+
+      dialog = marker.dialog_after(keys, marking) else panic("it asks")
+      more = pile.with_returned(good_parts(kit, damaged), pile_of(tray))
+      compare_forecast(dialog, (built, built - 1), pile, more)
+      _ = marker.press("y")
+      expect pile_of(marker.app.bench.tray) == more and marker.app.bench.used.damaged == damaged
+      warnings += Int(dialog.contains("Warning"))
+      shortages += Int(dialog.contains("run short"))
+      gains += Int(more.most_pairs() > pile.most_pairs() + 1)
+    }
+  }
+
+  expect warnings > 0 and shortages > 0 and gains > 0
 }

@@ -1,4 +1,5 @@
 // How measurements and warnings are put into words.
+import ./app { Forecast }
 import ./outlook { Offer }
 import ./parts { Measure, Range }
 import ./stock { Stock }
@@ -110,7 +111,37 @@ pub fn warning(offer: Offer, tray: Tray) -> Text {
 pub fn damage(before: Size, after: Size, supplied: Size) -> Text {
   change = change_in_pairs(before, after)
   if supplied == after { return change }
-  "{change}\nSpacers may run short: enough were found for {supplied.with_commas()} of the {after.with_commas()} pairs."
+  "{change}\n{shortage(supplied, after)}"
+}
+
+fn shortage(supplied: Size, pairs: Size) -> Text {
+  "Spacers may run short: enough were found for {supplied.with_commas()} of the {pairs.with_commas()} pairs."
+}
+
+// What she reads before parts come back, whether or not there's a warning.
+pub fn tallies(forecast: Forecast) -> Text {
+  Forecast { before, after, .. } = forecast
+  "The number built {movement(before.built, after.built)}.\nThe number that can be paired {movement(before.pairs, after.pairs)}."
+}
+
+// Returns none if it costs nothing for the parts to come back.
+pub fn return_warning(forecast: Forecast) -> Text? {
+  Forecast { before, after, supplied } = forecast
+  (sum_before, sum_after) = (before.built + before.pairs, after.built + after.pairs)
+  var sentences = List<Text>()
+  if sum_after < sum_before {
+    sentences.push(
+      "Warning: this lowers their sum from {sum_before.with_commas()} to {sum_after.with_commas()}."
+    )
+  }
+
+  if supplied < after.pairs { sentences.push(shortage(supplied, after.pairs)) }
+  if sentences.is_empty() { none } else { sentences.join("\n") }
+}
+
+fn movement(before: Size, after: Size) -> Text {
+  if after == before { return "stays at {before.with_commas()}" }
+  "goes from {before.with_commas()} to {after.with_commas()}"
 }
 
 fn change_in_pairs(before: Size, after: Size) -> Text {
