@@ -11,6 +11,8 @@ pub type Dialog =
   | choose_damaged(parts: List<Part>, row: Size)
   | confirm_damaged(part: Part, pairs_after: Size, supplied: Size)
   | sheet(number: Size)
+  // `refused` is the last number that had no sheet.
+  | go_to_sheet(from: Size, typed: Text, refused: Text?)
   | take_apart(marks: Marks, row: Size, forecast: Forecast)
   | stock
   | failure(message: Text)
@@ -231,6 +233,15 @@ fn row_of_returned_lens(bench: Bench) -> Size? {
   }
 
   bench.queue().find_where(waiting => bench.tray.lenses[waiting.lens].id == id)
+}
+
+// Shows the sheet that has the number which she has typed, or else asks again.
+pub fn App.go_to_sheet(edit self, from: Size, typed: Str) {
+  @dialog = if typed.to_int() is some(number) and 1 <= number <= @bench.used.builds.size {
+    :sheet(number)
+  } else {
+    :go_to_sheet(from, "", typed)
+  }
 }
 
 pub fn App.open_last_sheet(edit self) { @dialog = :sheet(@bench.used.builds.size) }

@@ -18,6 +18,7 @@ pub fn show(edit app: App, now: Moment) -> Decision? {
     :confirm_damaged(part, pairs_after, supplied) =>
       return confirm_damaged(edit app, part, pairs_after, supplied)
     :sheet(number) => build_sheet(edit app, number, now)
+    :go_to_sheet(from, typed, refused) => go_to_sheet(edit app, from, typed, refused)
     :take_apart(marks, row, forecast) => return take_apart(edit app, marks, row, forecast, now)
     :stock => stock_list(edit app)
     :failure(message) => failure(edit app, message)
@@ -87,11 +88,30 @@ fn build_sheet(edit app: App, number: Size, now: Moment) {
       app.dialog = :sheet(number + 1)
     }
 
+    if ui.is_pressed(:char('g'), help: "go to") { app.dialog = :go_to_sheet(number, "", none) }
     if build.stands() and ui.is_pressed(:char('t'), help: "take apart") {
       app.open_take_apart(number, now)
     }
 
     close_keys(edit app)
+  })
+}
+
+fn go_to_sheet(edit app: App, from: Size, typed: Str, refused: Text?) {
+  ui.dialog("go to", "Go to which sheet?", gap: 1, () => {
+    var edited: Text = typed
+    is_entered =
+      ui.text_input("number", edit edited, placeholder: "Type its number, and press Enter")
+    edited = edited.bytes.filter(byte => byte.is_digit()).utf8_lossy()
+    if edited != typed { app.dialog = :go_to_sheet(from, edited, none) }
+    if is_entered and not typed.is_empty() { app.go_to_sheet(from, typed) }
+
+    if refused is some(number) {
+      ui.text("There's no sheet {number}.", style: Style { color: :yellow })
+    }
+
+    if ui.is_pressed(:escape, help: "cancel") { app.dialog = :sheet(from) }
+    ui.key_help()
   })
 }
 

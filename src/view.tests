@@ -236,7 +236,7 @@ test "a damaged lens leaves the queue, unless she goes back" {
 test "a screen of any size can be drawn" (columns: u8, rows: u8) {
   var rig = Rig(size: (Int(columns), Int(rows)))
   for keys in [right + down, "a", "y", "\r", "i", down, "\r", "x", "\r"] { _ = rig.press(keys) }
-  for keys in ["n", "s", "t", " ", "y", "\r"] { _ = rig.press(keys) }
+  for keys in ["n", "s", "g", "2\r", "1\r", "t", " ", "y", "\r"] { _ = rig.press(keys) }
 }
 
 // The model keeps its own pile of parts, and takes each decision's parts off that.
@@ -605,4 +605,34 @@ test "whichever parts are marked, she's told what the model says that taking the
   }
 
   expect warnings > 0 and shortages > 0 and gains > 0
+}
+
+test "g goes to a sheet by its number, with or without leading zeros" {
+  var rig = Rig(separate_pairs(12))
+  _ = rig.press("a\r".repeat(12) + "s")
+  for (typed, number) in [
+    ("1", 1),
+    ("0012", 12),
+    ("0".repeat(80) + "7", 7),
+    ("19\x7f0", 10),
+    ("#µ1,1", 11),
+  ] {
+    expect rig.press("g{typed}\r").contains("BUILD SHEET {number.zero_pad(4)}")
+  }
+}
+
+test "a number with no sheet says so and asks again, and Escape cancels" {
+  var rig = Rig(samples.small())
+  sheet = rig.draw("a\ra\ra" + left)
+  typed = each("4", "0", "0000", "9".repeat(25))
+  expect rig.press("g{typed}\r").contains("There's no sheet {typed}.")
+  expect rig.press("3\r").contains("BUILD SHEET 0003")
+  expect rig.dialog_after(left + "g\r1tyq", "Go to which sheet?") == "1 escape cancel"
+  expect rig.draw(escape) == sheet and rig.app.bench.decisions.size == 3
+}
+
+test "a sheet's keys fit on one line" {
+  var rig = Rig(samples.small())
+  expect rig.draw("a\ra\ra" + left)
+    .contains("│ left earlier  right later  g go to  t take apart  enter close ")
 }
