@@ -1,6 +1,8 @@
 // The state of the screen, and what the assembler can do to it. There are no ports here: a key
 // only proposes a decision, and `advance` is called once that has been saved.
-import ./bench { Assembly, Bench, Decision, Teardown, Waiting, has_every_lens, parts_of }
+import ./bench {
+  Assembly, Bench, Decision, Restoration, Teardown, Waiting, has_every_lens, parts_of,
+}
 import ./outlook { Offer, Outlook, costs_nothing, is_honest, offers_every_partner, strands }
 import ./parts { Kit }
 import ./tray { Part }
@@ -10,6 +12,8 @@ pub type Dialog =
   | warning
   | choose_damaged(parts: List<Part>, row: Size)
   | confirm_damaged(part: Part, pairs_after: Size, supplied: Size)
+  | choose_restored(row: Size)
+  | confirm_restored(Restoration, Forecast)
   | sheet(number: Size)
   // `refused` is the last number that had no sheet.
   | go_to_sheet(from: Size, typed: Text, refused: Text?)
@@ -135,10 +139,21 @@ pub fn App.report_damage(edit self) {
   @dialog = :choose_damaged(parts.keys(), 0)
 }
 
-// Asks her to confirm, since a damaged part never comes back.
+// Asks her to confirm, since it may cost pairs.
 pub fn App.choose_damaged(edit self, part: Part) {
   after = @outlook_for(@bench_after(:damaged(part)))
   @dialog = :confirm_damaged(part, after.pairs.greatest(), after.supplied())
+}
+
+// The part on this row of the list of damaged ones, which has the latest first.
+pub fn App.restoration(self, row: Size) -> Restoration {
+  place = @bench.used.damaged.size - 1 - row
+  Restoration { part: @bench.used.damaged[place], place }
+}
+
+pub fn App.choose_restored(edit self, row: Size) {
+  chosen = @restoration(row)
+  @dialog = :confirm_restored(chosen, @forecast(:restored(chosen)))
 }
 
 // Lists a standing assembly's parts, all good at first.
@@ -229,6 +244,7 @@ fn App.row_of_lens_in(self, later: Bench) -> Size? {
 fn row_of_returned_lens(bench: Bench) -> Size? {
   id = match try bench.decisions.last() {
     :taken_apart(teardown) => bench.used.builds[teardown.number - 1].assembly.kit.lens.id
+    :restored(Restoration { part: :lens(restored), .. }) => restored
     else => return none
   }
 

@@ -101,6 +101,13 @@ test "a set that comes back whole keeps its spacers, and so do the other pairs" 
       expect app.planned() >= promised
       if App.new(app.bench).planned() < promised { times_rescued += 1 }
     }
+
+    // Nor does restoring a part lose any.
+    while not app.bench.used.damaged.is_empty() {
+      planned = app.planned()
+      app.decide(:restored(app.restoration(0)))
+      expect app.planned() >= planned
+    }
   }
 
   // Otherwise these batches would pass even if the plan were dropped each time.

@@ -12,11 +12,16 @@ pub data Assembly { kit: Kit, limits: Limits, accepted_at: Moment }
 // Assembly `number` was taken apart, and all but its `damaged` parts went back on the tray.
 pub data Teardown { number: Size, damaged: List<Part>, taken_apart_at: Moment }
 
+// `place` is its position among the parts that were then out as damaged, which tells two spacers of
+// one thickness apart.
+pub data Restoration { part: Part, place: Size }
+
 pub type Decision =
   | built(Assembly)
   | damaged(Part)
   | deferred(lens_id: Text)
   | taken_apart(Teardown)
+  | restored(Restoration)
 
 pub Decision is Json
 
@@ -90,6 +95,8 @@ pub spec fn damaged_after(decisions: [Decision]) -> [Part] {
   match latest {
     :damaged(part) => damaged + [part]
     :taken_apart(teardown) => damaged + teardown.damaged
+    :restored(back) if back.place < damaged.size =>
+      damaged[..back.place] + damaged[back.place + 1..]
     else => damaged
   }
 }
@@ -134,7 +141,7 @@ pub fn Bench.apply(edit self, decision: Decision) {
     :deferred(_) => {}  // The lens may since have been taken off the list.
 
     // Parts come back with the measurements, and in the order, that the files have now.
-    :taken_apart(_) => tray = left_of(@received, used)
+    :taken_apart(_) | :restored(_) => tray = left_of(@received, used)
   }
 
   @used = used
@@ -153,6 +160,7 @@ pub spec fn Bench.allows(self, decision: Decision) -> Bool {
       and every part in teardown.damaged {
         teardown.damaged.count_of(part) <= times_in(build.assembly.kit, part)
       }
+    :restored(back) => @used.damaged.get(back.place) == back.part
   }
 }
 
@@ -166,6 +174,10 @@ fn Used.note(edit self, decision: Decision) {
       if not build.stands() or not has_all(build.assembly.kit, teardown.damaged) { fail NotOut {} }
       build.teardown = teardown
       @damaged.extend(teardown.damaged)
+    }
+    :restored(back) => {
+      if @damaged.get(back.place) != back.part { fail NotOut {} }
+      @damaged.remove(back.place)
     }
   }
 }

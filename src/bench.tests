@@ -115,3 +115,14 @@ test "a lens that comes back isn't deferred" {
 
   expect bench.queue() == new_bench().queue()
 }
+
+test "a damaged part comes back once, and then needs no row" {
+  var bench = new_bench()
+  part = each(Part.lens("L1"), Part.barrel("B1"), Part.spacer(20))
+  bench.apply(:damaged(part))
+  expect bench.apply(:restored(Restoration { part: :spacer(10), place: 0 })) fails NotOut {}
+  bench.apply(:restored(Restoration { part, place: 0 }))
+  expect bench.tray == new_bench().tray
+  expect bench.apply(:restored(Restoration { part, place: 0 })) fails NotOut {}
+  expect Bench.replay(tray_of([], []), bench.decisions) succeeds
+}

@@ -2,7 +2,7 @@
 import extra/term_ui as ui
 import extra/tui { Style }
 import ./app { App, Forecast, Marks }
-import ./bench { Decision }
+import ./bench { Decision, Restoration }
 import ./ledger
 import ./sheet
 import ./tray { Part }
@@ -17,6 +17,8 @@ pub fn show(edit app: App, now: Moment) -> Decision? {
     :choose_damaged(parts, row) => choose_damaged(edit app, parts, row)
     :confirm_damaged(part, pairs_after, supplied) =>
       return confirm_damaged(edit app, part, pairs_after, supplied)
+    :choose_restored(row) => choose_restored(edit app, row)
+    :confirm_restored(chosen, forecast) => return confirm_restored(edit app, chosen, forecast)
     :sheet(number) => build_sheet(edit app, number, now)
     :go_to_sheet(from, typed, refused) => go_to_sheet(edit app, from, typed, refused)
     :take_apart(marks, row, forecast) => return take_apart(edit app, marks, row, forecast, now)
@@ -59,9 +61,35 @@ fn choose_damaged(edit app: App, parts: [Part], row: Size) {
 
 fn confirm_damaged(edit app: App, part: Part, pairs_after: Size, supplied: Size) -> Decision? {
   effect = wording.damage(app.outlook.pairs.greatest(), pairs_after, supplied)
-  question = "Take {part.title()} out of use for good?"
+  question = "Take {part.title()} out of use?"
   if not is_confirmed(edit app, "Damaged part", question, effect, "it's damaged") { return none }
   :damaged(part)
+}
+
+fn choose_restored(edit app: App, row: Size) {
+  count = app.bench.used.damaged.size
+  if count == 0 {
+    return ui.dialog("none damaged", "Restore a part", gap: 1, () => {
+      ui.text("There's nothing to restore. No part is out as damaged.")
+      close_keys(edit app)
+    })
+  }
+
+  ui.dialog("restore", "Restore which part?", height: :fixed(14), gap: 1, () => {
+    selected = ui.list("damaged", count, row, at => ui.label(app.restoration(at).part.title()))
+    if selected != row { app.dialog = :choose_restored(selected) }
+    if ui.is_pressed(:enter, help: "choose") { app.choose_restored(selected) }
+    if ui.is_pressed(:escape, help: "go back") { app.dialog = none }
+    ui.key_help()
+  })
+}
+
+fn confirm_restored(edit app: App, chosen: Restoration, forecast: Forecast) -> Decision? {
+  question = "Put {chosen.part.title()} back in use?"
+  var effect = wording.tallies(forecast)
+  if wording.return_warning(forecast) is some(words) { effect.add("\n{words}") }
+  if not is_confirmed(edit app, "Restore a part", question, effect, "restore") { return none }
+  :restored(chosen)
 }
 
 // Only y confirms, so that pressing twice on the key that opened this can't get past it.

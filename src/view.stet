@@ -49,7 +49,8 @@ fn keys(edit app: App, now: Moment) -> Decision? {
     decision = app.accept(now)
   }
 
-  if ui.is_pressed(:char('x'), help: "damaged") { app.report_damage() }
+  if ui.is_pressed(:char('x'), help: "damage") { app.report_damage() }
+  if ui.is_pressed(:char('r'), help: "restore") { app.dialog = :choose_restored(0) }
   if not app.queue.is_empty() and ui.is_pressed(:char('d'), help: "defer") {
     decision = app.defer()
   }

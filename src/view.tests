@@ -236,7 +236,9 @@ test "a damaged lens leaves the queue, unless she goes back" {
 test "a screen of any size can be drawn" (columns: u8, rows: u8) {
   var rig = Rig(size: (Int(columns), Int(rows)))
   for keys in [right + down, "a", "y", "\r", "i", down, "\r", "x", "\r"] { _ = rig.press(keys) }
-  for keys in ["n", "s", "g", "2\r", "1\r", "t", " ", "y", "\r"] { _ = rig.press(keys) }
+  for keys in ["n", "s", "g", "2\r", "1\r", "t", " ", "y", "\r", "r", "\r", "y", "r"] {
+    _ = rig.press(keys)
+  }
 }
 
 // The model keeps its own pile of parts, and takes each decision's parts off that.
@@ -245,7 +247,7 @@ test "no keys build a bad set, reuse a part or lose a pair without a warning" (
   choices: List<u8>,
 ) {
   var rig = Rig(sketch.tray()), pile = pile_of(sketch.tray()), screen = rig.press("")
-  var standing = List<Kit?>()
+  var standing = List<Kit?>(), out = List<Part>()
   for choice in choices.first_items(40) {
     was_warned =
       screen.contains("accept anyway") or screen.contains("Warning: this lowers their sum")
@@ -273,13 +275,21 @@ test "no keys build a bad set, reuse a part or lose a pair without a warning" (
         pile = rest
         standing.push(kit)
       }
-      :damaged(part) => pile = pile.without_damaged(part)
+      :damaged(part) => {
+        pile = pile.without_damaged(part)
+        out.push(part)
+      }
       :deferred(_) => {}
       :taken_apart(teardown) => {
         kit = standing[teardown.number - 1].take() else panic("it was taken apart twice")
         more = pile.with_returned(good_parts(kit, teardown.damaged), pile_of(sketch.tray()))
         expect was_warned == (more.most_pairs() - 1 < pile.most_pairs())
         pile = more
+        out.extend(teardown.damaged)
+      }
+      :restored(back) => {
+        expect out.remove(back.place) == back.part
+        pile = pile.with_returned([back.part], pile_of(sketch.tray()))
       }
     }
 
@@ -635,4 +645,73 @@ test "a sheet's keys fit on one line" {
   var rig = Rig(samples.small())
   expect rig.draw("a\ra\ra" + left)
     .contains("│ left earlier  right later  g go to  t take apart  enter close ")
+}
+
+test "the queue's keys fit on one line" {
+  var rig = Rig(samples.small())
+  expect rig.draw("a\r").lines()[23]
+    == "right barrels  a accept  x damage  r restore  d defer  s sheets  i stock  q quit"
+}
+
+test "r says so if there's nothing to restore" {
+  var rig = Rig()
+  before = rig.draw("")
+  expect rig.press("ry").contains("There's nothing to restore.")
+  expect rig.draw(each("\r", escape)) == before and rig.app.bench.decisions.is_empty()
+}
+
+fn Rig.restorable(edit self) -> Text {
+  listed = @dialog_after("r", "Restore which part?") else panic("it's shown")
+  _ = @press(escape)
+  listed.trim_suffix(" enter choose escape go back")
+}
+
+test "r lists damaged parts latest first, and the one that's chosen leaves the list" {
+  var rig = Rig(tray_of([lens("L1")], [barrel("B1", short_by: 10)], [10, 10]))
+  _ = rig.press("at " + down + " y\r" + "x" + down + "\ry" + "x\ry")
+  expect rig.restorable() == "lens L1 a spacer of 10 µm a spacer of 10 µm barrel B1"
+
+  _ = rig.press("r" + down + "\ryx\ry")
+  expect rig.restorable() == "a spacer of 10 µm lens L1 a spacer of 10 µm barrel B1"
+  _ = rig.press("r" + down + down + "\ry")
+  expect rig.restorable() == "a spacer of 10 µm lens L1 barrel B1"
+}
+
+test "only y restores a part" {
+  var rig = Rig()
+  before = rig.draw("x\ry")
+  expect rig.press("r\r\rr").contains("Put lens L1 back in use?")
+  expect rig.draw(each("n", escape)) == before and rig.app.bench.decisions.size == 1
+}
+
+test "a restored lens is selected, and isn't deferred, but other parts leave the selection alone" {
+  var rig =
+    Rig(tray_of(["L1", "L2", "L3"].map(id => lens(id)), ["B1", "B2", "B3"].map(id => barrel(id))))
+  _ = rig.press("d" + down + down + "x\ry" + "x" + down + "\ry" + down + right + down)
+  screen = rig.press("r\ry")
+  expect screen.contains("Barrels for L3") and screen.contains("Barrel B3, spacers")
+  expect rig.press("r\ry").contains("Barrels for L1")
+  expect rig.app.queue == Rig(rig.app.bench.received).app.queue
+}
+
+test "before any part is restored, she's told what the model says that it does" {
+  var gains = 0, shortages = 0
+  for seed in 0..10 {
+    tray = Sketch.crowded(seed).tray()
+    for row in 0..6 + Set.of(pile_of(tray).spacers).size {
+      var rig = Rig(tray)
+      _ = rig.press("ay\rx" + down.repeat(row) + "\ry")
+      (pile, built) = (pile_of(rig.app.bench.tray), rig.app.bench.assembly_count())
+      [part] = copy rig.app.bench.used.damaged else panic("one part is reported")
+      dialog = rig.dialog_after("r\r", "Restore a part") else panic("it asks")
+      more = pile.with_returned([part], pile_of(tray))
+      compare_forecast(dialog, (built, built), pile, more)
+      _ = rig.press("y")
+      expect pile_of(rig.app.bench.tray) == more
+      gains += more.most_pairs() - pile.most_pairs()
+      shortages += Int(dialog.contains("run short"))
+    }
+  }
+
+  expect gains > 0 and shortages > 0
 }
