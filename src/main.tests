@@ -4,7 +4,7 @@ import sockets { FakeSignals }
 import system { FakeEnv, FakeLog, FakeStdin, FakeStdout }
 import tasks
 import unix { FakeTerminal }
-import ./bench { Teardown }
+import ./bench { Teardown, parts_of }
 import ./model { Pile, pile_of }
 import ./outlook { Offer }
 import ./parts { Kit }
@@ -218,8 +218,22 @@ fn App.draw_decision(edit self, edit rng: random.Rng) -> Decision? {
   @accept(Moment.epoch()) else @accept_despite_warning(Moment.epoch())
 }
 
+// Takes any standing set apart, with a few of its parts damaged, or else restores any part.
+fn App.draw_return(self, edit rng: random.Rng) -> Decision? {
+  used = @bench.used
+  if used.builds.is_empty() { return none }
+  index = rng.below(used.builds.size)
+  if used.builds[index].stands() {
+    damaged = parts_of(used.builds[index].assembly.kit).filter(_ => rng.below(4) == 0)
+    return :taken_apart(Teardown { number: index + 1, damaged, taken_apart_at: Moment.epoch() })
+  }
+
+  if used.damaged.is_empty() { none } else { :restored(@restoration(rng.below(used.damaged.size))) }
+}
+
 test "after any decision, a start has the same offers, unless it finds spacers for all the pairs" {
   run_as_written()
+  has_returns = each(false, true)
   var times_rescued = 0
   for seed in 0..16 {
     folder: Path = "./batch-{seed}"
@@ -227,9 +241,11 @@ test "after any decision, a start has the same offers, unless it finds spacers f
     hold = ledger.lock(folder)
     var rng = random.new(u64(seed)), app = open(folder)
     for _ in 0..20 {
-      carry_out(folder, hold, edit app, app.draw_decision(edit rng) else break)
+      giving_back = if has_returns and rng.below(3) == 0 { app.draw_return(edit rng) } else { none }
+      carry_out(folder, hold, edit app, giving_back else app.draw_decision(edit rng) else break)
       restarted = open(folder)
       expect restarted.bench.decisions == app.bench.decisions
+      expect restarted.bench.tray == app.bench.tray and restarted.queue == app.queue
       if app.has_full_plan() or not restarted.has_full_plan() {
         expect restarted.has_full_plan() == app.has_full_plan()
         expect restarted.every_offer() == app.every_offer()

@@ -376,3 +376,85 @@ test "a set from an older folder is taken apart, and all seven can still be buil
     expect shows(second, "7 built") and sheets().has("0008")
   })
 }
+
+fn valid_sheets_with(words: Str) -> Int {
+  sheets().count((_, text) => not text.starts_with("VOID") and text.contains(words))
+}
+
+test "whatever fails as a set is taken apart and built again, no part is on two sheets"
+    with scenarios {
+  scenarios.run(main.main, autostart: false, () => {
+    first = start_small_batch_and_build(1)
+    press(first, "st" + down + " ", ["damaged  a spacer of 25 µm"])
+    (was_taken_apart, was_built) = simulate(() => {
+      first.type_text("y")
+      if not shows(first, "0 built") { return (false, false) }
+      expect shows(first, "VOID: BUILD SHEET 0001") != shows(first, "won't be voided")
+        or first.exit_code() is not none
+      first.type_text("\ra")
+      (true, shows(first, "1 built"))
+    })
+
+    expect valid_sheets_with("Lens L1") <= 1 and valid_sheets_with("Barrel B2") <= 1
+    cut_power(first)
+    expect valid_sheets_with("Lens L1") <= 1 and valid_sheets_with("Barrel B2") <= 1
+
+    // The spacer is out just if the set was taken apart, since those are one decision.
+    second = start()
+    expect shows(second, " built")
+    names = sheets().keys()
+    if names == ["0001"] {
+      expect not was_taken_apart
+      press(second, "r", ["1 built  2 of 2", "1 of 25 µm", "There's nothing to restore."])
+    } else if names == ["0001-void"] {
+      expect not was_built
+      press(second, "r", ["0 built  3 of 3", "1 of 25 µm", "a spacer of 25 µm"])
+    } else {
+      expect names == ["0001-void", "0002"] and valid_sheets_with("Lens L1") == 1
+      press(second, "r", ["1 built  2 of 2", "0 of 25 µm", "a spacer of 25 µm"])
+    }
+  })
+}
+
+test "whatever fails as a start voids a sheet, no part is on two, and the next one finishes"
+    with scenarios {
+  scenarios.run(main.main, autostart: false, () => {
+    first = start_small_batch_and_build(1)
+    stale = sheets()["0001"]
+    press(first, "sty\ra\r", ["1 built", "Barrels for L2"])
+    quit(first)
+    good = sheets()
+    for name, _ in good { remove_file("job/sheets/assembly-{name}.txt") }
+    write_file("job/sheets/assembly-0001.txt", stale)
+
+    cut_power(simulate(() => {
+      run = start()
+      _ = shows(run, "1 built")
+      run
+    }))
+
+    expect valid_sheets_with("Lens L1") <= 1
+    expect shows(start(), "1 built") and sheets() == good
+  })
+}
+
+test "whatever fails as a spacer is restored, it comes back once at most" with scenarios {
+  scenarios.run(main.main, autostart: false, () => {
+    first = start_small_batch_and_build(1)
+    press(first, "st" + down + " y\rr\r", ["Put a spacer of 25 µm back in use?"])
+    was_confirmed = simulate(() => {
+      first.type_text("y")
+      shows(first, "2 of 25 µm")
+    })
+
+    cut_power(first)
+    second = start()
+    is_back = shows(second, "2 of 25 µm")
+    expect is_back or not was_confirmed
+    press(
+      second,
+      "r",
+      if is_back { ["nothing to restore"] } else { ["1 of 25 µm", "a spacer of 25"] },
+    )
+  })
+}
