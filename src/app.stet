@@ -3,7 +3,9 @@
 import ./bench {
   Assembly, Bench, Decision, Restoration, Teardown, Waiting, has_every_lens, parts_of,
 }
+import ./matching { Matching }
 import ./outlook { Offer, Outlook, costs_nothing, is_honest, offers_every_partner, strands }
+import ./pairs { has_only_suitable_pairs, no_pairing_exceeds }
 import ./parts { Kit }
 import ./tray { Part }
 
@@ -172,7 +174,18 @@ fn App.show_marks(edit self, marks: Marks, row: Size, now: Moment) {
   @dialog = :take_apart(marks, row, @forecast(marks.decision(now)))
 }
 
+// Both numbers are exact, judging each pair against the whole stock.
+spec fn is_tally_of(tally: Tally, bench: Bench) -> Bool {
+  tally.built == bench.used.builds.count(build => build.teardown is none)
+    and no_pairing_exceeds(bench.tray, tally.pairs)
+    and any matching: Matching {
+      matching.size == tally.pairs and has_only_suitable_pairs(matching, bench.tray)
+    }
+}
+
 fn App.forecast(self, decision: Decision) -> Forecast {
+  claim is_tally_of(result.before, @bench) and is_tally_of(result.after, @bench_after(decision))
+
   next = @bench_after(decision)
   outlook = @outlook_for(next)
   Forecast {

@@ -103,6 +103,8 @@ pub spec fn damaged_after(decisions: [Decision]) -> [Part] {
 
 // In the order that they go together, with each spacer by itself.
 pub fn parts_of(kit: Kit) -> List<Part> {
+  claim every part: Part { result.count_of(part) == times_in(kit, part) }
+
   [Part.barrel(kit.barrel.id)]
     + kit.spacers.map(thickness => Part.spacer(thickness))
     + [Part.lens(kit.lens.id)]
@@ -124,7 +126,13 @@ pub fn Bench.replay(take received: Tray, take decisions: List<Decision>) -> Benc
   }
 
   var used = Used {}
-  for decision in decisions { used.note(decision) }
+  for at, decision in decisions {
+    invariant used.builds == builds_after(decisions[..at])
+    invariant used.damaged == damaged_after(decisions[..at])
+
+    used.note(decision)
+  }
+
   Bench { tray: left_of(received, used), received, decisions, used }
 }
 
@@ -183,22 +191,51 @@ fn Used.note(edit self, decision: Decision) {
 }
 
 fn has_all(kit: Kit, parts: [Part]) -> Bool {
+  claim result == every part in parts { parts.count_of(part) <= times_in(kit, part) }
+
   own = parts_of(kit)
   parts.all(part => parts.count(other => other == part) <= own.count(other => other == part))
 }
 
 fn left_of(received: Tray, used: Used) -> Tray {
+  claim succeeds == every part: Part { used.count(part) <= received.count(part) }
+  claim if succeeds {
+    result.is_part_of(received) and every part: Part {
+      result.count(part) + used.count(part) == received.count(part)
+    }
+  }
+
   var tray = copy received
-  for build in used.builds {
+  for at, build in used.builds {
+    invariant tray.is_part_of(received)
+    invariant every part: Part {
+      tray.count(part) + times_built(used.builds[..at], part) == received.count(part)
+    }
+
     if build.stands() { take_kit(edit tray, build.assembly.kit) }
   }
 
-  for part in used.damaged { take_part(edit tray, part) }
+  spec unbuilt = tray
+  for at, damaged in used.damaged {
+    invariant tray.is_part_of(received)
+    invariant every part: Part {
+      tray.count(part) + used.damaged[..at].count_of(part) == unbuilt.count(part)
+    }
+
+    take_part(edit tray, damaged)
+  }
+
   tray
 }
 
 fn take_kit(edit tray: Tray, kit: Kit) {
   claim tray.is_part_of(old tray)
+  claim succeeds == every part: Part { times_in(kit, part) <= (old tray).count(part) }
+  claim if succeeds {
+    every part: Part {
+      tray.count(part) + times_in(kit, part) == (old tray).count(part)
+    }
+  }
 
   take_part(edit tray, :lens(kit.lens.id))
   take_part(edit tray, :barrel(kit.barrel.id))

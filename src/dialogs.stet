@@ -143,13 +143,22 @@ fn go_to_sheet(edit app: App, from: Size, typed: Str, refused: Text?) {
   })
 }
 
-fn take_apart(
+pub fn take_apart(
   edit app: App,
   marks: Marks,
   row: Size,
   forecast: Forecast,
   now: Moment,
 ) -> Decision? {
+  // **She's always warned.** Only y takes a set apart, with the forecast's warning in the dialog.
+  claim if result is some(decision) {
+    decision == marks.decision(now)
+      and ui.is_pressed(:char('y'), _, _) returned true
+      and if wording.return_warning(forecast) is some(words) {
+        any ui.text(shown, _, _, _) returned _ { shown == words }
+      }
+  }
+
   var said_yes = false
   title = "Take assembly {marks.number.zero_pad(4)} apart?"
   ui.dialog("take apart", title, width: width, height: :fixed(16), gap: 1, () => {

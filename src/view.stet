@@ -29,6 +29,11 @@ pub fn show(edit app: App, now: Moment) -> Decision? {
       and words == wording.warning(offer, asked.bench.tray)
   }
 
+  // There's no way to take a set apart but by its dialog.
+  claim if result is some(decision) and decision is :taken_apart(_) {
+    dialogs.take_apart(_, _, _, _, _) returned result
+  }
+
   heading(app)
   ui.row(height: :fill, () => {
     ui.panel("Queue", width: :percent(27), () => lens_queue(edit app))

@@ -126,6 +126,15 @@ pub fn tallies(forecast: Forecast) -> Text {
 
 // Returns none if it costs nothing for the parts to come back.
 pub fn return_warning(forecast: Forecast) -> Text? {
+  claim if forecast.after.built + forecast.after.pairs
+      < forecast.before.built + forecast.before.pairs {
+    result is some(words) and words.contains("Warning: this lowers their sum")
+  }
+
+  claim if forecast.supplied < forecast.after.pairs {
+    result is some(words) and words.contains("Spacers may run short")
+  }
+
   Forecast { before, after, supplied } = forecast
   (sum_before, sum_after) = (before.built + before.pairs, after.built + after.pairs)
   var sentences = List<Text>()
