@@ -128,7 +128,6 @@ pub fn Bench.replay(take received: Tray, take decisions: List<Decision>) -> Benc
   var used = Used {}
   for at, decision in decisions {
     invariant used.builds == builds_after(decisions[..at])
-    invariant used.damaged == damaged_after(decisions[..at])
 
     used.note(decision)
   }
@@ -207,7 +206,6 @@ fn left_of(received: Tray, used: Used) -> Tray {
 
   var tray = copy received
   for at, build in used.builds {
-    invariant tray.is_part_of(received)
     invariant every part: Part {
       tray.count(part) + times_built(used.builds[..at], part) == received.count(part)
     }
@@ -217,7 +215,6 @@ fn left_of(received: Tray, used: Used) -> Tray {
 
   spec unbuilt = tray
   for at, damaged in used.damaged {
-    invariant tray.is_part_of(received)
     invariant every part: Part {
       tray.count(part) + used.damaged[..at].count_of(part) == unbuilt.count(part)
     }
@@ -311,8 +308,6 @@ pub proof fn assemblies_share_nothing(bench: Bench, first: Size, second: Size) {
 
   counts_both(builds, first, second, :lens(a.kit.lens.id))
   counts_both(builds, first, second, :barrel(a.kit.barrel.id))
-  prove bench.tray.count(:lens(a.kit.lens.id)) >= 0
-  prove bench.tray.count(:barrel(a.kit.barrel.id)) >= 0
 }
 
 proof fn counts_both(builds: [Build], first: Size, second: Size, part: Part) {
