@@ -3,6 +3,7 @@
 against the measurements."""
 import collections
 import fcntl
+import json
 import os
 import pathlib
 import pty
@@ -62,7 +63,7 @@ def type_keys(folder, keys):
 
 def count_good_sheets(folder, lenses, barrels, per_drawer):
     lenses, barrels, used = dict(lenses), dict(barrels), collections.Counter()
-    sheets = list((folder / "sheets").glob("assembly-*.txt"))
+    sheets = list((folder / "sheets").glob("assembly-????.txt"))
     for sheet in sheets:
         text = sheet.read_text(encoding="utf-8")
         # A part that's on two sheets has already been popped.
@@ -145,3 +146,42 @@ write_batch(folder, 500, 150)
 to_decide = processor_seconds(folder, ROUND * 100)
 to_start = processor_seconds(folder, b"")
 assert to_start < to_decide / 10, (to_start, to_decide)
+
+
+def write_record(folder, lenses, barrels, sets):
+    """Records that many assemblies without working through them, each with spacers of 10 µm."""
+    limits = {
+        "clearance": {"min": CLEARANCE[0], "max": CLEARANCE[-1]},
+        "length": {"min": LENGTH[0], "max": LENGTH[-1]},
+    }
+    free, decisions = dict(barrels), []
+    for lens, (diameter, thickness) in lenses.items():
+        for barrel, (bore, seat) in free.items():
+            tens = (LENGTH[-1] - seat - thickness) // 10
+            if bore - diameter in CLEARANCE and tens >= 0 and seat + 10 * tens + thickness in LENGTH:
+                kit = {
+                    "lens": {"id": lens, "diameter": diameter, "thickness": thickness},
+                    "barrel": {"id": barrel, "bore": bore, "seat": seat},
+                    "spacers": [10] * tens,
+                }
+                built = {"kit": kit, "limits": limits, "accepted_at": "2027-01-07T09:00:00Z"}
+                decisions.append({"built": built})
+                del free[barrel]
+                break
+    (folder / "decisions.json").write_text(json.dumps({"decisions": decisions[:sets]}))
+
+
+# Of 900 sets, 50 are taken apart with a damaged barrel, which is restored. Then 50 more are built.
+folder = pathlib.Path("reworked")
+lenses, barrels = write_batch(folder, 1000, 8000)
+write_record(folder, lenses, barrels, 900)
+type_keys(folder, b"")
+to_defer = processor_seconds(folder, b"d" * 50)
+to_rework = processor_seconds(folder, b"".join(b"sg%d\rt y\rr\ry" % n for n in range(1, 900, 18)))
+assert count_good_sheets(folder, lenses, barrels, 8000) == 850
+assert len(list((folder / "sheets").glob("*-void.txt"))) == 50
+type_keys(folder, ROUND * 50)
+assert 850 < count_good_sheets(folder, lenses, barrels, 8000) <= 900
+
+# Each of those rounds has two decisions and three forecasts.
+assert to_rework < 15 * to_defer, (to_rework, to_defer)
