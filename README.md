@@ -28,8 +28,11 @@ once that set was built. The least harmful set comes first.
 | Up, Down | Chooses a lens or a barrel. Left and Right switch between the two lists |
 | `a` | Accepts the selected set and shows its sheet. A set with a warning also needs `y` |
 | `x` | Reports a damaged lens, barrel or spacer |
+| `r` | Restores a part that's out as damaged. Enter chooses it, and `y` confirms |
 | `d` | Defers the lens to the back of the queue |
-| `s` | Shows the build sheets |
+| `s` | Shows the build sheets. Left and Right step through them |
+| `g` | On a sheet, goes to another: type its number and press Enter |
+| `t` | On a sheet, takes that assembly apart. Space marks a part damaged or good, and `y` confirms |
 | `i` | Lists every thickness of spacer and its count, thinnest first. It scrolls, and Enter or Escape closes it |
 | `q` | Quits. Each decision is saved as it's made |
 
@@ -38,6 +41,11 @@ once that set was built. The least harmful set comes first.
 | `! loses 1 pair` | The greatest possible number of pairs would fall, counting this set as one |
 | `! only partner` | That number would hold, but another lens would be left with no barrel |
 | `! few spacers` | Each of the others could be paired, but no way was found to give them all spacers |
+
+Before a set is taken apart or a part is restored, the screen shows the number built and the number
+that can be paired, before and after. It warns if their sum would fall, or if spacers may run short.
+The sheet of a set that's taken apart gives way to a void one, such as assembly-0002-void.txt, and
+its number is never given again.
 
 ## A batch's folder
 Measurements are whole microns. [example/](example) has a small batch.
@@ -61,10 +69,15 @@ restock, add rows and start the program again. The record also has the plan for 
 spacers, so stopping doesn't lose it. A start checks that plan against the files as they are then.
 A folder from before plans were saved opens too, and is planned afresh.
 
+A part that comes back, from a set or by `r`, has the measurements that the files gave at this
+start. It counts as never used, so its row may be corrected or removed. Once one has come back,
+earlier versions of the program refuse the folder.
+
 There's no second copy of decisions.json. If it's lost between runs, or an older one is put back,
-the program only notices if sheets/ has a sheet for an assembly that the record lacks. Lost damage
-reports and deferrals go unnoticed, and so do lost sets whose sheets were taken out of the folder.
-Those damaged or used parts are then offered again.
+the program only notices if sheets/ has a sheet for an assembly that the record lacks, or a void
+sheet for one that it has standing. Lost damage reports, restorings and deferrals go unnoticed, and
+so does the building or taking apart of a set whose sheet isn't in the folder. Those parts are then
+where the older record has them, so damaged or used ones may be offered again.
 
 ## What's proved
 **Offers**
@@ -83,17 +96,26 @@ Those damaged or used parts are then offered again.
 - A set that has a warning is only accepted by `y`, once the dialog has been given a sentence for
   each kind of harm: lost pairs, lenses with no partner, and few spacers. The numbers and names in
   those sentences, and how the dialog is drawn, are only tested.
+- A forecast of the numbers built and that can be paired, before and after parts come back, is
+  exact, judging each pair by itself. A set is only taken apart by `y`, once the dialog has been
+  given a warning if its forecast has their sum falling, or too few spacers. That the dialog's
+  forecast is the one for the parts that are marked is only tested, as is the dialog for restoring.
 
 **The record and the sheets**
-- Each part that came in is either left, in one assembly or reported damaged. No two assemblies
-  have the same lens or barrel, and no more spacers are used than came in.
+- Each part that came in is either left, in one standing assembly or out as damaged. No two
+  standing assemblies have the same lens or barrel, and no more spacers are used than came in.
+- A new decision can take apart any assembly that stands, and restore any part that's out as
+  damaged, and no other. So no part comes back twice.
 - The screen moves on to a new decision only after a save has succeeded, and that save holds every
   earlier decision and then the new one. A start replays all that the record holds, or else fails.
 - Each save comes after a check that the folder and the record haven't been replaced. What that
   check notices is only tested.
-- Once a set is saved, the program goes on to write its sheet, under its own number. A start only
-  succeeds if each assembly had a sheet or has been given its own, and it writes over none. It goes
-  by a sheet's name, and doesn't read it. What a new sheet says about its assembly is only tested.
+- Once a set is saved as built or taken apart, the program goes on to write its sheet or its void
+  sheet, under its own number. Before any sheet is written, each set that had its lens or barrel and
+  was taken apart has had its old sheet removed. No standing set's sheet is removed.
+- A start only succeeds if each assembly had the right kind of sheet or has been given its own, and
+  none that was taken apart still has its old one. It writes over none. It goes by a sheet's name,
+  and doesn't read it. What a new sheet says about its assembly is only tested.
 
 **The plan for spacers**
 - The plan that the screen moves on to is in the same save as the decision. It's only left out after
@@ -116,18 +138,23 @@ The program would stop if one of these failed, and the proofs above rely on that
 - Against a model, under many limits and on trays of up to 60 barrels: that the numbers under Others
   and Effect are exact, and so raise no false alarm. On trays of four lenses and four barrels, the
   model tries every combination, and also checks the rows and warnings on the screen, and the
-  effect that's shown for a damaged part, with its warning about spacers.
+  effect that's shown for a part that's damaged or restored, and for a set that's taken apart with
+  any of its parts marked, with their warnings.
 - That a stack has the fewest spacers, the order of the offers, and that there are no false alarms
   when spacers are plentiful.
-- That spacers which were found for all the pairs stay found from one decision to the next, and that
-  a restart makes the same offers. That a start keeps what holds of the plan if the files have
-  changed, and that a plan which can't be read or doesn't fit on the disk costs no decision.
+- That spacers which were found for all the pairs stay found from one decision to the next, that
+  none are lost when parts come back, and that a restart makes the same offers. That a start keeps
+  what holds of the plan if the files have changed, and that a plan which can't be read or doesn't
+  fit on the disk costs no decision.
+- That a part which comes back takes its place in the file's order, and its row may then be removed.
 - The screen and its keys, the words on the sheets, and reading the CSV files, which includes
   refusing a cell of several lines.
 - Resuming a batch after a crash, a power cut or a full disk, noticing a lost record by its sheets,
-  and keeping out a second run.
+  and keeping out a second run. That no crash or power cut leaves a lens or a barrel on two sheets
+  that aren't void.
 
 With 1,000 lenses and 1,000 barrels a key takes a tenth to half of a second. With 5,000 of each, a
 decision or a start takes three to twenty seconds, depending on the lens that comes up, and the
 program needs about 650 MB. It's slowest when every drawer is down to its last spacer: about a
-second for 1,000, seven for 2,000, and more than a minute and a half for 5,000.
+second for 1,000, seven for 2,000, and more than a minute and a half for 5,000. Marking a part to
+see what taking a set apart would do takes about as long as choosing a damaged one.
