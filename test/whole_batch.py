@@ -168,12 +168,13 @@ def write_record(folder, lenses, barrels, sets):
                 decisions.append({"built": built})
                 del free[barrel]
                 break
+    assert len(decisions) >= sets, len(decisions)
     (folder / "decisions.json").write_text(json.dumps({"decisions": decisions[:sets]}))
 
 
 # Of 900 sets, 50 are taken apart with a damaged barrel, which is restored. Then 50 more are built.
 folder = pathlib.Path("reworked")
-lenses, barrels = write_batch(folder, 1000, 8000)
+lenses, barrels = write_batch(folder, 1200, 8000)
 write_record(folder, lenses, barrels, 900)
 type_keys(folder, b"")
 to_defer = processor_seconds(folder, b"d" * 50)
