@@ -28,6 +28,7 @@ claim never uses App.advance except [carry_out]
 claim never uses ledger.save except [carry_out]
 claim never uses ledger.save_sheet except [carry_out, ledger.resume]
 claim never uses ledger.withdraw_sheet except [ledger.save_sheet, ledger.resume]
+claim never uses io.remove except [ledger.withdraw_sheet]
 
 claim never uses files except [
   files.read,
