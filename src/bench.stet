@@ -204,25 +204,50 @@ fn left_of(received: Tray, used: Used) -> Tray {
     }
   }
 
-  var tray = copy received
-  for at, build in used.builds {
-    invariant every part: Part {
-      tray.count(part) + times_built(used.builds[..at], part) == received.count(part)
+  // The parts are struck off these sets, since a search of the tray for each would be slow.
+  var lens_ids = Set.of(received.lenses.map(lens => lens.id))
+  var barrel_ids = Set.of(received.barrels.map(barrel => barrel.id))
+  var spacers = copy received.spacers
+  parts = used.parts()
+  for at, part in parts {
+    invariant every other: Part {
+      received.count(other) - parts[..at].count_of(other) == match other {
+        :lens(id) => Int(lens_ids.has(id))
+        :barrel(id) => Int(barrel_ids.has(id))
+        :spacer(thickness) => spacers.count(thickness)
+      }
     }
 
-    if build.stands() { take_kit(edit tray, build.assembly.kit) }
-  }
-
-  spec unbuilt = tray
-  for at, damaged in used.damaged {
-    invariant every part: Part {
-      tray.count(part) + used.damaged[..at].count_of(part) == unbuilt.count(part)
+    prove parts.count_of(part) > parts[..at].count_of(part)
+    was_there = match part {
+      :lens(id) => lens_ids.swap_remove(id)
+      :barrel(id) => barrel_ids.swap_remove(id)
+      :spacer(thickness) => spacers.draw([thickness])
     }
 
-    take_part(edit tray, damaged)
+    prove was_there or used.count(part) > received.count(part)
+    if not was_there { fail Unavailable { part } }
   }
 
-  tray
+  Tray {
+    limits: received.limits,
+    lenses: received.lenses.filter(lens => lens_ids.has(lens.id)),
+    barrels: received.barrels.filter(barrel => barrel_ids.has(barrel.id)),
+    spacers,
+  }
+}
+
+fn Used.parts(self) -> List<Part> {
+  claim every part: Part { result.count_of(part) == @count(part) }
+
+  var parts = List<Part>()
+  for at, build in @builds {
+    invariant every part: Part { parts.count_of(part) == times_built(@builds[..at], part) }
+
+    if build.stands() { parts.append(parts_of(build.assembly.kit)) }
+  }
+
+  parts + @damaged
 }
 
 fn take_kit(edit tray: Tray, kit: Kit) {
