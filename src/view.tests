@@ -1,4 +1,5 @@
 // A Session runs the view with no terminal.
+import random
 import ./bench { Assembly, Bench }
 import ./model { Pile, Sketch, good_parts, pile_of }
 import ./pairs { Pick }
@@ -241,14 +242,12 @@ test "a screen of any size can be drawn" (columns: u8, rows: u8) {
   }
 }
 
-// The model keeps its own pile of parts, and takes each decision's parts off that.
-test "no keys build a bad set, reuse a part or lose a pair without a warning" (
-  sketch: Sketch,
-  choices: List<u8>,
-) {
+// The model keeps its own pile of parts, and takes each decision's parts off that or puts them
+// back. Returns the decisions that the keys made.
+fn compare_keys(sketch: Sketch, choices: [u8]) -> List<Decision> {
   var rig = Rig(sketch.tray()), pile = pile_of(sketch.tray()), screen = rig.press("")
   var standing = List<Kit?>(), out = List<Part>()
-  for choice in choices.first_items(40) {
+  for choice in choices {
     was_warned =
       screen.contains("accept anyway") or screen.contains("Warning: this lowers their sum")
     decided = rig.app.bench.decisions.size
@@ -295,6 +294,27 @@ test "no keys build a bad set, reuse a part or lose a pair without a warning" (
 
     expect pile_of(rig.app.bench.tray) == pile
   }
+
+  rig.app.bench.decisions
+}
+
+test "no keys build a bad set, reuse a part or lose a pair without a warning" (
+  sketch: Sketch,
+  choices: List<u8>,
+) {
+  _ = compare_keys(sketch, choices.first_items(40))
+}
+
+test "nor do long runs of keys, which take sets apart and restore parts" {
+  var decisions = List<Decision>()
+  for seed in 0..10 {
+    var rng = random.new(u64(seed))
+    choices = List.filled_by(1_000, _ => u8(rng.below(256)))
+    decisions.append(compare_keys(Sketch.crowded(seed), choices))
+  }
+
+  expect decisions.any(decision => decision is :restored(_))
+  expect decisions.any(decision => decision is :taken_apart(teardown) and teardown.damaged.size > 0)
 }
 
 test "the last of a long list of barrels can be reached, and accepted" {
