@@ -22,6 +22,9 @@ None.
     power goes.
 11. I'm always warned before taking a set apart lowers the number built plus the number that can be
     paired.
+12. No set that I'm offered has more spacers than `max_spacers`.
+13. With no limit on spacers, no stack is ruled out by its number of spacers, and neither the details
+    nor a sheet has a line about a limit.
 
 ## Other rules
 - The number of pairs judges each pair against the whole stock, so several may be counting on the
@@ -30,11 +33,18 @@ None.
   there aren't enough for all the pairs, every set has a warning, even one that takes no spacers.
 - Length is seat plus spacers plus thickness. One pair of limits for length, and one for clearance,
   cover the whole batch, and both ends are allowed.
-- Spacers are kept by thickness, with a count of each. A set may have any number of them, or none.
+- Spacers are kept by thickness, with a count of each. A set may have any number of them, or none,
+  up to `max_spacers` if that's given. It counts all thicknesses together.
+- A barrel that would need more spacers than the limit doesn't suit that lens. So it's left out of
+  Fits, the number of pairs, the warnings and the plan, as well as the offers.
 - Each barrel is offered with one stack, even where another would save an assembly.
-- A set has the fewest spacers that can be had without taking any that the plan holds for other
-  lenses, or failing that, the fewest in the whole stock. A tie goes to the stack nearest the middle
-  of its gap.
+- Of the stacks within the limit, a set has the fewest spacers that can be had without taking any
+  that the plan holds for other lenses, or failing that, the fewest in the whole stock. A tie goes
+  to the stack nearest the middle of its gap.
+- The limit on spacers may be changed between runs. Assemblies that stand aren't judged again, and
+  each sheet, void or not, gives the limit that its set was accepted under, or none if there wasn't
+  one. A planned set, or one that's taken apart, is only kept in the plan if it's within the new one.
+- The column has to be spelled `max_spacers`. Any other name is an extra column, and sets no limit.
 - The plan for spacers is saved with each decision. A start with the same files makes the same
   offers, unless it finds spacers for all the pairs where the last run hadn't.
 - If the CSV files have changed, they rule. A start keeps each planned set whose parts are still
