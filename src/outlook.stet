@@ -161,8 +161,9 @@ fn Outlook.pick_for(self, lens: Size, barrel: Size) -> Pick {
     if pick.lens == lens or pick.barrel == barrel { unclaimed.put_back(pick.spacers) }
   }
 
-  spacers =
-    unclaimed.best_stack(gap) else tray.spacers.best_stack(gap) else panic("the pair is suitable")
+  spacers = unclaimed.best_stack(gap, none)
+    else tray.spacers.best_stack(gap, none)
+    else panic("the pair is suitable")
   Pick { lens, barrel, spacers }
 }
 
@@ -174,7 +175,7 @@ fn Outlook.weigh(self, pick: Pick, start: Matching) -> (Offer, List<Pick>) {
   var plan = Plan.new(tray)
   if not plan.add(pick) { panic("an offered set doesn't fit") }
 
-  totals = Totals.of(plan.spare, @pairs.widest_gap)
+  totals = Totals.of(plan.spare, @pairs.widest_gap, none)
   matching = @rematch(pick, totals, start)
   for other in @planned {
     invariant identical(plan.tray, tray) and plan.picks.has(pick)
@@ -199,8 +200,8 @@ fn Outlook.weigh(self, pick: Pick, start: Matching) -> (Offer, List<Pick>) {
 spec fn is_left_by(totals: Totals, pick: Pick, tray: Tray) -> Bool {
   any left: Stock {
     any top: Int {
-      totals.covers(left, top)
-        and totals.invents_none(left)
+      totals.covers(left, top, none)
+        and totals.invents_none(left, none)
         and has_no_gap_above(tray, top)
         and every thickness: Measure {
           left.count(thickness) + pick.spacers.count_of(thickness) == tray.spacers.count(thickness)
@@ -227,7 +228,7 @@ fn Outlook.rematch_for_stack(self, pick: Pick) -> Matching {
   var left = copy tray.spacers
   if not left.draw(pick.spacers) { panic("an offered stack isn't in stock") }
 
-  totals = Totals.of(left, @pairs.widest_gap)
+  totals = Totals.of(left, @pairs.widest_gap, none)
   var matching = Matching.new(tray.lenses.size, tray.barrels.size)
   for other in @planned {
     if outlasts_stack(other.lens, other.barrel, pick, tray, totals) {

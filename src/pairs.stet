@@ -69,7 +69,7 @@ pub fn Pairs.of(take tray: Tray) -> Pairs {
   claim identical(result.tray, tray)
 
   widest_gap = widest_gap_on(tray)
-  totals = Totals.of(tray.spacers, widest_gap)
+  totals = Totals.of(tray.spacers, widest_gap, none)
   var partners = List.filled(tray.lenses.size, List<Size>())
   var matching = Matching.new(tray.lenses.size, tray.barrels.size)
 
@@ -125,7 +125,7 @@ pub fn filling(tray: Tray, totals: Totals, lens: Size, barrel: Size) -> Size? {
 
 // Each item has the filling, the lens and the barrel.
 fn suitable_pairs(tray: Tray, totals: Totals) -> List<(Size, Size, Size)> {
-  proved require totals.invents_none(tray.spacers)
+  proved require totals.invents_none(tray.spacers, none)
 
   claim misses_no_pair(result, tray, totals)
   claim every pair in result { suits(tray, pair.1, pair.2) }
@@ -196,7 +196,7 @@ proof fn bottleneck_limits(
   members: Set<Member>,
   picks: List<Pick>,
 ) {
-  require has_no_gap_above(tray, top), totals.covers(tray.spacers, top)
+  require has_no_gap_above(tray, top), totals.covers(tray.spacers, top, none)
   require holds_up_every_pair(tray, totals, members), is_pairing(tray, picks)
 
   claim picks.size <= members.size

@@ -13,7 +13,7 @@ test "an empty tray has no pairs" {
 
 test "the check rejects a bottleneck that misses a pair" {
   tray = tray_of([lens("L1"), lens("L2")], [barrel("B1")])
-  totals = Totals.of(tray.spacers, 4)
+  totals = Totals.of(tray.spacers, 4, none)
   expect is_bottleneck(tray, totals, Set.of([Member.barrel(0)]))
   expect not is_bottleneck(tray, totals, Set.of([Member.lens(0)]))
 }

@@ -8,6 +8,9 @@ pub type Microns = Int where 0 <= it <= max_microns
 // The size of a part. A spacer is known by its thickness alone.
 pub type Measure = Int where 1 <= it <= max_microns
 
+// The most spacers that one set may have, of all thicknesses together.
+pub type SpacerLimit = Int where 0 <= it <= 99
+
 pub data Lens { id: Text, diameter: Measure, thickness: Measure }
 
 // `seat` is the distance from the barrel's mounting face to where the spacers rest.

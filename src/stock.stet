@@ -1,5 +1,5 @@
 // The stock of spacers, and the stacks that can be made from it.
-import ./parts { Gap, Measure }
+import ./parts { Gap, Measure, SpacerLimit }
 
 // How many spacers there are of each thickness.
 pub data Stock { counts: Map<Measure, Size> = Map() }
@@ -55,9 +55,9 @@ fn Stock.bundles(self, top: Size) -> List<Bundle> {
   bundles
 }
 
-// Returns the fewest spacers that fill the gap, thickest first. Of several such stacks, it takes
-// the one that's nearest to the middle of the gap.
-pub fn Stock.best_stack(self, gap: Gap) -> List<Measure>? {
+// Returns the fewest spacers that fill the gap, thickest first, unless that's over the limit. Of
+// several such stacks, it takes the one that's nearest to the middle of the gap.
+pub fn Stock.best_stack(self, gap: Gap, limit: SpacerLimit?) -> List<Measure>? {
   if gap.most < gap.least { return none }
   if gap.least == 0 { return [] }
 
@@ -86,7 +86,10 @@ pub fn Stock.best_stack(self, gap: Gap) -> List<Measure>? {
     best = rank
   }
 
-  var left = (try best).2, stack = List<Measure>()
+  (needed, _, chosen) = try best
+  if limit is some(most) and needed > most { return none }
+
+  var left = chosen, stack = List<Measure>()
   for index, bundle in reverse bundles {
     if takes_bundle[index][left] {
       stack.grow_by(bundle.count, bundle.thickness)

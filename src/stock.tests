@@ -10,25 +10,33 @@ test "a stack is drawn whole or not at all" {
 
 test "the best stack has the fewest spacers, even if it leaves out the thickest" {
   stock = stock_of([(10, 9), (30, 2), (40, 1)])
-  expect stock.best_stack(Gap { least: 60, most: 60 }) == [30, 30]
-  expect stock.best_stack(Gap { least: 80, most: 80 }) == [40, 30, 10]
+  expect stock.best_stack(Gap { least: 60, most: 60 }, none) == [30, 30]
+  expect stock.best_stack(Gap { least: 80, most: 80 }, none) == [40, 30, 10]
 }
 
 test "of equally short stacks, the best is nearest to the middle of the gap" {
-  expect stock_of([(20, 1), (25, 1), (30, 1)]).best_stack(Gap { least: 20, most: 32 }) == [25]
+  expect stock_of([(20, 1), (25, 1), (30, 1)]).best_stack(Gap { least: 20, most: 32 }, none) == [25]
 }
 
 test "a gap may need no spacers, or more than there are" {
-  expect Stock {}.best_stack(Gap { least: 0, most: 5 }) == []
-  expect Stock {}.best_stack(Gap { least: 0, most: -1 }) is none
-  expect Stock {}.best_stack(Gap { least: 1, most: 5 }) is none
-  expect stock_of([(10, 2)]).best_stack(Gap { least: 21, most: 99 }) is none
+  expect Stock {}.best_stack(Gap { least: 0, most: 5 }, none) == []
+  expect Stock {}.best_stack(Gap { least: 0, most: -1 }, none) is none
+  expect Stock {}.best_stack(Gap { least: 1, most: 5 }, none) is none
+  expect stock_of([(10, 2)]).best_stack(Gap { least: 21, most: 99 }, none) is none
 }
 
 test "a stack can take a whole drawer, however deep" {
   count = each(1..=70)
-  expect stock_of([(10, count)]).best_stack(Gap { least: 10 * count, most: 10 * count })
+  expect stock_of([(10, count)]).best_stack(Gap { least: 10 * count, most: 10 * count }, none)
     == List<Measure>.filled(count, 10)
+}
+
+test "a stack may have as many spacers as the limit, and no more" {
+  stock = stock_of([(10, 3), (25, 2)])
+  expect stock.best_stack(Gap { least: 40, most: 48 }, 3) == [25, 10, 10]
+  expect stock.best_stack(Gap { least: 40, most: 48 }, 2) is none
+  expect stock.best_stack(Gap { least: 0, most: 10 }, 0) == []
+  expect stock.best_stack(Gap { least: 1, most: 10 }, 0) is none
 }
 
 type Thin = Int where 1 <= it <= 12
@@ -48,11 +56,13 @@ fn with_every_stack(drawn: [Thin]) -> (Stock, List<List<Measure>>) {
 test "the best stack is as good as any" (drawn: List<Thin>, least: Small, width: Thin) {
   (stock, stacks) = with_every_stack(drawn)
   gap = Gap { least, most: least + width - 1 }
+  limit: SpacerLimit? = each(none, 0, 1, 2, 3, 5)
   ranks = stacks
     .filter(stack => gap.least <= stack.sum() <= gap.most)
+    .filter(stack => stack.size <= (limit else stack.size))
     .map(stack => (stack.size, (2 * stack.sum() - gap.least - gap.most).abs()))
 
-  found = stock.best_stack(gap)
+  found = stock.best_stack(gap, limit)
   expect found.map(stack => (stack.size, (2 * stack.sum() - gap.least - gap.most).abs()))
     == ranks.min()
   var left = copy stock
