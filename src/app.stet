@@ -4,7 +4,9 @@ import ./bench {
   Assembly, Bench, Decision, Restoration, Teardown, Waiting, has_every_lens, parts_of,
 }
 import ./matching { Matching }
-import ./outlook { Offer, Outlook, costs_nothing, is_honest, offers_every_partner, strands }
+import ./outlook {
+  Offer, Outlook, costs_nothing, has_too_many_spacers, is_honest, offers_every_partner, strands,
+}
 import ./pairs { has_only_suitable_pairs, no_pairing_exceeds }
 import ./parts { Kit }
 import ./tray { Part }
@@ -57,6 +59,9 @@ pub type App {
   // What's on the screen is never out of date.
   claim identical(@outlook.pairs.tray, @bench.tray)
   claim every offer in @offers { is_honest(offer, @bench.tray) }
+
+  // **No set on offer has more spacers than the limit** that was loaded.
+  claim every offer in @offers { not has_too_many_spacers(offer, @bench.received) }
 
   // Every lens is in the queue, and the selected one has all its barrels.
   claim has_every_lens(@queue, @bench.tray)

@@ -55,7 +55,12 @@ pub fn pile_of(tray: Tray) -> Pile {
   Pile { limits: tray.limits, lenses: tray.lenses, barrels: tray.barrels, spacers }
 }
 
-pub fn Pile.fits(self, lens: Lens, barrel: Barrel, total: Int) -> Bool {
+pub fn Pile.fits(self, lens: Lens, barrel: Barrel, stack: [Measure]) -> Bool {
+  @fits_with(lens, barrel, stack.sum(), stack.size)
+}
+
+fn Pile.fits_with(self, lens: Lens, barrel: Barrel, total: Int, spacers: Int) -> Bool {
+  if @limits.max_spacers is some(limit) and spacers > limit { return false }
   @limits.clearance.min <= barrel.bore - lens.diameter <= @limits.clearance.max
     and @limits.length.min <= barrel.seat + total + lens.thickness <= @limits.length.max
 }
@@ -64,7 +69,7 @@ pub fn Pile.stacks(self, lens: Lens, barrel: Barrel) -> List<List<Measure>> {
   var all = Set<List<Measure>>()
   _ = all.add([])
   for thickness in @spacers { all.extend(all.map(stack => stack + [thickness])) }
-  all.keys().filter(stack => @fits(lens, barrel, stack.sum()))
+  all.keys().filter(stack => @fits(lens, barrel, stack))
 }
 
 pub fn Pile.suitable(self, lens: Lens) -> List<Barrel> {
@@ -73,12 +78,17 @@ pub fn Pile.suitable(self, lens: Lens) -> List<Barrel> {
 
 // The positions of the barrels that suit each lens. Unlike `suitable`, it can manage many spacers.
 pub fn Pile.partners(self) -> List<List<Int>> {
-  var totals = Set.of([0])
-  for thickness in @spacers { totals.extend(totals.map(total => total + thickness)) }
+  var sums_and_sizes = Set.of([(0, 0)])
+  for thickness in @spacers {
+    sums_and_sizes.extend(sums_and_sizes.map(((sum, size)) => (sum + thickness, size + 1)))
+  }
+
   @lenses.map(lens => {
     var positions = List<Int>()
     for at, barrel in @barrels {
-      if totals.any(total => @fits(lens, barrel, total)) { positions.push(at) }
+      if sums_and_sizes.any(((sum, size)) => @fits_with(lens, barrel, sum, size)) {
+        positions.push(at)
+      }
     }
 
     positions

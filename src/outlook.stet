@@ -33,6 +33,11 @@ pub spec fn is_honest(offer: Offer, tray: Tray) -> Bool {
     and every lens: Size { offer.stranded.has(lens) == strands(offer.pick, lens, tray) }
 }
 
+// The harm itself, in the drawing's terms.
+pub spec fn has_too_many_spacers(offer: Offer, tray: Tray) -> Bool {
+  tray.limits.max_spacers is some(most) and offer.pick.spacers.size > most
+}
+
 // **A lost pair is never played down.** `others` pairs can be had once the set is built, so adding
 // the set and the pairs that it's said to lose comes to at least the greatest number on the tray.
 pub spec fn admits_lost_pairs(offer: Offer, tray: Tray) -> Bool {
@@ -156,13 +161,14 @@ fn Outlook.pick_for(self, lens: Size, barrel: Size) -> Pick {
 
   tray = @pairs.tray
   gap = tray.limits.gap(tray.lenses[lens], tray.barrels[barrel]) else panic("the pair is suitable")
+  limit = tray.limits.max_spacers
   var unclaimed = copy @spare
   for pick in @planned {
     if pick.lens == lens or pick.barrel == barrel { unclaimed.put_back(pick.spacers) }
   }
 
-  spacers = unclaimed.best_stack(gap, none)
-    else tray.spacers.best_stack(gap, none)
+  spacers = unclaimed.best_stack(gap, limit)
+    else tray.spacers.best_stack(gap, limit)
     else panic("the pair is suitable")
   Pick { lens, barrel, spacers }
 }
@@ -175,7 +181,7 @@ fn Outlook.weigh(self, pick: Pick, start: Matching) -> (Offer, List<Pick>) {
   var plan = Plan.new(tray)
   if not plan.add(pick) { panic("an offered set doesn't fit") }
 
-  totals = Totals.of(plan.spare, @pairs.widest_gap, none)
+  totals = Totals.of(plan.spare, @pairs.widest_gap, tray.limits.max_spacers)
   matching = @rematch(pick, totals, start)
   for other in @planned {
     invariant identical(plan.tray, tray) and plan.picks.has(pick)
@@ -200,8 +206,8 @@ fn Outlook.weigh(self, pick: Pick, start: Matching) -> (Offer, List<Pick>) {
 spec fn is_left_by(totals: Totals, pick: Pick, tray: Tray) -> Bool {
   any left: Stock {
     any top: Int {
-      totals.covers(left, top, none)
-        and totals.invents_none(left, none)
+      totals.covers(left, top, tray.limits.max_spacers)
+        and totals.invents_none(left, tray.limits.max_spacers)
         and has_no_gap_above(tray, top)
         and every thickness: Measure {
           left.count(thickness) + pick.spacers.count_of(thickness) == tray.spacers.count(thickness)
@@ -228,7 +234,7 @@ fn Outlook.rematch_for_stack(self, pick: Pick) -> Matching {
   var left = copy tray.spacers
   if not left.draw(pick.spacers) { panic("an offered stack isn't in stock") }
 
-  totals = Totals.of(left, @pairs.widest_gap, none)
+  totals = Totals.of(left, @pairs.widest_gap, tray.limits.max_spacers)
   var matching = Matching.new(tray.lenses.size, tray.barrels.size)
   for other in @planned {
     if outlasts_stack(other.lens, other.barrel, pick, tray, totals) {

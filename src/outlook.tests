@@ -1,5 +1,5 @@
 import ./model { Sketch, most_pairs_among, other_limits, pile_of }
-import ./samples { barrel, lens, tray_of, workshop }
+import ./samples { barrel, lens, limited, tray_of, workshop }
 
 // The first lens's offers, as their barrels, the pairs that they lose and the lenses they strand.
 fn effects(tray: Tray) -> List<(Int, Int, List<Size>)> {
@@ -41,6 +41,13 @@ test "a set leaves alone a spacer that another lens needs, if it can" {
   expect offer.pick.spacers == [8, 8] and not offer.needs_warning()
 }
 
+test "but it takes that spacer, with a warning, sooner than go over the limit" {
+  barrels = [barrel("B1", 15, 16), barrel("B2", 115, 19)]
+  tray = limited(tray_of([lens("L1"), lens("L2", 100)], barrels, [20, 8, 8]), 1)
+  [offer] = Outlook.of(tray).offers(0) else panic("there's one offer")
+  expect offer.pick.spacers == [20] and offer.pairs_lost == 1 and offer.stranded == [1]
+}
+
 test "a set may have the spacers that were held for its own lens, or for its own barrel" {
   barrels = [barrel("B1", short_by: 20), barrel("B2", short_by: 20)]
   one_lens = Outlook.of(tray_of([lens("L1")], barrels, [20, 10, 10]))
@@ -80,7 +87,7 @@ fn compare_with_model(tray: Tray) -> List<Offer> {
     compared.extend(offers)
     for offer in offers {
       its_barrel = tray.barrels[offer.pick.barrel]
-      expect pile.fits(its_lens, its_barrel, offer.pick.spacers.sum())
+      expect pile.fits(its_lens, its_barrel, offer.pick.spacers)
 
       rest = pile.without(its_lens, its_barrel, offer.pick.spacers)
       expect offer.others == rest.most_pairs()
@@ -125,6 +132,26 @@ test "they're the model's under other limits" {
     and offers.any(offer => offer.pairs_lost > 1)
 }
 
+test "they're the model's under a limit on spacers" {
+  limit = each(0..=3)
+  var offers = List<Offer>()
+  for seed in 0..100 {
+    tray = Sketch.crowded(seed).tray()
+    offers.append(compare_with_model(limited(tray, limit)))
+    offers.append(compare_with_model(limited(Tray { ..tray, limits: other_limits(seed) }, limit)))
+  }
+
+  expect offers.map(offer => Int(offer.pick.spacers.size)).max() == limit
+  expect offers.any(offer => offer.pairs_lost > 0)
+    and offers.any(offer => not offer.needs_warning())
+}
+
+test "a limit that no stack could pass changes no offer" {
+  tray = workshop(u64(each(0..6)), 20, each(2, 8, 20))
+  (free, bound) = (Outlook.of(tray), Outlook.of(limited(tray, 99)))
+  for index in 0..20 { expect bound.offers(index) == free.offers(index) }
+}
+
 // Compares every lens's barrels, and the effects of the first lens's offers, which it returns.
 fn compare_large_with_model(tray: Tray) -> List<Offer> {
   outlook = Outlook.of(tray)
@@ -141,7 +168,7 @@ fn compare_large_with_model(tray: Tray) -> List<Offer> {
   expect offers.map(offer => offer.pairs_lost).is_sorted()
   for offer in offers {
     kit = offer.pick.kit(tray)
-    expect pile.fits(kit.lens, kit.barrel, kit.spacers.sum())
+    expect pile.fits(kit.lens, kit.barrel, kit.spacers)
 
     left = pile.without(kit.lens, kit.barrel, kit.spacers).partners()
     expect offer.others == most_pairs_among(left, tray.barrels.size - 1)
@@ -163,6 +190,16 @@ test "they're the model's on large trays, with few spacers or many" {
 
   expect offers.any(offer => offer.pairs_lost > 1 and offer.stranded.size > 0)
   expect offers.any(offer => offer.pairs_lost == 0 and offer.others > 20)
+}
+
+test "they're the model's on large trays under a limit on spacers" {
+  var offers = List<Offer>()
+  for seed in 0..12 {
+    tray = Tray { ..workshop(u64(seed), 30, 1 + seed % 3), limits: other_limits(seed) }
+    offers.append(compare_large_with_model(limited(tray, 1 + seed % 4)))
+  }
+
+  expect offers.any(offer => offer.pairs_lost > 1 and offer.stranded.size > 0)
 }
 
 test "they're the model's for a lens that has dozens of barrels" {
@@ -192,7 +229,7 @@ test "a full plan isn't lost from one set to the next, though spacers are tight"
 }
 
 test "with plenty of spacers there are no false alarms" (sketch: Sketch) {
-  var tray = sketch.tray()
+  var tray = limited(sketch.tray(), each(none, 0, 1, 2))
   for thickness in tray.spacers.counts.keys() { tray.spacers.counts[thickness] = 100 }
   outlook = Outlook.of(tray)
   for index in 0..tray.lenses.size {

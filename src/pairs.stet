@@ -20,7 +20,7 @@ pub spec fn can_build(tray: Tray, pick: Pick) -> Bool {
     and meets_limits(tray.limits, tray.lenses[pick.lens], tray.barrels[pick.barrel], pick.spacers)
 }
 
-// Some stack of the spacers in stock makes this pair fit.
+// Some stack of the spacers in stock makes this pair fit, and is within any limit on spacers.
 pub spec fn suits(tray: Tray, lens: Size, barrel: Size) -> Bool {
   any spacers: List<Measure> { can_build(tray, Pick { lens, barrel, spacers }) }
 }
@@ -69,7 +69,7 @@ pub fn Pairs.of(take tray: Tray) -> Pairs {
   claim identical(result.tray, tray)
 
   widest_gap = widest_gap_on(tray)
-  totals = Totals.of(tray.spacers, widest_gap, none)
+  totals = Totals.of(tray.spacers, widest_gap, tray.limits.max_spacers)
   var partners = List.filled(tray.lenses.size, List<Size>())
   var matching = Matching.new(tray.lenses.size, tray.barrels.size)
 
@@ -125,7 +125,7 @@ pub fn filling(tray: Tray, totals: Totals, lens: Size, barrel: Size) -> Size? {
 
 // Each item has the filling, the lens and the barrel.
 fn suitable_pairs(tray: Tray, totals: Totals) -> List<(Size, Size, Size)> {
-  proved require totals.invents_none(tray.spacers, none)
+  proved require totals.invents_none(tray.spacers, tray.limits.max_spacers)
 
   claim misses_no_pair(result, tray, totals)
   claim every pair in result { suits(tray, pair.1, pair.2) }
@@ -196,7 +196,7 @@ proof fn bottleneck_limits(
   members: Set<Member>,
   picks: List<Pick>,
 ) {
-  require has_no_gap_above(tray, top), totals.covers(tray.spacers, top, none)
+  require has_no_gap_above(tray, top), totals.covers(tray.spacers, top, tray.limits.max_spacers)
   require holds_up_every_pair(tray, totals, members), is_pairing(tray, picks)
 
   claim picks.size <= members.size

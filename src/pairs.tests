@@ -1,5 +1,5 @@
 import ./model { Sketch, pile_of }
-import ./samples { barrel, lens, tray_of }
+import ./samples { barrel, lens, limited, tray_of }
 
 test "a barrel suits a lens only if the stock can fill its gap" {
   barrels = [barrel("B1", short_by: 30), barrel("B2", short_by: 20), barrel("B3"), barrel("B4", 21)]
@@ -19,7 +19,7 @@ test "the check rejects a bottleneck that misses a pair" {
 }
 
 test "the partners and the greatest number of pairs are the model's" (sketch: Sketch) {
-  tray = sketch.tray()
+  tray = limited(sketch.tray(), each(none, 0, 1, 2))
   pairs = Pairs.of(tray)
   pile = pile_of(tray)
   expect pairs.greatest() == pile.most_pairs()

@@ -19,7 +19,7 @@ pub data Barrel { id: Text, bore: Measure, seat: Measure }
 // Both ends are allowed.
 pub data Range { min: Microns, max: Microns } where min <= max
 
-pub data Limits { clearance: Range, length: Range }
+pub data Limits { clearance: Range, length: Range, max_spacers: SpacerLimit? = none }
 
 // The parts for one assembly. The screen calls this a set.
 pub data Kit { lens: Lens, barrel: Barrel, spacers: List<Measure> }
@@ -36,6 +36,7 @@ pub fn Kit.length(self) -> Int { @barrel.seat + @spacers.sum() + @lens.thickness
 pub spec fn meets_limits(limits: Limits, lens: Lens, barrel: Barrel, spacers: [Measure]) -> Bool {
   limits.clearance.min <= barrel.bore - lens.diameter <= limits.clearance.max
     and limits.length.min <= barrel.seat + spacers.sum() + lens.thickness <= limits.length.max
+    and if limits.max_spacers is some(most) { spacers.size <= most }
 }
 
 // Returns none if the clearance is wrong, which no spacer can mend.
@@ -51,6 +52,7 @@ pub fn Limits.allow(self, lens: Lens, barrel: Barrel, spacers: [Measure]) -> Boo
   // Whatever the limits are, a lens is never forced into a barrel that's narrower than itself.
   claim if result { lens.diameter <= barrel.bore }
 
+  if @max_spacers is some(most) and spacers.size > most { return false }
   gap = @gap(lens, barrel) else return false
   gap.least <= spacers.sum() <= gap.most
 }

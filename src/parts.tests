@@ -18,6 +18,13 @@ test "length may touch either limit, and not pass it by a micron" {
   expect allowed == [false, true, true, false]
 }
 
+test "a set may have as many spacers as the limit, of all thicknesses together" {
+  stacks: List<List<Measure>> = [[100], [50, 50], [50, 25, 25]]
+  limited = Limits { ..limits, max_spacers: 2 }
+  expect stacks.map(stack => limited.allow(lens, barrel(25_015, 9_900), stack))
+    == [true, true, false]
+}
+
 test "the gap is what the spacers have to fill" {
   expect limits.gap(lens, barrel(25_015, 9_900)) == Gap { least: 100, most: 110 }
   expect limits.gap(lens, barrel(25_015, 10_004)) == Gap { least: 0, most: 6 }

@@ -114,7 +114,7 @@ pub fn Plan.complete(
 ) {
   claim identical(@tray, old @tray) and (old @picks).is_prefix_of(@picks)
 
-  var totals = Totals.of(@spare, pairs.widest_gap, none)
+  var totals = Totals.of(@spare, pairs.widest_gap, @tray.limits.max_spacers)
 
   // A narrow gap has the fewest stacks to choose from, so it goes first among equals.
   var waiting = List<(Int, Size, Size, Size)>()
@@ -147,8 +147,8 @@ fn Plan.supply(edit self, lens: Size, barrel: Size, edit totals: Totals, widest_
   if @uses_barrel[barrel] { return }
   gap = @tray.limits.gap(@tray.lenses[lens], @tray.barrels[barrel]) else return
   if totals.thinnest(gap) is none { return }
-  spacers = @spare.best_stack(gap, none) else {
-    totals = Totals.of(@spare, widest_gap, none)
+  spacers = @spare.best_stack(gap, @tray.limits.max_spacers) else {
+    totals = Totals.of(@spare, widest_gap, @tray.limits.max_spacers)
     return
   }
 

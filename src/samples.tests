@@ -1,7 +1,7 @@
 // Small batches for the tests of several modules.
 import random
 import system { FakeDisk }
-import ./parts { Barrel, Lens, Limits, Measure, Range }
+import ./parts { Barrel, Lens, Limits, Measure, Range, SpacerLimit }
 import ./stock { Stock }
 import ./tray { Tray }
 
@@ -24,6 +24,10 @@ pub fn tray_of(lenses: [Lens], barrels: [Barrel], spacers: [Measure] = []) -> Tr
   var stock = Stock {}
   stock.put_back(spacers)
   Tray { limits, lenses, barrels, spacers: stock }
+}
+
+pub fn limited(tray: Tray, max_spacers: SpacerLimit?) -> Tray {
+  Tray { ..tray, limits: Limits { ..tray.limits, max_spacers } }
 }
 
 fn scatter(edit rng: random.Rng, spread: Int) -> Int {
@@ -101,14 +105,15 @@ pub fn tight() -> Tray {
 }
 
 pub fn files_of(tray: Tray) -> List<(Text, Text)> {
-  Limits { clearance, length } = tray.limits
+  Limits { clearance, length, max_spacers } = tray.limits
+  (column, cell) = if max_spacers is some(most) { ("max_spacers,", "{most},") } else { ("", "") }
   lenses = tray.lenses.map(row => "{row.id},{row.diameter},{row.thickness}\n")
   barrels = tray.barrels.map(row => "{row.id},{row.bore},{row.seat}\n")
   spacers = tray.spacers.counts.map((thickness, count) => "{thickness},{count}\n")
   [
     (
       "limits.csv",
-      "min_clearance_um,max_clearance_um,min_length_um,max_length_um\n{clearance.min},{clearance.max},{length.min},{length.max}\n",
+      "{column}min_clearance_um,max_clearance_um,min_length_um,max_length_um\n{cell}{clearance.min},{clearance.max},{length.min},{length.max}\n",
     ),
     ("lenses.csv", "id,diameter_um,thickness_um\n" + lenses.join("")),
     ("barrels.csv", "id,bore_um,seat_um\n" + barrels.join("")),

@@ -3,8 +3,8 @@ import random
 import ./bench { Assembly, Bench }
 import ./model { Pile, Sketch, good_parts, pile_of }
 import ./pairs { Pick }
-import ./parts { Kit, Measure }
-import ./samples { barrel, lens, tray_in_files, tray_of }
+import ./parts { Kit, Measure, SpacerLimit }
+import ./samples { barrel, lens, limited, tray_in_files, tray_of }
 import ./stock { Stock }
 import ./tray { Part, Tray }
 
@@ -244,8 +244,8 @@ test "a screen of any size can be drawn" (columns: u8, rows: u8) {
 
 // The model keeps its own pile of parts, and takes each decision's parts off that or puts them
 // back. Returns the decisions that the keys made.
-fn compare_keys(sketch: Sketch, choices: [u8]) -> List<Decision> {
-  var rig = Rig(sketch.tray()), pile = pile_of(sketch.tray()), screen = rig.press("")
+fn compare_keys(tray: Tray, choices: [u8]) -> List<Decision> {
+  var rig = Rig(tray), pile = pile_of(tray), screen = rig.press("")
   var standing = List<Kit?>(), out = List<Part>()
   for choice in choices {
     was_warned =
@@ -261,7 +261,7 @@ fn compare_keys(sketch: Sketch, choices: [u8]) -> List<Decision> {
       :built(assembly) => {
         kit = assembly.kit
         expect pile.lenses.has(kit.lens) and pile.barrels.has(kit.barrel)
-        expect pile.fits(kit.lens, kit.barrel, kit.spacers.sum())
+        expect pile.fits(kit.lens, kit.barrel, kit.spacers)
         rest = pile.without(kit.lens, kit.barrel, kit.spacers)
         if not was_warned {
           expect 1 + rest.most_pairs() == pile.most_pairs()
@@ -281,14 +281,14 @@ fn compare_keys(sketch: Sketch, choices: [u8]) -> List<Decision> {
       :deferred(_) => {}
       :taken_apart(teardown) => {
         kit = standing[teardown.number - 1].take() else panic("it was taken apart twice")
-        more = pile.with_returned(good_parts(kit, teardown.damaged), pile_of(sketch.tray()))
+        more = pile.with_returned(good_parts(kit, teardown.damaged), pile_of(tray))
         expect was_warned == (more.most_pairs() - 1 < pile.most_pairs())
         pile = more
         out.extend(teardown.damaged)
       }
       :restored(back) => {
         expect out.remove(back.place) == back.part
-        pile = pile.with_returned([back.part], pile_of(sketch.tray()))
+        pile = pile.with_returned([back.part], pile_of(tray))
       }
     }
 
@@ -302,15 +302,16 @@ test "no keys build a bad set, reuse a part or lose a pair without a warning" (
   sketch: Sketch,
   choices: List<u8>,
 ) {
-  _ = compare_keys(sketch, choices.first_items(40))
+  _ = compare_keys(sketch.tray(), choices.first_items(40))
 }
 
 test "nor do long runs of keys, which take sets apart and restore parts" {
+  limit: SpacerLimit? = each(none, 1, 2)
   var decisions = List<Decision>()
   for seed in 0..10 {
     var rng = random.new(u64(seed))
     choices = List.filled_by(1_000, _ => u8(rng.below(256)))
-    decisions.append(compare_keys(Sketch.crowded(seed), choices))
+    decisions.append(compare_keys(limited(Sketch.crowded(seed).tray(), limit), choices))
   }
 
   expect decisions.any(decision => decision is :restored(_))
