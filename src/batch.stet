@@ -2,7 +2,7 @@
 import csv
 import io
 import unicode
-import ./parts { Barrel, Lens, Limits, Measure, Microns, Range }
+import ./parts { Barrel, Lens, Limits, Measure, Microns, Range, SpacerLimit }
 import ./stock { Stock }
 import ./tray { Tray }
 
@@ -18,6 +18,7 @@ data LimitsRow is csv.Csv {
   max_clearance_um: Microns,
   min_length_um: Microns,
   max_length_um: Microns,
+  max_spacers: SpacerLimit?,
 }
 
 data LensRow is csv.Csv { id: Id, diameter_um: Measure, thickness_um: Measure }
@@ -25,7 +26,7 @@ data BarrelRow is csv.Csv { id: Id, bore_um: Measure, seat_um: Measure }
 data SpacerRow is csv.Csv { thickness_um: Measure, count: u32 }
 
 pub fn load(folder: Path) -> Tray {
-  limits = limits_from(read_rows<LimitsRow>(folder, "limits.csv"))
+  limits = limits_from(read_rows<LimitsRow>(folder, "limits.csv", optional: ["max_spacers"]))
   lenses = read_rows<LensRow>(folder, "lenses.csv")
     .map(row => Lens { id: row.id, diameter: row.diameter_um, thickness: row.thickness_um })
   barrels = read_rows<BarrelRow>(folder, "barrels.csv")
@@ -41,10 +42,11 @@ pub fn load(folder: Path) -> Tray {
   Tray { limits, lenses, barrels, spacers }
 }
 
-fn read_rows<Row: csv.Csv + Owned>(folder: Path, name: Str) -> List<Row> {
+fn read_rows<Row: csv.Csv + Owned>(folder: Path, name: Str, optional: [Str] = []) -> List<Row> {
   text = io.read_text("{folder}/{name}") catch e { fail Problem { message: "{e.unquoted()}" } }
   if text.is_blank() {
-    fail Problem { message: "{name}: its first line has to be {csv.column_names<Row>().join(",")}" }
+    columns = csv.column_names<Row>().filter(column => not optional.has(column))
+    fail Problem { message: "{name}: its first line has to be {columns.join(",")}" }
   }
 
   // To a CSV reader, two ditto marks are one cell that has swallowed the rows between them.
@@ -56,6 +58,7 @@ fn read_rows<Row: csv.Csv + Owned>(folder: Path, name: Str) -> List<Row> {
 
   options = csv.Options { separator: csv.guess_separator(text) }
   csv.decode_with<Row>(text, options, skip_empty_rows: true, records: csv.RecordOptions {
+    allow_missing: optional,
     trim_cells: true,
   }) catch e {
     fail Problem { message: "{name}: {e}" }
@@ -78,6 +81,7 @@ fn limits_from(rows: [LimitsRow]) -> Limits {
   Limits {
     clearance: range("clearance", row.min_clearance_um, row.max_clearance_um),
     length: range("length", row.min_length_um, row.max_length_um),
+    max_spacers: row.max_spacers,
   }
 }
 

@@ -154,3 +154,41 @@ test "there's one row of limits, each the right way round" {
   expect complaint("limits.csv", "{header}10,20,2,1\n")
     == "limits.csv: min_length_um is above max_length_um"
 }
+
+// The sample batch's limits, with a column for max_spacers at this place.
+fn limits_with(cell: Str, place: Size, separator: Str) -> Text {
+  var names: List<Text> = ["min_clearance_um", "max_clearance_um", "min_length_um", "max_length_um"]
+  var cells: List<Text> = ["10", "20", "15000", "15004"]
+  names.insert(place, "max_spacers")
+  cells.insert(place, cell)
+  "{names.join(separator)}\n{cells.join(separator)}\n"
+}
+
+test "max_spacers is read from any column, and a blank cell is no limit" {
+  (place, separator) = (each(0..=4), each(",", ";", "\t"))
+  cells: List<(Text, SpacerLimit?)> = [
+    ("0", 0),
+    (" 3 ", 3),
+    ("99", 99),
+    ("", none),
+    ("  ", none),
+    (`""`, none),
+  ]
+  for (cell, limit) in cells {
+    expect load_with("limits.csv", limits_with(cell, place, separator))
+      == samples.limited(samples.tray_in_files(), limit)
+  }
+}
+
+test "anything else under max_spacers is refused" {
+  (place, separator) = (each(0..=4), each(",", ";", "\t"))
+  for bad in ["-1", "2.5", "two", "100", "none", "null", "-", "2 3", `"2,5"`, "9".repeat(30)] {
+    message = complaint("limits.csv", limits_with(bad, place, separator))
+    expect message.starts_with("limits.csv: max_spacers: ") and message.ends_with("on line 2")
+  }
+}
+
+test "an empty limits.csv is told only of the columns that it has to have" {
+  expect complaint("limits.csv", "")
+    == "limits.csv: its first line has to be min_clearance_um,max_clearance_um,min_length_um,max_length_um"
+}

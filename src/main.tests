@@ -52,6 +52,25 @@ test "a mistake in the measurements is reported before the screen opens" {
   expect Log.lines == ["barrels: spacers.csv: thickness_um: must be a whole number, on line 2"]
 }
 
+test "a bad limit on spacers stops the start, and the folder is left as it was" {
+  run_as_written()
+  (cell, reason) = each(
+    ("-1", "must be 0 to 99"),
+    ("2.5", "must be a whole number"),
+    ("two", "must be a whole number"),
+    ("100", "must be 0 to 99"),
+  )
+
+  io.save(
+    "job/limits.csv",
+    "min_clearance_um,max_clearance_um,min_length_um,max_length_um,max_spacers\n10,20,18100,18108,{cell}\n",
+  )
+  before = copy Fs.files
+  Stdin.after(1s, "q")
+  expect main() == 1 and Stdout.out.is_empty() and Fs.files == before
+  expect Log.lines == ["barrels: limits.csv: max_spacers: {reason}, on line 2"]
+}
+
 test "ditto marks stop the start, and the folder is left as it was" {
   run_as_written()
   Fs.files["job/lenses.csv"] = copy """
