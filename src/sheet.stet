@@ -3,7 +3,7 @@ import time
 import ./bench { Assembly, Build }
 import ./parts { Kit }
 import ./tray { Part }
-import ./wording { microns, within }
+import ./wording { microns, spacer_line, within }
 
 pub fn text(number: Int, build: Build) -> Text {
   assembly = build.assembly
@@ -51,11 +51,14 @@ fn part_lines(kit: Kit, box: Str) -> List<Text> {
 }
 
 fn fit_lines(assembly: Assembly) -> List<Text> {
-  [
+  var lines: List<Text> = [
     "",
     "Clearance  {within(assembly.kit.clearance(), assembly.limits.clearance)}",
     "Length     {within(assembly.kit.length(), assembly.limits.length)}",
   ]
+
+  if spacer_line(assembly.kit, assembly.limits) is some(line) { lines.push(line) }
+  lines
 }
 
 fn listed(parts: [Part]) -> Text {

@@ -1,4 +1,5 @@
 import ./bench { Teardown }
+import ./parts { Limits }
 import ./samples { barrel, lens, limits }
 
 test "a sheet lists every part, and the fit that they make" {
@@ -54,4 +55,17 @@ test "a void sheet keeps the parts, says which were damaged, and has nothing to 
 
     """
   expect void_text([]).contains("Damaged: none\n")
+}
+
+test "under a limit on spacers, a sheet has one more line, void or not" {
+  kit = Kit { lens: lens("L1"), barrel: barrel("B7", 12, 108), spacers: [50, 50, 10] }
+  teardown: Teardown? =
+    each(none, Teardown { number: 1, damaged: [:spacer(50)], taken_apart_at: Moment.epoch() })
+  free = Assembly { kit, limits, accepted_at: Moment.epoch() }
+  bound = Assembly { ..free, limits: Limits { ..limits, max_spacers: 4 } }
+  length = "Length     15,002 µm (limits 15,000 to 15,004)\n"
+  limited = text(1, Build { assembly: bound, teardown })
+  expect limited.contains(length + "Spacers    3 (limit 4)\n")
+  expect limited.replace("Spacers    3 (limit 4)\n", "")
+    == text(1, Build { assembly: free, teardown })
 }

@@ -40,7 +40,8 @@ pub fn show(edit app: App, now: Moment) -> Decision? {
     ui.panel(offers_title(app), width: :fill, () => offer_list(edit app))
   })
 
-  ui.panel("Selected set", height: :fixed(9), padding: (1, 0), () => selected_set(app))
+  set_rows = if app.bench.tray.limits.max_spacers is none { 9 } else { 10 }
+  ui.panel("Selected set", height: :fixed(set_rows), padding: (1, 0), () => selected_set(app))
   decision = keys(edit app, now)
   confirmed = dialogs.show(edit app, now)
   decision else confirmed
@@ -168,5 +169,6 @@ fn selected_set(app: App) {
   ui.text("Barrel     {kit.barrel.id}, spacers {wording.stack(kit.spacers)}")
   ui.label("Clearance  {wording.within(kit.clearance(), tray.limits.clearance)}")
   ui.label("Length     {wording.within(kit.length(), tray.limits.length)}")
+  if wording.spacer_line(kit, tray.limits) is some(line) { ui.label(line) }
   ui.text(wording.consequences(offer, tray).join(" "), style: effect_style(offer))
 }

@@ -736,3 +736,20 @@ test "before any part is restored, she's told what the model says that it does" 
 
   expect gains > 0 and shortages > 0
 }
+
+test "the line for a limit on spacers pushes no warning and no key off the screen" {
+  lenses = [lens("L1"), lens("L2", 8), lens("L3", 100), lens("L4", 200)]
+  barrels = [barrel("B1", 20), barrel("B2", 12), barrel("B3", 115, 10), barrel("B4", 215, 10)]
+  var rig = Rig(limited(tray_of(lenses, barrels, [10]), 2))
+  rig.app.is_plan_unsaved = each(false, true)
+  screen = rig.draw(right + down)
+  expect words_in(screen).contains(
+    [
+      "Length 15,000 µm (limits 15,000 to 15,004) Spacers 0 (limit 2)",
+      "This lowers the greatest number of pairs from 4 to 3, counting this one.",
+      "It leaves L2 with no partner.",
+      "Spacers may run short: enough were found for 1 of the 2 other lenses that could be paired.",
+    ].join(" ")
+  )
+  expect screen.lines()[23].ends_with("q quit")
+}

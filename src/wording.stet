@@ -1,7 +1,7 @@
 // How measurements and warnings are put into words.
 import ./app { Forecast }
 import ./outlook { Offer }
-import ./parts { Measure, Range }
+import ./parts { Kit, Limits, Measure, Range }
 import ./stock { Stock }
 import ./tray { Tray }
 
@@ -9,6 +9,13 @@ pub fn microns(amount: Int) -> Text { "{amount.with_commas()} µm" }
 
 pub fn within(amount: Int, range: Range) -> Text {
   "{microns(amount)} (limits {range.min.with_commas()} to {range.max.with_commas()})"
+}
+
+// The line that goes under a set's length, if there's a limit on spacers.
+pub fn spacer_line(kit: Kit, limits: Limits) -> Text? {
+  claim (result is none) == (limits.max_spacers is none)
+
+  limits.max_spacers.map(most => "Spacers    {kit.spacers.size} (limit {most})")
 }
 
 // An entry for each thickness, thinnest first. Empty drawers are listed too.
