@@ -139,6 +139,14 @@ test "a record that's damaged, or has a set outside its limits, is refused" {
   expect complaint().starts_with("decisions.json: ")
 }
 
+test "a record is refused if a set has more spacers than its own limit" {
+  _ = saved_bench()
+  rewrite("job/decisions.json", `"limits":{`, `"limits":{"max_spacers":2,`)
+  expect complaint() == "none"
+  rewrite("job/decisions.json", `"max_spacers":2`, `"max_spacers":1`)
+  expect complaint().contains("a set doesn't meet its limits")
+}
+
 test "a plan that can't be read costs no decision" {
   saved = saved_bench()
   bad = each(

@@ -7,7 +7,7 @@ import unix { FakeTerminal }
 import ./bench { Teardown, parts_of }
 import ./model { Pile, pile_of }
 import ./outlook { Offer }
-import ./parts { Kit }
+import ./parts { Kit, SpacerLimit }
 import ./samples
 import ./tray { Tray }
 
@@ -252,11 +252,11 @@ fn App.draw_return(self, edit rng: random.Rng) -> Decision? {
 
 test "after any decision, a start has the same offers, unless it finds spacers for all the pairs" {
   run_as_written()
-  has_returns = each(false, true)
+  (has_returns, limit): (Bool, SpacerLimit?) = each((false, none), (true, none), (true, 2))
   var times_rescued = 0
   for seed in 0..16 {
     folder: Path = "./batch-{seed}"
-    write_batch(folder, samples.workshop(u64(seed), 20, 8 + seed % 5))
+    write_batch(folder, samples.limited(samples.workshop(u64(seed), 20, 8 + seed % 5), limit))
     hold = ledger.lock(folder)
     var rng = random.new(u64(seed)), app = open(folder)
     for _ in 0..20 {
@@ -288,6 +288,7 @@ type Correction =
   | drawer_emptied
   | restocked
   | limits_narrowed
+  | spacers_limited
 
 // Changes the batch's tray. Only the parts that are `left` can be taken off it.
 fn correct(edit tray: Tray, left: Tray, correction: Correction) {
@@ -307,6 +308,7 @@ fn correct(edit tray: Tray, left: Tray, correction: Correction) {
     :drawer_emptied => tray.spacers.counts[20] -= left.spacers.count(20)
     :restocked => tray.spacers.put_back([10, 30])
     :limits_narrowed => tray.limits.length.min += 2
+    :spacers_limited => tray.limits.max_spacers = 2
   }
 }
 

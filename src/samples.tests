@@ -88,6 +88,16 @@ pub fn small() -> Tray {
   }
 }
 
+// Its one lens suits B1 to B4 with no spacers, one, two and three.
+pub fn stepped() -> Tray {
+  seats: List<Measure> = [12_100, 12_080, 12_068, 12_060]
+  Tray {
+    ..small(),
+    lenses: [Lens { id: "L1", diameter: 25_400, thickness: 6_000 }],
+    barrels: List.filled_by(4, at => Barrel { id: "B{at + 1}", bore: 25_415, seat: seats[at] }),
+  }
+}
+
 // All seven lenses can be built, but after the first four a search from scratch misses the way.
 pub fn tight() -> Tray {
   thicknesses: List<Measure> = [5_990, 6_000, 5_980, 5_990, 5_985, 5_985, 6_000]
