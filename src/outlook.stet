@@ -145,12 +145,23 @@ pub fn Outlook.offers(self, lens: Size) -> List<Offer> {
     }
 
     pick = @pick_for(lens, barrel)
-    start = by_stack.get_or_insert_by(pick.spacers, () => @rematch_for_stack(pick))
+    start = by_stack.get_or_insert_by(@missed_spacers(pick), () => @rematch_for_stack(pick))
     offers.push(@weigh(pick, start).0)
   }
 
   offers.sorted_by(
     offer => (offer.pairs_lost, -offer.supplied, offer.stranded.size, offer.pick.spacers.size)
+  )
+}
+
+// Leaves out the spacers whose drawer would still have as many as any set may take. Stacks that
+// differ only in those leave the other lenses the same choices.
+fn Outlook.missed_spacers(self, pick: Pick) -> List<Measure> {
+  tray = @pairs.tray
+  limit = tray.limits.max_spacers else return pick.spacers
+  pick.spacers.filter(
+    thickness => tray.spacers.count(thickness) - pick.spacers.count(other => other == thickness)
+      < limit
   )
 }
 
@@ -228,7 +239,7 @@ fn outlasts_stack(lens: Size, barrel: Size, pick: Pick, tray: Tray, totals: Tota
 }
 
 // Pairs the other lenses without the pick's spacers, keeping to the plan where it can. Its barrel
-// is left in, so this serves every offer that has the same stack.
+// is left in, so this serves every offer that has the same `missed_spacers`.
 fn Outlook.rematch_for_stack(self, pick: Pick) -> Matching {
   tray = @pairs.tray
   var left = copy tray.spacers
@@ -242,19 +253,40 @@ fn Outlook.rematch_for_stack(self, pick: Pick) -> Matching {
     }
   }
 
+  var broken = 0
   for lens, partner in @pairs.matching.barrel_of {
-    if partner is some(barrel) and outlasts_stack(lens, barrel, pick, tray, totals) {
+    barrel = partner else continue
+    if outlasts_stack(lens, barrel, pick, tray, totals) {
       matching.pair_if_free(lens, barrel)
+    } else {
+      broken += 1
     }
   }
 
-  matching.grow(
-    @pairs.partners,
-    @pairs.greatest() - 1,
-    (lens, barrel) => outlasts_stack(lens, barrel, pick, tray, totals),
-  )
+  enough = @pairs.greatest() - 1
+  if broken < many_broken {
+    matching.grow(
+      @pairs.partners,
+      enough,
+      (lens, barrel) => outlasts_stack(lens, barrel, pick, tray, totals),
+    )
+  } else {
+    still_open = List.filled_by(
+      tray.lenses.size,
+      lens => @pairs.partners[lens].filter(
+        barrel => outlasts_stack(lens, barrel, pick, tray, totals)
+      ),
+    )
+    matching.grow(still_open, enough, (_, _) => true)
+  }
+
   matching
 }
+
+// Under a limit, one thick spacer can break hundreds of pairs, and each takes a search to replace.
+// From this many, it's quicker to strike off the barrels that no longer suit than to skip them in
+// every search. The answer is the same.
+const many_broken = 16
 
 // Returns a greatest matching of what the pick leaves, which keeps to `start` where it can.
 fn Outlook.rematch(self, pick: Pick, totals: Totals, start: Matching) -> Matching {
@@ -270,9 +302,10 @@ fn Outlook.rematch(self, pick: Pick, totals: Totals, start: Matching) -> Matchin
     }
   }
 
+  // Taking the barrel away can't add to what `start` has.
   matching.grow(
     @pairs.partners,
-    @pairs.greatest() - 1,
+    start.size,
     (lens, barrel) => outlasts(lens, barrel, pick, tray, totals),
   )
   matching

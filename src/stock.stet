@@ -1,5 +1,5 @@
 // The stock of spacers, and the stacks that can be made from it.
-import ./parts { Gap, Measure, SpacerLimit }
+import ./parts { Gap, Measure, SpacerLimit, max_microns }
 
 // How many spacers there are of each thickness.
 pub data Stock { counts: Map<Measure, Size> = Map() }
@@ -64,24 +64,18 @@ pub fn Stock.best_stack(self, gap: Gap, limit: SpacerLimit?) -> List<Measure>? {
   // A stack that's any thicker than this would still fill the gap with one spacer fewer.
   top = min(gap.most, gap.least - 1 + try @counts.keys().max())
   bundles = @bundles(top)
-  var fewest: List<Int?> = [0], takes_bundle = List<List<Bool>>()
+  var fewest: List<Count> = [0], takes_bundle = List<List<Bool>>()
   for bundle in bundles {
     step = bundle.thickness * bundle.count
-    fewest.grow_to(min(fewest.size + step, top + 1), none)
-    var takes = List.filled(fewest.size, false)
-    for total in reverse step..fewest.size {
-      without = fewest[total - step] else continue
-      if fewest[total] is some(known) and known <= without + bundle.count { continue }
-      fewest[total] = without + bundle.count
-      takes[total] = true
-    }
-
-    takes_bundle.push(takes)
+    without = copy fewest
+    fewest.grow_to(min(fewest.size + step, top + 1), no_stack)
+    takes_bundle.push(lower_counts(edit fewest[step..], without, Count(bundle.count)))
   }
 
   var best: (Int, Int, Int)? = none
   for total in gap.least..fewest.size {
-    rank = (fewest[total] else continue, (2 * total - gap.least - gap.most).abs(), total)
+    if fewest[total] == no_stack { continue }
+    rank = (Int(fewest[total]), (2 * total - gap.least - gap.most).abs(), total)
     if best is some(known) and known <= rank { continue }
     best = rank
   }
@@ -91,11 +85,30 @@ pub fn Stock.best_stack(self, gap: Gap, limit: SpacerLimit?) -> List<Measure>? {
 
   var left = chosen, stack = List<Measure>()
   for index, bundle in reverse bundles {
-    if takes_bundle[index][left] {
+    rest = left - bundle.thickness * bundle.count
+    if rest >= 0 and takes_bundle[index][rest] {
       stack.grow_by(bundle.count, bundle.thickness)
-      left -= bundle.thickness * bundle.count
+      left = rest
     }
   }
 
   stack.sorted_by(thickness => -thickness)
+}
+
+// A number of spacers. It's narrow, and has no none, so that many can be compared at once.
+type Count = i32 where 0 <= it <= no_stack
+
+const no_stack = max_microns + 1
+
+// Lowers each count to the one at its place in `without`, plus `added`. Returns which ones fell.
+fn lower_counts(edit counts: [Count], without: [Count], added: Count) -> List<Bool> {
+  require counts.size <= without.size
+
+  var has_fallen = List.filled(counts.size, false)
+  for at in 0..counts.size {
+    has_fallen[at] = without[at] + added < counts[at]
+    counts[at] = min(counts[at], without[at] + added)
+  }
+
+  has_fallen
 }
