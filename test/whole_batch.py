@@ -186,3 +186,38 @@ assert 850 < count_good_sheets(folder, lenses, barrels, 8000) <= 900
 
 # Each of those rounds has two decisions and three forecasts.
 assert to_rework < 15 * to_defer, (to_rework, to_defer)
+
+
+def set_limit(folder, max_spacers):
+    path = folder / "limits.csv"
+    names, cells = (line.split(",")[:4] for line in path.read_text().splitlines())
+    path.write_text(f"{','.join(names)},max_spacers\n{','.join(cells)},{max_spacers}\n")
+
+
+# Under a limit, a whole batch has no set with more spacers, and each sheet counts its own.
+folder = pathlib.Path("limited")
+lenses, barrels = write_batch(folder, 150, 60)
+set_limit(folder, 2)
+type_keys(folder, ROUND * 300)
+assert count_good_sheets(folder, lenses, barrels, 60) > 75
+counts = set()
+for sheet in (folder / "sheets").iterdir():
+    text = sheet.read_text(encoding="utf-8")
+    count = sum(map(int, re.findall(r"(\d+) spacers? of", text)))
+    assert f"Spacers    {count} (limit 2)\n" in text, text
+    counts.add(count)
+assert counts == {0, 1, 2}, counts
+
+# A limit is slowest when it has hundreds of pairs counting on the last thick spacers.
+for name, drawers in [
+    ("deep", "10,4000\n25,4000\n50,4000\n"),
+    ("thin", "5,8000\n10,8000\n25,1\n50,1\n100,1\n"),
+]:
+    folder = pathlib.Path(name)
+    write_batch(folder, 1000, 0)
+    (folder / "spacers.csv").write_text("thickness_um,count\n" + drawers)
+    with_none = processor_seconds(folder, b"\x1b[B" * 6)
+    for max_spacers in [0, 2, 4, 99]:
+        set_limit(folder, max_spacers)
+        seconds = processor_seconds(folder, b"\x1b[B" * 6)
+        assert seconds < 8 * with_none, (name, max_spacers, seconds, with_none)
