@@ -90,9 +90,63 @@ fn least_costs(stock: Stock, top: Microns, are_counted: Bool) -> List<Cost> {
   }
 
   var costs: List<Cost> = [0]
-  for thickness in stock.counts.keys() {
+  thicknesses = stock.counts.keys()
+  proof has_made([], 0, are_counted, stock, thicknesses[..0])
+  for at, thickness in thicknesses {
+    invariant 1 <= costs.size <= top + 1
+    invariant every stack: List<Measure> {
+      if is_among(stack, stock, thicknesses[..at], top) {
+        cost_at(costs, stack.sum()) <= cost_of(stack.size, are_counted)
+      }
+    }
+
+    invariant every total, cost in costs {
+      if cost < out_of_reach { can_make(total, cost, are_counted, stock, thicknesses[..at]) }
+    }
+
+    spec before = costs
     count = min(stock.count(thickness), top / thickness)
     costs = with_spacers(costs, thickness, count, top, are_counted)
+
+    // A stack is some spacers of this thickness, on top of a stack of the earlier ones.
+    prove every stack: List<Measure> {
+      if is_among(stack, stock, thicknesses[..at + 1], top) {
+        cost_at(costs, stack.sum()) <= cost_of(stack.size, are_counted)
+      }
+    } by {
+      splits(stack, thickness)
+      spec others = stack.filter(each => each != thickness)
+      spec added = stack.count_of(thickness)
+      prove cost_at(before, others.sum()) <= cost_of(others.size, are_counted)
+      prove added <= count
+      prove cost_at(costs, stack.sum())
+        <= cost_at(before, stack.sum() - added * thickness) + cost_of(added, are_counted)
+    }
+
+    prove every total in 0..costs.size {
+      if costs[total] < out_of_reach {
+        can_make(total, costs[total], are_counted, stock, thicknesses[..at + 1])
+      }
+    } by {
+      prove every added in 0..=count {
+        if costs[total]
+            == cost_at(before, total - added * thickness) + cost_of(added, are_counted) {
+          can_make(total, costs[total], are_counted, stock, thicknesses[..at + 1])
+        }
+      } by {
+        spec base = total - added * thickness
+        makes_more(
+          base,
+          cost_at(before, base),
+          are_counted,
+          stock,
+          thicknesses[..at],
+          thickness,
+          added,
+        )
+        prove thicknesses[..at + 1] == thicknesses[..at] + [thickness]
+      }
+    }
   }
 
   costs
@@ -115,6 +169,63 @@ spec fn can_make(
       and stack.sum() == total
       and cost_of(stack.size, are_counted) <= cost
   }
+}
+
+proof fn has_made(
+  stack: List<Measure>,
+  cost: Int,
+  are_counted: Bool,
+  stock: Stock,
+  thicknesses: [Measure],
+) {
+  require is_among(stack, stock, thicknesses, stack.sum()), stack.sum() <= max_microns
+  require cost_of(stack.size, are_counted) <= cost
+
+  claim can_make(stack.sum(), cost, are_counted, stock, thicknesses)
+}
+
+proof fn makes_more(
+  base: Int,
+  cost: Int,
+  are_counted: Bool,
+  stock: Stock,
+  earlier: [Measure],
+  thickness: Measure,
+  added: Int,
+) {
+  require can_make(base, cost, are_counted, stock, earlier), not earlier.has(thickness)
+  require 0 <= added <= stock.count(thickness), base + added * thickness <= max_microns
+
+  spec total = base + added * thickness
+  spec total_cost = cost + cost_of(added, are_counted)
+  claim can_make(total, total_cost, are_counted, stock, earlier + [thickness])
+
+  prove every stack: List<Measure> {
+    if is_among(stack, stock, earlier, base)
+        and stack.sum() == base
+        and cost_of(stack.size, are_counted) <= cost {
+      can_make(total, total_cost, are_counted, stock, earlier + [thickness])
+    }
+  } by {
+    has_made(stack + pile(thickness, added), total_cost, are_counted, stock, earlier + [thickness])
+  }
+}
+
+spec fn pile(thickness: Measure, count: Int) -> [Measure] {
+  claim result.size == max(count, 0) and result.sum() == max(count, 0) * thickness
+  claim every each in result { each == thickness }
+  claim every each: Measure {
+    result.count_of(each) == if each == thickness { max(count, 0) } else { 0 }
+  }
+
+  if count <= 0 { [] } else { pile(thickness, count - 1) + [thickness] }
+}
+
+proof fn splits(stack: [Measure], thickness: Measure) {
+  spec others = stack.filter(each => each != thickness)
+  claim stack.size == others.size + stack.count_of(thickness)
+  claim stack.sum() == others.sum() + stack.count_of(thickness) * thickness
+  claim every each: Measure { others.count_of(each) <= stack.count_of(each) }
 }
 
 // Returns the least costs once up to `count` spacers of one thickness may be added. Any such number
