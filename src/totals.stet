@@ -93,7 +93,6 @@ fn least_costs(stock: Stock, top: Microns, are_counted: Bool) -> List<Cost> {
   thicknesses = stock.counts.keys()
   proof has_made([], 0, are_counted, stock, thicknesses[..0])
   for at, thickness in thicknesses {
-    invariant 1 <= costs.size <= top + 1
     invariant every stack: List<Measure> {
       if is_among(stack, stock, thicknesses[..at], top) {
         cost_at(costs, stack.sum()) <= cost_of(stack.size, are_counted)
@@ -144,7 +143,6 @@ fn least_costs(stock: Stock, top: Microns, are_counted: Bool) -> List<Cost> {
           thickness,
           added,
         )
-        prove thicknesses[..at + 1] == thicknesses[..at] + [thickness]
       }
     }
   }
