@@ -52,12 +52,19 @@ Measurements are whole microns. [example/](example) has a small batch.
 
 | File | Columns |
 |-|-|
-| limits.csv | `min_clearance_um`, `max_clearance_um`, `min_length_um`, `max_length_um`, in one row |
+| limits.csv | `min_clearance_um`, `max_clearance_um`, `min_length_um`, `max_length_um` and optionally `max_spacers`, in one row |
 | lenses.csv | `id`, `diameter_um`, `thickness_um` |
 | barrels.csv | `id`, `bore_um`, `seat_um` (from the mounting face to where the spacers rest) |
 | spacers.csv | `thickness_um`, `count`. Rows of one thickness add up |
 
 Clearance is bore less diameter, and length is seat plus spacers plus thickness.
+
+`max_spacers` is the most spacers that one set may have, of all thicknesses together. It's a whole
+number from 0 to 99, and 0 allows none. If the column is missing or its cell is blank, there's no
+limit, and anything else in the cell stops a start. A barrel that only fits a lens with more spacers
+isn't offered for it, or counted as its partner. With a limit, the selected set and its sheets have
+a line such as `Spacers    2 (limit 3)` under Length. A sheet keeps the limit that its set was
+accepted under, and once one has been, earlier versions of the program refuse the folder.
 
 No cell may run over more than one line, even in a column that's ignored, since that can't be told
 from a pair of ditto marks (`"`). The program names the file and the line where such a cell begins,
@@ -82,8 +89,11 @@ where the older record has them, so damaged or used ones may be offered again.
 ## What's proved
 **Offers**
 - Every lens that's left is in the queue, and every barrel that suits the selected lens is on offer.
-- Every set on offer meets both limits, and its parts are all among those that are left. Those have
-  the measurements and limits that were loaded.
+  A barrel suits if any stack that's in stock makes it fit, within the limit on spacers if there is
+  one.
+- Every set on offer meets the clearance and length limits, has no more spacers than the limit, and
+  its parts are all among those that are left. Those have the measurements and limits that were
+  loaded. Reading `max_spacers` from its file is only tested.
 - The number of lenses that can be paired is exact, judging each pair against the whole stock.
 
 **Warnings**
@@ -131,8 +141,8 @@ say that the program never stops with a panic.
 ## What's checked as it runs
 The program would stop if one of these failed, and the proofs above rely on that.
 - The upper limit on pairs, each time it's worked out.
-- That a set fits and is in stock, as it's offered. Its limits and its parts are checked again when
-  it's accepted, and when it's read back from the record.
+- That a set fits, is within the limit on spacers and is in stock, as it's offered. Its limits and
+  its parts are checked again when it's accepted, and when it's read back from the record.
 
 ## What's only tested
 - Against a model, under many limits and on trays of up to 60 barrels: that the numbers under Others
@@ -142,6 +152,8 @@ The program would stop if one of these failed, and the proofs above rely on that
   any of its parts marked, with their warnings.
 - That a stack has the fewest spacers, the order of the offers, and that there are no false alarms
   when spacers are plentiful.
+- That a limit which no stack could pass changes no offer, and that the line for a limit is only
+  there when there is one.
 - That spacers which were found for all the pairs stay found from one decision to the next, that
   none are lost when parts come back, and that a restart makes the same offers. That a start keeps
   what holds of the plan if the files have changed, and that a plan which can't be read or doesn't
@@ -155,6 +167,7 @@ The program would stop if one of these failed, and the proofs above rely on that
 
 With 1,000 lenses and 1,000 barrels a key takes a tenth to half of a second. With 5,000 of each, a
 decision or a start takes three to twenty seconds, depending on the lens that comes up, and the
-program needs about 650 MB. It's slowest when every drawer is down to its last spacer: about a
-second for 1,000, seven for 2,000, and more than a minute and a half for 5,000. Marking a part to
-see what taking a set apart would do takes about as long as choosing a damaged one.
+program needs about 650 MB. It's slowest when every drawer is down to its last spacer, or when a
+limit on spacers leaves most pairs counting on the last few thick ones. Then a key can take three
+times as long as usual, or more with 5,000. Otherwise a limit makes little difference. Marking a
+part to see what taking a set apart would do takes about as long as choosing a damaged one.
