@@ -87,56 +87,55 @@ so does the building or taking apart of a set whose sheet isn't in the folder. T
 where the older record has them, so damaged or used ones may be offered again.
 
 ## What's proved
+The proofs start from the measurements, limits and record as they were loaded. Reading the CSV
+files, `max_spacers` included, and handing what was loaded to the screen are only tested. So is what
+the screen draws, such as the numbers and names in a warning. The proofs don't cover a crash or a
+power cut, and don't say that the program never stops with an internal error.
+
+A number of pairs, here and on the screen, judges each pair as if it had the whole stock of spacers
+to itself. When spacers are short, fewer assemblies than that can be built.
+
 **Offers**
 - Every lens that's left is in the queue, and every barrel that suits the selected lens is on offer.
-  A barrel suits if any stack that's in stock makes it fit, within the limit on spacers if there is
-  one.
+  A barrel suits if some stack that's in stock, and within any limit on spacers, makes it fit.
 - Every set on offer meets the clearance and length limits, has no more spacers than the limit, and
-  its parts are all among those that are left. Those have the measurements and limits that were
-  loaded. Reading `max_spacers` from its file is only tested.
-- The number of lenses that can be paired is exact, judging each pair against the whole stock.
+  uses only parts that are left.
+- The number of lenses that can be paired is exact.
 
 **Warnings**
-- A set is only accepted with no warning if it costs nothing: it leaves no other lens without a
-  partner, it's one of several sets that can all be built, each with its own spacers, and no other
-  choice of barrels and spacers gives more pairs.
-- An offer lists exactly the lenses whose last partner it takes. It never counts fewer lost pairs
-  than there would be, or more under Others than could be paired. Those numbers judge each pair by
-  itself, so if the offer also says that spacers may run short, it may cost more assemblies.
-- A set that has a warning is only accepted by `y`, once the dialog has been given a sentence for
-  each kind of harm: lost pairs, lenses with no partner, and few spacers. The numbers and names in
-  those sentences, and how the dialog is drawn, are only tested.
-- A forecast of the numbers built and that can be paired, before and after parts come back, is
-  exact, judging each pair by itself. A set is only taken apart by `y`, once the dialog has been
-  given a warning if its forecast has their sum falling, or too few spacers. That the dialog's
-  forecast is the one for the parts that are marked is only tested, as is the dialog for restoring.
+- A set is only accepted with no warning if it costs nothing. It leaves no other lens without a
+  partner, and the greatest number of pairs can still be built, each with its own spacers.
+- An offer finds exactly the lenses whose last partner it takes. It never counts too few lost pairs,
+  or too many under Others.
+- A set that has a warning is only accepted by `y`, in a dialog with a sentence for each harm that
+  was found: lost pairs, lenses with no partner, and few spacers.
+- Before parts come back, the numbers built and that can be paired are worked out exactly, for
+  before and after. A set is only taken apart by `y`, in a dialog that warns if their sum falls or
+  too few spacers were found. That its numbers follow the parts you've marked is only tested.
+- Only a set with no warning is proved to leave enough spacers. Anywhere else, that you're told when
+  they may run short is only tested. So are the dialogs for reporting damage and for restoring.
 
 **The record and the sheets**
 - Each part that came in is either left, in one standing assembly or out as damaged. No two
   standing assemblies have the same lens or barrel, and no more spacers are used than came in.
-- A new decision can take apart any assembly that stands, and restore any part that's out as
-  damaged, and no other. So no part comes back twice.
-- The screen moves on to a new decision only after a save has succeeded, and that save holds every
-  earlier decision and then the new one. A start replays all that the record holds, or else fails.
-- Each save comes after a check that the folder and the record haven't been replaced. What that
-  check notices is only tested.
+- Only an assembly that stands can be taken apart, and only a part that's out as damaged can be
+  restored. So no part comes back twice.
+- The screen shows a decision as made only once it has been saved, with every earlier one. A start
+  takes up all the decisions in the record, or else fails.
+- Before each save, the program checks whether the folder or the record has been replaced. What
+  that check notices is only tested.
 - Once a set is saved as built or taken apart, the program goes on to write its sheet or its void
-  sheet, under its own number. Before any sheet is written, each set that had its lens or barrel and
-  was taken apart has had its old sheet removed. No standing set's sheet is removed.
-- A start only succeeds if each assembly had the right kind of sheet or has been given its own, and
-  none that was taken apart still has its old one. It writes over none. It goes by a sheet's name,
-  and doesn't read it. What a new sheet says about its assembly is only tested.
+  sheet. If its lens or barrel was in a set that's been taken apart, that set's old sheet is removed
+  first. No standing set's sheet is removed.
+- After a start, each standing assembly has a sheet, and each that was taken apart has only a void
+  one. A start writes over no sheet. It goes by their names, so it won't notice one that's empty or
+  wrong. The sheets' names and words are only tested.
 
-**The plan for spacers**
-- The plan that the screen moves on to is in the same save as the decision. It's only left out after
-  the disk has refused it for lack of room.
-- If a saved plan's sets can all still be built, the step that takes it up plans at least as many.
-  That a start hands it to that step, and finds its parts by their ids, is only tested.
-- Whatever a saved plan holds, all that's proved of offers and warnings is true of the files that
-  were loaded.
-
-These proofs stop at the calls that read and save files. They don't cover a crash, and they don't
-say that the program never stops with a panic.
+**The plan for sharing out spacers**
+- The plan is saved with each decision, unless the disk has no room for it.
+- If all the sets in a saved plan can still be built, the plan that's made from it has at least as
+  many. Matching those sets to the parts in the files, at a start, is only tested.
+- A wrong or outdated plan can't break any of the rules above for offers and warnings.
 
 ## What's checked as it runs
 The program would stop if one of these failed, and the proofs above rely on that.
