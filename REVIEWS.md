@@ -86,3 +86,80 @@ README.md or NOTES.md names most of these gaps. I tried each, and it could hurt.
 - **A CSV file that's cut inside its last number loads.** A thickness of 6000 became 600.
 - **A link to a file outside the folder stops a start,** as when several batches share one
   limits.csv. Nothing is lost, but the message is "access is denied", after advice for a programmer.
+
+## 2027-01-07, a second look at the same program (9fef764)
+
+### What I tried
+All of it was in the built program, through a terminal, and where the review above hadn't looked.
+- Whole batches of 4 to 80 lenses, taking the first offer each time, with a few thick spacers added
+  to full drawers. That found bug 1.
+- Times for unequal numbers of lenses and barrels, 400 thicknesses of spacer, gaps of up to 20 mm,
+  and no real upper limit on length. That found bugs 2 and 3.
+- With no limit, 332 random sessions beside the program from before the limit (0d73d62), with the
+  two swapping folders. Every screen and sheet was the same.
+- Rule 7 of NOTES.md, and the damage dialog's warning, against the saved plan in 313 random sessions.
+- 245 runs with a failed write, sync, rename or removal, or a kill at one of those. Each folder opened
+  again, no confirmed decision was lost, and no lens or barrel was on two sheets that aren't void.
+- 79,000 random keys, clicks and turns of the wheel, with resizing, empty batches and ids in other
+  scripts. Signals, a closed terminal, odd paths to the folder, and about 60 more odd CSV files.
+
+### Bugs
+Below, `i` counts from 0, `%` is the remainder, and the clearance is 10 to 20. Every lens has diameter
+25,400 and every barrel has bore 25,415. The length is 18,100 to 18,108 unless it says otherwise.
+
+**1. Under a limit, one more spacer in stock can cost a fifth of the batch.**
+- Input: `max_spacers` 2, and 40 lenses and barrels, L1 to L40 and B1 to B40. Lens `i` has thickness
+  `6390 - 10*i`, and barrel `i` has seat `12000 - 10*i`. There are 500 spacers each of 10, 25 and 50,
+  and one of 200. Accept the first offer each time, and defer any lens that has none.
+- Right: 40 built. Without the 200 the program builds all 40 with no warning, and she needn't use it.
+  README.md says "The least harmful set comes first".
+- It ended at "32 built", and every set had a warning. L2's first offer, B30 with a 10, allows only
+  39 assemblies. Its sixth, B39 with two 50s, allows 40. All seven rows say "! few spacers", so the
+  list doesn't set the good one apart. L3, L4 and L5 each lose another in the same way.
+- A small case: limit 2, 500 spacers each of 25 and 50, and one of 100. The thicknesses are 6,050,
+  6,025, 6,125, 6,150, 6,000 and 6,150, and the seats 11,850, 11,850, 11,875, 11,950, 11,975 and
+  12,000. It builds five, and six without the 100.
+- NOTES.md allows a false alarm, and bug 2 above is a rare loss of one assembly when spacers are
+  short. Here there are plenty, and it isn't as rare. In 60 batches with random measurements and a
+  limit of 1 to 3, I added one to three thick spacers. That brought new warnings in 14, and cost one
+  to four assemblies in 3, which all had 80 lenses and a limit of 1.
+
+**2. With fewer barrels than lenses, a start or a key can take minutes.**
+- Input: no limit on spacers. Lens `i` has thickness `5970 + 7*i % 61`, and barrel `i` has seat
+  `11960 + 11*i % 61`. There are 40,000 spacers each of 10, 25 and 50. Start, and press Down.
+- Right: no slower than with a barrel for every lens. README.md gives three to twenty seconds for
+  5,000 of each, and says that it's slowest when spacers are nearly gone. These drawers are full.
+- It took up to 55 times as long as the batch with more barrels, and accepting a set is as slow:
+
+  | Lenses | Barrels | Start | Down |
+  |-|-|-|-|
+  | 1,000 | 1,000 | 0.2 s | 0.1 s |
+  | 1,500 | 1,000 | 3.7 s | 3.3 s |
+  | 3,000 | 3,000 | 1.7 s | 1.0 s |
+  | 3,000 | 2,700 | 43 s | 8.7 s |
+  | 3,000 | 1,500 | 24 s | 26 s |
+  | 5,000 | 5,000 | 4.8 s | 2.2 s |
+  | 5,000 | 2,500 | 126 s | 124 s |
+
+- With random measurements, 5,000 lenses and 2,500 barrels took 109 s for Down. The program from
+  before the limit is slow too: 5 s with 2,000 and 1,000. Spare barrels do no such harm.
+
+**3. A very large `max_length_um` slows every key.** This is the least of the three.
+- Input: the batch of bug 2 with as many barrels as lenses, and length 18,100 to 1,000,000. That's
+  how to say that only the least length matters, since the cell can't be blank.
+- Right: README.md gives a tenth to half of a second for 1,000 of each. The stacks are no taller.
+- A start and each key took 7 s with 1,000 of each, and over 20 s with 3,000. With 4,000 spacers in
+  each drawer, 1,000 of each took 1.2 s.
+
+### For the owner to decide
+README.md or NOTES.md names or implies each of these. I tried each, and it could hurt.
+- **A used part is known only by its id.** I built L1 in B1, and then changed L1's thickness from
+  6,000 to 6,050. That assembly is now 42 µm too long, but the start said nothing, and its sheet still
+  gives 18,100. I also put in a new delivery that was numbered from 1 again, with other measurements.
+  Its L1 and B1 were silently left out as used. Should a start say when a used part's row has changed?
+- **A refused decision can be made after all.** When the folder's sync failed, the screen said "That
+  decision hasn't been made, so don't act on it". The next start had the set as built, with a sheet,
+  and didn't point it out. The same goes for taking apart. Should the message say "may not have been"?
+- **Taking a set apart deletes whatever she has typed into its sheet,** such as her name under "Built
+  by". The void sheet is written afresh, and the dialog doesn't say so. Should the old file be kept?
+- **5,000 lenses and barrels that all fit each other need 1.4 GB.** README.md says about 650 MB.
