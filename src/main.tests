@@ -71,6 +71,23 @@ test "a bad limit on spacers stops the start, and the folder is left as it was" 
   expect Log.lines == ["barrels: limits.csv: max_spacers: {reason}, on line 2"]
 }
 
+test "a misspelled max_spacers stops the start, and the folder is left as it was" {
+  run_as_written()
+  write_batch("job", samples.stepped())
+  heading = each("Max_Spacers", "max spacers", "max_spacer", "SPACERS", "max_spacers\u{a0}")
+  (column, cell) = each(("", ""), ("max_spacers,", ","))
+  io.save(
+    "job/limits.csv",
+    "min_clearance_um,max_clearance_um,min_length_um,max_length_um,{column}{heading}\n10,20,18100,18108,{cell}1\n",
+  )
+  before = copy Fs.files
+  Stdin.after(1s, "q")
+  expect main() == 1 and Stdout.out.is_empty() and Fs.files == before
+  expect Log.lines == [
+    "barrels: limits.csv: the heading \"{heading}\" mentions spacers, so it has to be spelled exactly max_spacers",
+  ]
+}
+
 test "ditto marks stop the start, and the folder is left as it was" {
   run_as_written()
   Fs.files["job/lenses.csv"] = copy """

@@ -530,6 +530,18 @@ test "a limit of 0 allows no spacers at all" with scenarios {
   })
 }
 
+test "a column that doesn't mention spacers is ignored" with scenarios {
+  scenarios.run(main.main, autostart: false, () => {
+    write_batch(samples.files_of(samples.stepped()))
+    write_file(
+      "job/limits.csv",
+      "min_clearance_um,max_clearance_um,min_length_um,max_length_um,max_spacers,drawing\n10,20,18100,18108,1,D-7\n",
+    )
+    run = start()
+    expect shows(run, "Queue") and offers(run) == stepped_offers[..2]
+  })
+}
+
 // B1 is selected, so the list of parts starts with L1, B1, a 10 and a 25.
 fn report_both_25s(run: HostProcess) {
   for left in [1, 0] {
