@@ -155,11 +155,11 @@ test "there's one row of limits, each the right way round" {
     == "limits.csv: min_length_um is above max_length_um"
 }
 
-// The sample batch's limits, with a column for max_spacers at this place.
-fn limits_with(cell: Str, place: Size, separator: Str) -> Text {
+// The sample batch's limits, with one more column at this place.
+fn limits_with(cell: Str, place: Size, separator: Str, heading: Str = "max_spacers") -> Text {
   var names: List<Text> = ["min_clearance_um", "max_clearance_um", "min_length_um", "max_length_um"]
   var cells: List<Text> = ["10", "20", "15000", "15004"]
-  names.insert(place, "max_spacers")
+  names.insert(place, heading)
   cells.insert(place, cell)
   "{names.join(separator)}\n{cells.join(separator)}\n"
 }
@@ -186,6 +186,56 @@ test "anything else under max_spacers is refused" {
     message = complaint("limits.csv", limits_with(bad, place, separator))
     expect message.starts_with("limits.csv: max_spacers: ") and message.ends_with("on line 2")
   }
+}
+
+// What someone might type or paste on either side of a word in a heading.
+table Affix  | text: Str {
+  nothing    | ""
+  max        | "max_"
+  capital    | "Max "
+  plural     | "s"
+  unit       | "s (per set)"
+  space      | " "
+  no_break   | "\u{a0}"
+  zero_width | "\u{200b}"
+}
+
+test "a heading that mentions spacers sets the limit, or else is named as the file is refused" (
+  before: [Affix; 2],
+  after: [Affix; 2],
+  capitals: u8,
+  place: u8,
+) {
+  var mixed = ""
+  for at, letter in "spacer".bytes {
+    mixed.push_char(Char(if capitals >> at & 1 == 1 { letter - 32 } else { letter }))
+  }
+
+  for word in ["spacer", mixed, "spa\u{ad}cer"] {
+    heading = "{before[0].text}{before[1].text}{word}{after[0].text}{after[1].text}"
+    for (separator, start, quote) in [(",", "", ""), (";", "\u{feff}", `"`), ("\t", "\n", "")] {
+      text = start + limits_with("1", place % 5, separator, quote + heading + quote)
+      if heading.trim() == "max_spacers" {
+        expect load_with("limits.csv", text).limits.max_spacers == 1
+      } else {
+        message = complaint("limits.csv", text)
+        expect message.starts_with("limits.csv: ") and message.ends_with(" max_spacers")
+        expect message.contains("\"{heading.trim()}\"")
+      }
+    }
+  }
+}
+
+test "max_spacers may have spaces around it, but can't head two columns" {
+  padded = each(" max_spacers", "max_spacers ", "\"max_spacers\t\"")
+  expect load_with("limits.csv", limits_with("1", 0, ",", padded)).limits.max_spacers == 1
+  twice = limits_with(",1", 4, ",", "max_spacers," + each("max_spacers", padded))
+  expect complaint("limits.csv", twice).starts_with("limits.csv: ")
+}
+
+test "only limits.csv is asked about its headings" {
+  noted = "id,diameter_um,thickness_um,Spacers\nL1,25000,5000,2\nL2,25008,5000,\n"
+  expect load_with("lenses.csv", noted) == samples.tray_in_files()
 }
 
 test "an empty limits.csv is told only of the columns that it has to have" {
