@@ -25,6 +25,7 @@ None.
 12. No set that I'm offered has more spacers than `max_spacers`.
 13. With no limit on spacers, no stack is ruled out by its number of spacers, and neither the details
     nor a sheet has a line about a limit.
+14. A heading in limits.csv that mentions spacers is never ignored.
 
 ## Other rules
 - The number of pairs judges each pair against the whole stock, so several may be counting on the
@@ -44,7 +45,8 @@ None.
 - The limit on spacers may be changed between runs. Assemblies that stand aren't judged again, and
   each sheet, void or not, gives the limit that its set was accepted under, or none if there wasn't
   one. A planned set, or one that's taken apart, is only kept in the plan if it's within the new one.
-- The column has to be spelled `max_spacers`. Any other name is an extra column, and sets no limit.
+- A heading still mentions spacers if the word has an invisible character in it. Plain spaces and
+  tabs around `max_spacers` don't count as a misspelling. Of several bad headings, the first is named.
 - The plan for spacers is saved with each decision. A start with the same files makes the same
   offers, unless it finds spacers for all the pairs where the last run hadn't.
 - If the CSV files have changed, they rule. A start keeps each planned set whose parts are still

@@ -66,6 +66,10 @@ isn't offered for it, or counted as its partner. With a limit, the selected set 
 a line such as `Spacers    2 (limit 3)` under Length. A sheet keeps the limit that its set was
 accepted under, and once one has been, earlier versions of the program refuse the folder.
 
+Any other heading in limits.csv that has "spacer" in it, in capitals or not, stops a start. The
+program names that heading and the right spelling, writes nothing and exits with 1. Other extra
+columns are ignored, so a misspelling that loses the word, such as `max_spcers`, sets no limit.
+
 No cell may run over more than one line, even in a column that's ignored, since that can't be told
 from a pair of ditto marks (`"`). The program names the file and the line where such a cell begins,
 writes nothing and exits with 1. A quoted cell on one line is fine, as in `"1"" mount, coated"`.
@@ -159,7 +163,7 @@ The program would stop if one of these failed, and the proofs above rely on that
   fit on the disk costs no decision.
 - That a part which comes back takes its place in the file's order, and its row may then be removed.
 - The screen and its keys, the words on the sheets, and reading the CSV files, which includes
-  refusing a cell of several lines.
+  refusing a cell of several lines, or a misspelled heading for the limit on spacers.
 - Resuming a batch after a crash, a power cut or a full disk, noticing a lost record by its sheets,
   and keeping out a second run. That no crash or power cut leaves a lens or a barrel on two sheets
   that aren't void.

@@ -26,7 +26,7 @@ data BarrelRow is csv.Csv { id: Id, bore_um: Measure, seat_um: Measure }
 data SpacerRow is csv.Csv { thickness_um: Measure, count: u32 }
 
 pub fn load(folder: Path) -> Tray {
-  limits = limits_from(read_rows<LimitsRow>(folder, "limits.csv", optional: ["max_spacers"]))
+  limits = read_limits(folder)
   lenses = read_rows<LensRow>(folder, "lenses.csv")
     .map(row => Lens { id: row.id, diameter: row.diameter_um, thickness: row.thickness_um })
   barrels = read_rows<BarrelRow>(folder, "barrels.csv")
@@ -42,18 +42,27 @@ pub fn load(folder: Path) -> Tray {
   Tray { limits, lenses, barrels, spacers }
 }
 
-fn read_rows<Row: csv.Csv + Owned>(folder: Path, name: Str, optional: [Str] = []) -> List<Row> {
+fn read_rows<Row: csv.Csv + Owned>(folder: Path, name: Str) -> List<Row> {
+  decode_rows<Row>(name, read_text(folder, name))
+}
+
+fn read_text(folder: Path, name: Str) -> Text {
   text = io.read_text("{folder}/{name}") catch e { fail Problem { message: "{e.unquoted()}" } }
-  if text.is_blank() {
-    columns = csv.column_names<Row>().filter(column => not optional.has(column))
-    fail Problem { message: "{name}: its first line has to be {columns.join(",")}" }
-  }
 
   // To a CSV reader, two ditto marks are one cell that has swallowed the rows between them.
   if text.lines().find_where(leaves_quote_open) is some(at) {
     fail Problem {
       message: "{name}: a cell can't run over more than one line, but a quote or a ditto mark is left open on line {at + 1}",
     }
+  }
+
+  text
+}
+
+fn decode_rows<Row: csv.Csv + Owned>(name: Str, text: Str, optional: [Str] = []) -> List<Row> {
+  if text.is_blank() {
+    columns = csv.column_names<Row>().filter(column => not optional.has(column))
+    fail Problem { message: "{name}: its first line has to be {columns.join(",")}" }
   }
 
   options = csv.Options { separator: csv.guess_separator(text) }
@@ -76,7 +85,10 @@ fn leaves_quote_open(line: Str) -> Bool {
   })
 }
 
-fn limits_from(rows: [LimitsRow]) -> Limits {
+fn read_limits(folder: Path) -> Limits {
+  text = read_text(folder, "limits.csv")
+  refuse_misspelled_limit(text)
+  rows = decode_rows<LimitsRow>("limits.csv", text, optional: ["max_spacers"])
   [row] = rows else fail Problem { message: "limits.csv: it has to have exactly one row of limits" }
   Limits {
     clearance: range("clearance", row.min_clearance_um, row.max_clearance_um),
@@ -84,6 +96,25 @@ fn limits_from(rows: [LimitsRow]) -> Limits {
     max_spacers: row.max_spacers,
   }
 }
+
+// The column is optional, so under any other heading it would be ignored, and set no limit.
+fn refuse_misspelled_limit(text: Str) {
+  reader = csv.named_reader(text, csv.guess_separator(text)) catch e {
+    fail Problem { message: "limits.csv: {e}" }
+  }
+
+  for name in reader.names {
+    heading = name.trim_chars(cell_padding)
+    if heading != "max_spacers" and as_seen(heading).contains("spacer") {
+      fail Problem {
+        message: "limits.csv: the heading \"{heading}\" mentions spacers, so it has to be spelled exactly max_spacers",
+      }
+    }
+  }
+}
+
+// What `trim_cells` takes off a heading.
+const cell_padding = ascii_set(" \t")
 
 fn range(name: Str, min: Microns, max: Microns) -> Range {
   if min > max {
@@ -98,9 +129,11 @@ fn range(name: Str, min: Microns, max: Microns) -> Range {
 fn refuse_repeats(file: Str, ids: [Text]) {
   var seen = Set<Text>()
   for id in ids {
-    visible = unicode.split_where(id, unicode.is_default_ignorable).join("")
-    if not seen.add(unicode.name_key(visible)) {
-      fail Problem { message: "{file}: {id} is listed twice" }
-    }
+    if not seen.add(as_seen(id)) { fail Problem { message: "{file}: {id} is listed twice" } }
   }
+}
+
+// In lower case, and without the characters that can't be seen.
+fn as_seen(name: Str) -> Text {
+  unicode.name_key(unicode.split_where(name, unicode.is_default_ignorable).join(""))
 }

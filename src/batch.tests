@@ -200,21 +200,12 @@ table Affix  | text: Str {
   zero_width | "\u{200b}"
 }
 
-test "a heading that mentions spacers sets the limit, or else is named as the file is refused" (
-  before: [Affix; 2],
-  after: [Affix; 2],
-  capitals: u8,
-  place: u8,
-) {
-  var mixed = ""
-  for at, letter in "spacer".bytes {
-    mixed.push_char(Char(if capitals >> at & 1 == 1 { letter - 32 } else { letter }))
-  }
-
-  for word in ["spacer", mixed, "spa\u{ad}cer"] {
-    heading = "{before[0].text}{before[1].text}{word}{after[0].text}{after[1].text}"
+test "a heading that mentions spacers sets the limit, or else is named as the file is refused" {
+  (before, after, last) = (each(Affix.all), each(Affix.all), each(Affix.all))
+  for place, word in ["spacer", "Spacer", "SPACER", "sPaCeR", "spa\u{ad}cer"] {
+    heading = "{before.text}{word}{after.text}{last.text}"
     for (separator, start, quote) in [(",", "", ""), (";", "\u{feff}", `"`), ("\t", "\n", "")] {
-      text = start + limits_with("1", place % 5, separator, quote + heading + quote)
+      text = start + limits_with("1", place, separator, quote + heading + quote)
       if heading.trim() == "max_spacers" {
         expect load_with("limits.csv", text).limits.max_spacers == 1
       } else {
