@@ -56,6 +56,8 @@ fn Rig.dialog_after(edit self, keys: Str, title: Str) -> Text? {
   words_in(inside)
 }
 
+fn Rig.offers_panel(edit self) -> Text? { @dialog_after("", "Barrels for L1") }
+
 test "a lens appears with its barrels, their spacers and their effect on the others" {
   var rig = Rig()
   screen = rig.press("")
@@ -102,6 +104,16 @@ test "a lens with no barrel, and an empty queue, say so" {
   expect rig.press(right + down).contains("No barrel fits this lens")
   rig = Rig(tray_of([], []))
   expect rig.press(right + down).contains("There are no lenses left.")
+}
+
+test "a lens with no barrel is told of the limit on spacers, if there is one" {
+  var tray = samples.stepped()
+  tray.barrels.retain(its_barrel => its_barrel.id == "B4")
+  var rig = Rig(limited(tray, 1))
+  expect rig.offers_panel()
+    == "No barrel fits this lens with the spacers in stock and a limit of 1."
+  rig = Rig(Tray { ..tray, spacers: Stock {} })
+  expect rig.offers_panel() == "No barrel fits this lens with the spacers in stock."
 }
 
 test "accepting a set shows its sheet, and then the next lens" {
