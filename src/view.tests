@@ -116,6 +116,32 @@ test "a lens with no barrel is told of the limit on spacers, if there is one" {
   expect rig.offers_panel() == "No barrel fits this lens with the spacers in stock."
 }
 
+test "the reason that's given for having no barrel is true of the model, under any limit" {
+  size = each((80, 24), (50, 20))
+  limits: List<SpacerLimit?> = [none, 0, 1, 2, 99]
+  var owed_to_limit = 0
+  for seed in 0..20 {
+    tray = Sketch.crowded(seed).tray()
+    for limit in limits {
+      var rig = Rig(limited(tray, limit), size)
+      for its_lens in tray.lenses {
+        said = rig.dialog_after("", "Barrels for {its_lens.id}") else panic("it's shown")
+        _ = rig.press(down)
+        if pile_of(limited(tray, limit)).suitable(its_lens).size > 0 {
+          expect not said.contains("No barrel")
+          continue
+        }
+
+        ending = if limit is some(most) { " and a limit of {most}." } else { "." }
+        expect said == "No barrel fits this lens with the spacers in stock{ending}"
+        owed_to_limit += Int(pile_of(tray).suitable(its_lens).size > 0)
+      }
+    }
+  }
+
+  expect owed_to_limit > 0
+}
+
 test "accepting a set shows its sheet, and then the next lens" {
   var rig = Rig()
   expect rig.press("a").contains("BUILD SHEET 0001")
