@@ -37,7 +37,8 @@ None.
 - Spacers are kept by thickness, with a count of each. A set may have any number of them, or none,
   up to `max_spacers` if that's given. It counts all thicknesses together.
 - A barrel that would need more spacers than the limit doesn't suit that lens. So it's left out of
-  Fits, the number of pairs, the warnings and the plan, as well as the offers.
+  Fits, the number of pairs, the warnings and the plan, as well as the offers. If a lens has no
+  barrel, the screen names the limit whenever there is one, even if that isn't the reason.
 - Each barrel is offered with one stack, even where another would save an assembly.
 - Of the stacks within the limit, a set has the fewest spacers that can be had without taking any
   that the plan holds for other lenses, or failing that, the fewest in the whole stock. A tie goes

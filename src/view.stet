@@ -122,9 +122,7 @@ fn offers_title(app: App) -> Text {
 
 fn offer_list(edit app: App) {
   if app.queue.is_empty() { return ui.text("There are no lenses left.") }
-  if app.offers.is_empty() {
-    return ui.text("No barrel fits this lens with the spacers in stock.")
-  }
+  if app.offers.is_empty() { return ui.text(wording.no_barrel(app.bench.tray.limits)) }
 
   app.offer_row = ui.table_list(
     "offers",

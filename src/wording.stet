@@ -18,6 +18,11 @@ pub fn spacer_line(kit: Kit, limits: Limits) -> Text? {
   limits.max_spacers.map(most => "Spacers    {kit.spacers.size} (limit {most})")
 }
 
+pub fn no_barrel(limits: Limits) -> Text {
+  limit = if limits.max_spacers is some(most) { " and a limit of {most}" } else { "" }
+  "No barrel fits this lens with the spacers in stock{limit}."
+}
+
 // An entry for each thickness, thinnest first. Empty drawers are listed too.
 pub fn drawers(spacers: Stock) -> List<Text> {
   spacers.counts.keys()
