@@ -587,3 +587,54 @@ test "a set keeps the limit that it was accepted under, and its parts come back 
     expect offers(second) == stepped_offers[..if after is none { 4 } else { 2 }]
   })
 }
+
+const notice = "Changed measurements"
+
+fn record_and_sheets() -> (Text?, Map<Text, Text>) { (read_file("job/decisions.json"), sheets()) }
+
+// Builds L1 in B1 from the stepped batch, and quits.
+fn build_one_stepped_set() {
+  run = start_stepped_batch(none)
+  press(run, "a", ["BUILD SHEET 0001", "Barrel B1"])
+  press(run, "\r", ["1 built"])
+  quit(run)
+}
+
+test "each start tells of a used part whose row has changed, until its set is taken apart"
+    with scenarios {
+  scenarios.run(main.main, autostart: false, () => {
+    build_one_stepped_set()
+    var tray = samples.stepped()
+    tray.lenses[0].thickness = 6_050
+    tray.barrels[0].bore = 25_416
+    write_batch(samples.files_of(tray))
+    before = record_and_sheets()
+    for (closing, is_last) in [("\r", false), ("\x1b", true)] {
+      run = start()
+      press(run, "", [
+        notice,
+        "Sheet 0001, lens L1: thickness was 6,000 µm, now 6,050 µm",
+        "Sheet 0001, barrel B1: bore was 25,415 µm, now 25,416 µm",
+        "still count as used",
+      ])
+      press(run, closing, ["There are no lenses left.", "1 built"])
+      expect not shows(run, notice) and record_and_sheets() == before
+      if is_last { press(run, "sty\r", ["0 built"]) }
+      quit(run)
+    }
+
+    last = start()
+    expect shows(last, "0 built") and not shows(last, notice)
+  })
+}
+
+test "there's no notice if only an unused part or the limits have changed" with scenarios {
+  scenarios.run(main.main, autostart: false, () => {
+    build_one_stepped_set()
+    var tray = samples.stepped()
+    if each(true, false) { tray.barrels[1].seat += 1 } else { tray.limits.length.min += 5 }
+    write_batch(samples.files_of(tray))
+    run = start()
+    expect shows(run, "1 built") and not shows(run, notice)
+  })
+}
