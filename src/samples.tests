@@ -114,6 +114,34 @@ pub fn tight() -> Tray {
   }
 }
 
+// Parts of one diameter, with these thicknesses and seats, and these drawers as (thickness, count).
+pub fn of_lengths(thicknesses: [Int], seats: [Int], drawers: [(Measure, Size)]) -> Tray {
+  Tray {
+    limits: small().limits,
+    lenses: List.filled_by(thicknesses.size, at => Lens {
+      id: "L{at + 1}",
+      diameter: 25_400,
+      thickness: thicknesses[at],
+    }),
+    barrels: List.filled_by(seats.size, at => Barrel {
+      id: "B{at + 1}",
+      bore: 25_415,
+      seat: seats[at],
+    }),
+    spacers: Stock { counts: Map.of_pairs(drawers) },
+  }
+}
+
+// All 40 lenses can be built without the one spacer of 200 µm, which would suit many of them.
+pub fn staircase() -> Tray {
+  tray = of_lengths(
+    List.filled_by(40, at => 6_390 - 10 * at),
+    List.filled_by(40, at => 12_000 - 10 * at),
+    [(10, 500), (25, 500), (50, 500), (200, 1)],
+  )
+  limited(tray, 2)
+}
+
 pub fn files_of(tray: Tray) -> List<(Text, Text)> {
   Limits { clearance, length, max_spacers } = tray.limits
   (column, cell) = if max_spacers is some(most) { ("max_spacers,", "{most},") } else { ("", "") }

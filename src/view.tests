@@ -1,6 +1,6 @@
 // A Session runs the view with no terminal.
 import random
-import ./bench { Assembly, Bench }
+import ./bench { Assembly, Bench, Teardown }
 import ./model { Pile, Sketch, good_parts, pile_of }
 import ./pairs { Pick }
 import ./parts { Kit, Measure, SpacerLimit }
@@ -790,4 +790,110 @@ test "the line for a limit on spacers pushes no warning and no key off the scree
     ].join(" ")
   )
   expect screen.lines()[23].ends_with("q quit")
+}
+
+const notice = "Changed measurements"
+
+// Starts again with these decisions, and with files that now give this tray.
+fn Rig.restarted(tray: Tray, decisions: [Decision], size: (Int, Int) = (80, 24)) -> Rig {
+  bench = Bench.replay(tray, decisions) catch _ { panic("every used part has its row") }
+  Rig { app: App.new(bench), session: ui.Session.new(size) }
+}
+
+fn building(tray: Tray, lens_at: Size, barrel_at: Size, spacers: [Measure] = []) -> Decision {
+  kit = Kit { lens: tray.lenses[lens_at], barrel: tray.barrels[barrel_at], spacers }
+  :built(Assembly { kit, limits: tray.limits, accepted_at: Moment.epoch() })
+}
+
+// What the notice has to say of a part, given each of its measurements then and now.
+fn expected_entry(number: Int, part: Str, measured: [(Text, Int, Int)]) -> Text {
+  changes = measured
+    .filter(((_, then, now)) => then != now)
+    .map(((name, then, now)) => "{name} was {then.with_commas()} µm, now {now.with_commas()} µm")
+  if changes.is_empty() { "" } else { "Sheet 000{number}, {part}: {changes.join("; ")} " }
+}
+
+type Fate = stands | taken_apart | taken_apart_damaged | built_again | damaged | unused
+type Drift = Int where -1 <= it <= 1
+
+test "a start lists just the parts of standing sets whose rows have changed, in the sheets' order" (
+  rows: [(Fate, [Drift; 4]); 3],
+  are_reordered: Bool,
+) {
+  // A lens and a barrel may have the same id. The last pair is built first.
+  was = tray_of(["P1", "P2", "P3"].map(id => lens(id)), ["P2", "P3", "P1"].map(id => barrel(id)))
+  var now = copy was, decisions = List<Decision>(), sheets = 0, expected = ""
+  for at, (fate, drift) in reverse rows {
+    now.lenses[at].diameter += drift[0]
+    now.lenses[at].thickness += drift[1]
+    now.barrels[at].bore += drift[2]
+    now.barrels[at].seat += drift[3]
+    parts = [Part.lens(was.lenses[at].id), Part.barrel(was.barrels[at].id)]
+    if fate is :damaged { decisions.append(parts.map(part => Decision.damaged(part))) }
+    if fate is :damaged | :unused { continue }
+
+    decisions.push(building(was, at, at))
+    sheets += 1
+    if fate is not :stands {
+      damaged = parts.first_items(if fate is :taken_apart_damaged { 2 } else { 0 })
+      teardown = Teardown { number: sheets, damaged, taken_apart_at: Moment.epoch() }
+      decisions.push(:taken_apart(teardown))
+      if fate is not :built_again { continue }
+      decisions.push(building(was, at, at))
+      sheets += 1
+    }
+
+    expected += expected_entry(sheets, "lens {was.lenses[at].id}", [
+      ("diameter", 25_000, 25_000 + drift[0]),
+      ("thickness", 5_000, 5_000 + drift[1]),
+    ])
+    expected += expected_entry(sheets, "barrel {was.barrels[at].id}", [
+      ("bore", 25_015, 25_015 + drift[2]),
+      ("seat", 10_000, 10_000 + drift[3]),
+    ])
+  }
+
+  if are_reordered {
+    now.lenses.reverse()
+    now.barrels.reverse()
+  }
+
+  var rig = Rig.restarted(now, decisions)
+  said = rig.dialog_after("", notice)
+  expect (said is none) == expected.is_empty()
+  if said is some(words) {
+    expect words.cut_text("still count as used. ").1 == "{expected}enter close"
+  }
+}
+
+test "the notice scrolls through 40 sheets, takes every key, and closes without a change" {
+  var tray = samples.staircase()
+  decisions = List.filled_by(40, at => building(tray, at, 39 - at, [50, 50]))
+  for edit its_lens in tray.lenses { its_lens.thickness += 1 }
+  var rig = Rig.restarted(tray, decisions, each((80, 24), (50, 16))), seen = ""
+  expect rig.dialog_after("", notice) is some(top)
+    and top.contains("as used. Sheet 0001, lens L1:")
+    and not top.contains("0040")
+  for keys in ["axrdsiq"] + List.filled(80, down) {
+    shown = rig.dialog_after(keys, notice) else panic("it's still shown")
+    expect shown.contains("still count as used") and shown.ends_with("enter close")
+    seen += shown
+  }
+
+  for at in 0..40 {
+    expect seen.contains("Sheet {(at + 1).zero_pad(4)}, lens L{at + 1}:")
+  }
+
+  expect rig.press(each("\r", escape)).contains("40 built") and rig.app.dialog is none
+  expect rig.app.bench.decisions == decisions
+}
+
+test "a long id cuts nothing from the notice" {
+  id = "X".repeat(each(20, 60))
+  was = tray_of([lens(id)], [barrel("B1")])
+  var rig = Rig.restarted(tray_of([lens(id, 1, 1)], was.barrels), [building(was, 0, 0)])
+  expect rig.dialog_after("", notice) is some(words)
+    and words.contains(
+      "{id}: diameter was 25,000 µm, now 25,001 µm; thickness was 5,000 µm, now 4,999 µm"
+    )
 }
