@@ -26,6 +26,7 @@ None.
 13. With no limit on spacers, no stack is ruled out by its number of spacers, and neither the details
     nor a sheet has a line about a limit.
 14. A heading in limits.csv that mentions spacers is never ignored.
+15. Every start tells me of each part in a standing assembly whose row differs from its sheet.
 
 ## Other rules
 - The number of pairs judges each pair against the whole stock, so several may be counting on the
@@ -89,6 +90,8 @@ None.
   back to an older copy, the next decision writes it again in full.
 - A missing sheet is written at the next start, and one that's there is left alone. A sheet keeps
   the measurements and limits from when its set was accepted, and gives that time in UTC.
+- The notice of changed rows gives only the measurements that differ, with a sheet's lens before its
+  barrel. Like any dialog, it takes every key, `q` included.
 - The sheet of a set that's taken apart gives way to a void one. If that can't be done at once, the
   screen says so, and the next start does it, or else exits with 1. While the old sheet can't be
   removed, a set with its lens or barrel can be accepted, but its own sheet waits for that start.

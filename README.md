@@ -80,6 +80,17 @@ restock, add rows and start the program again. The record also has the plan for 
 spacers, so stopping doesn't lose it. A start checks that plan against the files as they are then.
 A folder from before plans were saved opens too, and is planned afresh.
 
+If the row of a lens or barrel in a standing assembly differs from its sheet, a start opens with a
+notice. It gives the sheet's number, the part, and what it measured then and now. It scrolls, and
+Enter or Escape closes it. Those parts still count as used, and the notice comes at every start until
+the row agrees again or the set is taken apart. These still go unnoticed:
+- A new part that reuses the id of a used one with the very same measurements, or the id of a damaged
+  one with any. It's left out, as used or damaged.
+- A change to the limits, even if a standing assembly no longer meets them.
+- A corrected thickness of spacers, as long as spacers.csv still has enough for those that were used.
+- A change to the files while the program is open, until the next start.
+- An edit to a sheet's file. The rows are compared with the record that the sheet was written from.
+
 A part that comes back, from a set or by `r`, has the measurements that the files gave at this
 start. It counts as never used, so its row may be corrected or removed. Once one has come back,
 earlier versions of the program refuse the folder.

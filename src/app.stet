@@ -1,7 +1,8 @@
 // The state of the screen, and what the assembler can do to it. There are no ports here: a key
 // only proposes a decision, and `advance` is called once that has been saved.
 import ./bench {
-  Assembly, Bench, Decision, Restoration, Teardown, Waiting, has_every_lens, parts_of,
+  Assembly, Bench, ChangedRow, Decision, Restoration, Teardown, Waiting, has_every_lens,
+  misses_no_change, parts_of,
 }
 import ./matching { Matching }
 import ./outlook {
@@ -23,6 +24,7 @@ pub type Dialog =
   | go_to_sheet(from: Size, typed: Text, refused: Text?)
   | take_apart(marks: Marks, row: Size, forecast: Forecast)
   | stock
+  | changed_rows(List<ChangedRow>)
   | failure(message: Text)
 
 // The parts of assembly `number`, and which of them she has marked.
@@ -70,7 +72,17 @@ pub type App {
   }
 
 pub fn App.new(bench: Bench, saved_plan: [Kit] = []) -> App {
-  App.at_row(bench, Outlook.resume(bench.tray, saved_plan), 0)
+  // **A start tells of every used part whose row has changed.**
+  claim misses_no_change(
+    if result.dialog is some(:changed_rows(listed)) { listed[..] } else { [] },
+    bench.used.builds,
+    bench.received,
+  )
+
+  var app = App.at_row(bench, Outlook.resume(bench.tray, saved_plan), 0)
+  changes = bench.changed_rows()
+  if not changes.is_empty() { app.dialog = :changed_rows(changes) }
+  app
 }
 
 fn App.at_row(take bench: Bench, take outlook: Outlook, lens_row: Size) -> App {

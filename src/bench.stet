@@ -1,7 +1,7 @@
 // What the assembler has decided so far, and the parts that are left. Every decision goes through
 // `Used.note`, whether it's new or is read back from the disk.
 import json { Json }
-import ./parts { Kit, Limits }
+import ./parts { Barrel, Kit, Lens, Limits }
 import ./tray { Part, Tray }
 
 // An accepted set. It keeps its own measurements and limits, so that its sheet stays true if the
@@ -288,6 +288,51 @@ pub fn Bench.changed_sheet(self) -> Size? {
 
 // Counts only the assemblies that stand.
 pub fn Bench.assembly_count(self) -> Size { @used.builds.count(build => build.stands()) }
+
+// A part as sheet `number` has it, and as its row has it now.
+pub type ChangedRow =
+  | lens(number: Size, then: Lens, now: Lens)
+  | barrel(number: Size, then: Barrel, now: Barrel)
+
+// **Every lens and barrel in a standing assembly still has its row as it was, or is listed.**
+pub spec fn misses_no_change(changes: [ChangedRow], builds: [Build], files: Tray) -> Bool {
+  every index, build in builds {
+    kit = build.assembly.kit
+    if build.teardown is none {
+      (files.lenses.has(kit.lens) or any row in files.lenses {
+        row.id == kit.lens.id and changes.has(:lens(index + 1, kit.lens, row))
+      })
+        and (files.barrels.has(kit.barrel) or any row in files.barrels {
+          row.id == kit.barrel.id and changes.has(:barrel(index + 1, kit.barrel, row))
+        })
+    }
+  }
+}
+
+// In the order of the sheets.
+pub fn Bench.changed_rows(self) -> List<ChangedRow> {
+  claim misses_no_change(result, @used.builds, @received)
+
+  (lenses, barrels) = (Set.of(@received.lenses), Set.of(@received.barrels))
+  var changes = List<ChangedRow>()
+  for index, build in @used.builds {
+    invariant misses_no_change(changes, @used.builds[..index], @received)
+
+    if not build.stands() { continue }
+    Kit { lens, barrel, .. } = build.assembly.kit
+    if not lenses.has(lens) {
+      now = @received.lenses.first_where(row => row.id == lens.id) else panic("it came in")
+      changes.push(:lens(index + 1, lens, now))
+    }
+
+    if not barrels.has(barrel) {
+      now = @received.barrels.first_where(row => row.id == barrel.id) else panic("it came in")
+      changes.push(:barrel(index + 1, barrel, now))
+    }
+  }
+
+  changes
+}
 
 // `lens` is a position on the tray.
 pub data Waiting { lens: Size, is_deferred: Bool }

@@ -2,7 +2,7 @@
 import extra/term_ui as ui
 import extra/tui { Style }
 import ./app { App, Forecast, Marks }
-import ./bench { Decision, Restoration }
+import ./bench { ChangedRow, Decision, Restoration }
 import ./ledger
 import ./sheet
 import ./tray { Part }
@@ -23,6 +23,7 @@ pub fn show(edit app: App, now: Moment) -> Decision? {
     :go_to_sheet(from, typed, refused) => go_to_sheet(edit app, from, typed, refused)
     :take_apart(marks, row, forecast) => return take_apart(edit app, marks, row, forecast, now)
     :stock => stock_list(edit app)
+    :changed_rows(changes) => changed_rows(edit app, changes)
     :failure(message) => failure(edit app, message)
   }
 
@@ -196,6 +197,17 @@ fn stock_list(edit app: App) {
   ui.dialog("stock", "Spacers in stock", height: :fixed(14), gap: 1, () => {
     if drawers.is_empty() { ui.label("None are listed.") }
     ui.scroll_list("drawers", drawers.size, at => ui.label(drawers[at]))
+    close_keys(edit app)
+  })
+}
+
+fn changed_rows(edit app: App, changes: [ChangedRow]) {
+  ui.dialog("changed", "Changed measurements", width: width, height: :fixed(20), gap: 1, () => {
+    ui.text(
+      "These parts' rows no longer agree with their build sheets.\nThe parts still count as used.",
+      style: Style { color: :yellow },
+    )
+    ui.scroll_list("changes", changes.size, at => ui.text(wording.changed_row(changes[at])))
     close_keys(edit app)
   })
 }

@@ -301,7 +301,8 @@ test "a lens comes back as it's measured now, and then its row can go" with scen
     write_batch(samples.files_of(tray))
 
     second = start()
-    press(second, "sty", ["VOID: BUILD SHEET 0001", "thickness 6,000 µm"])
+    expect shows(second, "thickness was 6,000 µm, now 6,015 µm")
+    press(second, "\rsty", ["VOID: BUILD SHEET 0001", "thickness 6,000 µm"])
     press(second, "\r", ["Barrels for L1", "thickness 6,015 µm", "B2, spacers 10 "])
     quit(second)
 

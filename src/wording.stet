@@ -1,5 +1,6 @@
 // How measurements and warnings are put into words.
 import ./app { Forecast }
+import ./bench { ChangedRow }
 import ./outlook { Offer }
 import ./parts { Kit, Limits, Measure, Range }
 import ./stock { Stock }
@@ -171,6 +172,31 @@ fn change_in_pairs(before: Size, after: Size) -> Text {
   }
 
   "This lowers the greatest number of pairs from {before.with_commas()} to {after.with_commas()}."
+}
+
+// Such as "Sheet 0001, lens L1: thickness was 6,000 µm, now 6,050 µm".
+pub fn changed_row(change: ChangedRow) -> Text {
+  (sheet, part, differences) = match change {
+    :lens(number, then, now) => (
+      number,
+      "lens {then.id}",
+      [
+        difference("diameter", then.diameter, now.diameter),
+        difference("thickness", then.thickness, now.thickness),
+      ],
+    )
+    :barrel(number, then, now) => (
+      number,
+      "barrel {then.id}",
+      [difference("bore", then.bore, now.bore), difference("seat", then.seat, now.seat)],
+    )
+  }
+
+  "Sheet {sheet.zero_pad(4)}, {part}: {differences.filter_map(words => words).join("; ")}"
+}
+
+fn difference(name: Str, then: Measure, now: Measure) -> Text? {
+  if then == now { none } else { "{name} was {microns(then)}, now {microns(now)}" }
 }
 
 const max_named = 4
