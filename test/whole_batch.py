@@ -2,17 +2,12 @@
 """Works through large batches in the built program, $PROGRAM, and checks the sheets that it writes
 against the measurements."""
 import collections
-import fcntl
 import json
-import os
 import pathlib
-import pty
 import random
 import re
-import struct
-import subprocess
-import termios
-import threading
+
+from typist import processor_seconds, type_keys
 
 CLEARANCE = range(10, 21)
 LENGTH = range(18100, 18109)
@@ -41,24 +36,6 @@ def write_batch(folder, size, per_drawer):
     for name, rows in tables.items():
         (folder / f"{name}.csv").write_text("".join(",".join(map(str, row)) + "\n" for row in rows))
     return lenses, barrels
-
-
-def type_keys(folder, keys):
-    keyboard, terminal = pty.openpty()
-    fcntl.ioctl(terminal, termios.TIOCSWINSZ, struct.pack("4H", 24, 80, 0, 0))
-    program = subprocess.Popen([os.environ["PROGRAM"], folder], stdin=terminal, stdout=terminal)
-    os.close(terminal)
-    screen = b""
-    while b"Queue" not in screen:
-        screen += os.read(keyboard, 4096)
-
-    threading.Thread(target=os.write, args=(keyboard, keys + b"q"), daemon=True).start()
-    try:
-        while os.read(keyboard, 65536):
-            pass
-    except OSError:
-        pass  # On Linux, this is how a read says that the program has closed the terminal.
-    assert program.wait() == 0
 
 
 def count_good_sheets(folder, lenses, barrels, per_drawer):
@@ -119,12 +96,6 @@ folder = pathlib.Path("large")
 lenses, barrels = write_batch(folder, 2000, 4000)
 type_keys(folder, b"ay\r" * 3)
 assert count_good_sheets(folder, lenses, barrels, 4000) == 3
-
-
-def processor_seconds(folder, keys):
-    before = os.times().children_user
-    type_keys(folder, keys)
-    return os.times().children_user - before
 
 
 def seconds_to_browse(per_drawer):
