@@ -201,7 +201,7 @@ fn Outlook.weigh(self, pick: Pick, start: Matching) -> (Offer, List<Pick>) {
     if matching.barrel_of[other.lens] == other.barrel { _ = plan.add(other) }
   }
 
-  plan.complete(@pairs, matching)
+  plan.complete(@pairs, matching, 1 + matching.size)
   offer = Offer {
     pick,
     others: matching.size,

@@ -81,7 +81,7 @@ pub fn Plan.keeping(pairs: Pairs, earlier: [Pick], priority: Map<Size, Int> = Ma
     _ = plan.add(pick)
   }
 
-  plan.complete(pairs, pairs.matching, priority)
+  plan.complete(pairs, pairs.matching, pairs.greatest(), priority)
   plan
 }
 
@@ -105,11 +105,13 @@ pub fn Plan.search(pairs: Pairs, earlier: [Pick] = []) -> Plan {
 }
 
 // Adds as many of the matching's pairs as it can find spacers for, and then any other pairs of the
-// parts that are left. A lens with a higher `priority` chooses its spacers first.
+// parts that are left, unless it has `enough` sets. A lens with a higher `priority` chooses its
+// spacers first.
 pub fn Plan.complete(
   edit self,
   pairs: Pairs,
   matching: Matching,
+  enough: Int,
   priority: Map<Size, Int> = Map(),
 ) {
   claim identical(@tray, old @tray) and (old @picks).is_prefix_of(@picks)
@@ -129,11 +131,20 @@ pub fn Plan.complete(
     @supply(lens, barrel, edit totals, pairs.widest_gap)
   }
 
+  if @picks.size >= enough { return }
+  spare_barrels = List.filled_by(@uses_barrel.size, at => at).filter(at => not @uses_barrel[at])
   for lens, barrels in pairs.partners {
-    for barrel in barrels {
+    for tried, barrel in barrels {
       // The later barrels need at least as much filling as this one.
       gap = @tray.limits.gap(@tray.lenses[lens], @tray.barrels[barrel])
       if @uses_lens[lens] or gap is some(needed) and needed.least > totals.thickest() { break }
+
+      // If few barrels are spare, it's quicker to rule those out than to go on down the list.
+      if tried == spare_barrels.size
+          and spare_barrels.all(spare => filling(@tray, totals, lens, spare) is none) {
+        break
+      }
+
       @supply(lens, barrel, edit totals, pairs.widest_gap)
     }
   }
