@@ -99,6 +99,34 @@ pub fn Matching.bottleneck(self, partners: [List<Size>]) -> Set<Member> {
   members
 }
 
+// Cuts each lens's partners down to the one that starts its shortest chain of moves to a free
+// barrel, if it has such a chain. With any one barrel taken out, `grow` finds the same next pair
+// from these as from all of them, and far sooner. `is_open` has to be false for a barrel that isn't
+// a partner.
+pub fn Matching.first_moves(
+  self,
+  partners: [List<Size>],
+  is_open: fn(Size, Size) -> Bool,
+) -> List<List<Size>> {
+  var moves = List.filled(partners.size, List<Size>())
+  var can_be_had = @lens_of.map(holder => holder is none)
+
+  // Each round works one move further back, from the barrels that the last one could free.
+  var freed = List<Size>.filled_by(can_be_had.size, at => at).filter(barrel => can_be_had[barrel])
+  while not freed.is_empty() {
+    latest = replace(edit freed, [])
+    for barrel in latest { can_be_had[barrel] = true }
+    for lens, barrels in partners {
+      if not moves[lens].is_empty() or not latest.any(barrel => is_open(lens, barrel)) { continue }
+      first = barrels.first_where(barrel => can_be_had[barrel] and is_open(lens, barrel))
+      moves[lens].push(first else panic("an open barrel is a partner"))
+      if @barrel_of[lens] is some(held) { freed.push(held) }
+    }
+  }
+
+  moves
+}
+
 // `reached_from` has the lens that could move to each barrel.
 type Search { reached_from: List<Size?>, free_barrel: Size? }
 

@@ -1,7 +1,7 @@
 // The sets to offer for a lens, and what each would do to the other lenses.
 import ./matching { Matching }
 import ./pairs { Pairs, Pick, can_build, filling, has_no_gap_above, no_pairing_exceeds, suits }
-import ./parts { Kit, Measure }
+import ./parts { Kit, Measure, max_microns }
 import ./plan { Plan, can_build_all }
 import ./stock { Stock }
 import ./totals { Totals }
@@ -137,7 +137,7 @@ pub fn Outlook.offers(self, lens: Size) -> List<Offer> {
   claim every offer in result { is_honest(offer, @pairs.tray) }
   claim offers_every_partner(result, lens, @pairs.tray)
 
-  var offers = List<Offer>(), by_stack = Map<List<Measure>, Matching>()
+  var offers = List<Offer>(), by_stack = Map<List<Measure>, Start>()
   for at, barrel in @pairs.partners[lens] {
     invariant offers.size == at
     invariant every done in 0..at {
@@ -158,11 +158,10 @@ pub fn Outlook.offers(self, lens: Size) -> List<Offer> {
 // differ only in those leave the other lenses the same choices.
 fn Outlook.missed_spacers(self, pick: Pick) -> List<Measure> {
   tray = @pairs.tray
-  limit = tray.limits.max_spacers else return pick.spacers
-  pick.spacers.filter(
-    thickness => tray.spacers.count(thickness) - pick.spacers.count(other => other == thickness)
-      < limit
-  )
+  pick.spacers.filter(thickness => {
+    left = tray.spacers.count(thickness) - pick.spacers.count(other => other == thickness)
+    left < @pairs.widest_gap / thickness and left < (tray.limits.max_spacers else max_microns)
+  })
 }
 
 // Chooses the spacers for a suitable pair, if possible from those that no other lens is counting
@@ -185,7 +184,7 @@ fn Outlook.pick_for(self, lens: Size, barrel: Size) -> Pick {
 }
 
 // Returns the offer, and the plan that it's based on. `start` is from `rematch_for_stack`.
-fn Outlook.weigh(self, pick: Pick, start: Matching) -> (Offer, List<Pick>) {
+fn Outlook.weigh(self, pick: Pick, start: Start) -> (Offer, List<Pick>) {
   claim result.0.pick == pick and is_honest(result.0, @pairs.tray)
 
   tray = @pairs.tray
@@ -238,9 +237,12 @@ fn outlasts_stack(lens: Size, barrel: Size, pick: Pick, tray: Tray, totals: Tota
   lens != pick.lens and filling(tray, totals, lens, barrel) is not none
 }
 
+// A matching that several offers start from, and its `first_moves`.
+type Start { matching: Matching, moves: List<List<Size>> }
+
 // Pairs the other lenses without the pick's spacers, keeping to the plan where it can. Its barrel
 // is left in, so this serves every offer that has the same `missed_spacers`.
-fn Outlook.rematch_for_stack(self, pick: Pick) -> Matching {
+fn Outlook.rematch_for_stack(self, pick: Pick) -> Start {
   tray = @pairs.tray
   var left = copy tray.spacers
   if not left.draw(pick.spacers) { panic("an offered stack isn't in stock") }
@@ -280,7 +282,11 @@ fn Outlook.rematch_for_stack(self, pick: Pick) -> Matching {
     matching.grow(still_open, enough, (_, _) => true)
   }
 
-  matching
+  moves = matching.first_moves(
+    @pairs.partners,
+    (lens, barrel) => outlasts_stack(lens, barrel, pick, tray, totals),
+  )
+  Start { matching, moves }
 }
 
 // Under a limit, one thick spacer can break hundreds of pairs, and each takes a search to replace.
@@ -289,14 +295,14 @@ fn Outlook.rematch_for_stack(self, pick: Pick) -> Matching {
 const many_broken = 16
 
 // Returns a greatest matching of what the pick leaves, which keeps to `start` where it can.
-fn Outlook.rematch(self, pick: Pick, totals: Totals, start: Matching) -> Matching {
+fn Outlook.rematch(self, pick: Pick, totals: Totals, start: Start) -> Matching {
   proved require is_left_by(totals, pick, @pairs.tray)
 
   claim is_left_open(result, pick, @pairs.tray)
 
   tray = @pairs.tray
   var matching = Matching.new(tray.lenses.size, tray.barrels.size)
-  for lens, partner in start.barrel_of {
+  for lens, partner in start.matching.barrel_of {
     if partner is some(barrel) and outlasts(lens, barrel, pick, tray, totals) {
       matching.pair_if_free(lens, barrel)
     }
@@ -304,8 +310,8 @@ fn Outlook.rematch(self, pick: Pick, totals: Totals, start: Matching) -> Matchin
 
   // Taking the barrel away can't add to what `start` has.
   matching.grow(
-    @pairs.partners,
-    start.size,
+    start.moves,
+    start.matching.size,
     (lens, barrel) => outlasts(lens, barrel, pick, tray, totals),
   )
   matching
