@@ -4,12 +4,13 @@ import sockets { FakeSignals }
 import system { FakeEnv, FakeLog, FakeStdin, FakeStdout }
 import tasks
 import unix { FakeTerminal }
-import ./bench { Teardown, parts_of }
+import ./bench { Bench, Teardown, parts_of }
 import ./model { Pile, pile_of }
 import ./outlook { Offer }
 import ./parts { Kit, SpacerLimit }
 import ./samples
 import ./tray { Tray }
+import ./wording
 
 with Env = FakeEnv { vars: Map(), arguments: ["job"] },
   Fs, Disk, FileInfo, FileControl = samples.disk_with_batch(),
@@ -482,4 +483,56 @@ test "a sheet that couldn't be voided goes before a new one has its parts" {
   app.select_lens(0)
   accept(hold, edit app)
   expect app.dialog == :sheet(2) and io.list_names("job/sheets") == ["assembly-0002.txt"]
+}
+
+// Takes each lens's first offer, or defers it if it has none. Returns the offers' effects.
+fn take_first_offers(tray: Tray, restarts: Bool) -> List<Text> {
+  write_batch("job", tray)
+  hold = ledger.lock("job")
+  var app = open("job"), effects = List<Text>()
+  for _ in tray.lenses {
+    if app.offer() is some(offer) { effects.push(wording.effect(offer)) }
+    decision = if app.offers.is_empty() {
+      app.defer() else panic("a lens is waiting")
+    } else {
+      app.accept(Moment.epoch()) else app.accept_despite_warning(Moment.epoch())
+    }
+
+    carry_out("job", hold, edit app, decision)
+    if restarts { app = open("job") }
+  }
+
+  expect app.bench.assembly_count() == effects.size
+  effects
+}
+
+test "one spare spacer costs none of 40 assemblies, and brings no warning" {
+  run_as_written()
+  expect take_first_offers(samples.staircase(), each(false, true)) == List.filled(40, "no loss")
+}
+
+test "nor does it cost one of six" {
+  run_as_written()
+  tray = samples.of_lengths(
+    [6_050, 6_025, 6_125, 6_150, 6_000, 6_150],
+    [11_850, 11_850, 11_875, 11_950, 11_975, 12_000],
+    [(25, 500), (50, 500), (100, 1)],
+  )
+  expect take_first_offers(samples.limited(tray, 2), each(false, true)) == List.filled(6, "no loss")
+}
+
+test "a set that loses a pair comes first, if it leaves spacers for more lenses" {
+  run_as_written()
+  var tray = samples.of_lengths(
+    [6_010, 5_990, 5_990, 6_020],
+    [12_080, 12_080, 12_040, 12_040],
+    [(10, 3), (20, 1), (50, 1)],
+  )
+  tray.limits.length.max = 18_100
+  for at in [0, 3] { tray.lenses[at].diameter = 25_420 }
+  for at in [1, 2] { tray.barrels[at].bore = 25_435 }
+  offers = App.new(Bench.new(tray)).offers
+  expect offers.map(offer => "{tray.barrels[offer.pick.barrel].id} {wording.effect(offer)}")
+    == ["B3 ! loses 1 pair", "B2 ! few spacers"]
+  expect take_first_offers(tray, each(false, true)).size == 3
 }
