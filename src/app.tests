@@ -1,5 +1,9 @@
-import ./model { Sketch }
-import ./samples { workshop }
+import random
+import ./model { Sketch, pile_of }
+import ./parts { Measure, SpacerLimit }
+import ./plan { Plan }
+import ./samples { limited, of_lengths, workshop }
+import ./tray { Tray }
 
 fn App.decide(edit self, decision: Decision) {
   next = @bench_after(decision)
@@ -112,4 +116,100 @@ test "a set that comes back whole keeps its spacers, and so do the other pairs" 
 
   // Otherwise these batches would pass even if the plan were dropped each time.
   expect times_rescued > 0
+}
+
+// The thin drawers are full, only just or not quite, and there are a few thick spacers.
+fn draw_mixed_stock(edit rng: random.Rng) -> Tray {
+  size = 4 + rng.below(11)
+  limits: [SpacerLimit?] = [none, 1, 2, 2, 3]
+  limit = limits[rng.below(5)]
+  thicknesses = List.filled_by(size, _ => 6_000 + 25 * rng.below(8))
+  seats = List.filled_by(size - 1 + rng.below(3), _ => 11_825 + 25 * rng.below(8))
+  var drawers = List<(Measure, Size)>()
+  for thin in [Measure(25), 50] {
+    drawers.push((thin, size * (limit else (1 + rng.below(11))) + [-1, 0, 0, 20][rng.below(4)]))
+  }
+
+  for thick in [Measure(75), 100, 200] { drawers.push((thick, rng.below(3))) }
+  limited(of_lengths(thicknesses, seats, drawers), limit)
+}
+
+// Runs `check` at the start of many batches, and after each of a few decisions of any kind.
+fn check_mixed_sessions(check: fn(App)) {
+  for seed in 0..120 {
+    var rng = random.new(u64(seed))
+    var app = App.new(Bench.new(draw_mixed_stock(edit rng)))
+    for _ in 0..5 {
+      check(app)
+      if app.queue.is_empty() { break }
+      app.select_lens(rng.below(app.queue.size))
+      app.decide(app.draw_decision(edit rng))
+    }
+  }
+}
+
+fn App.draw_decision(edit self, edit rng: random.Rng) -> Decision {
+  kind = rng.below(6)
+  if kind == 0 and rng.choice(@bench.tray.parts()) is some(part) { return :damaged(part) }
+  if kind == 1 and not @bench.used.damaged.is_empty() { return :restored(@restoration(0)) }
+  if kind == 2 and @bench.used.builds.find_where(build => build.stands()) is some(at) {
+    return :taken_apart(Teardown { number: at + 1, damaged: [], taken_apart_at: Moment.epoch() })
+  }
+
+  if @offers.is_empty() { return @defer() else panic("a lens is waiting") }
+  @offer_row = rng.below(@offers.size)
+  @accept(Moment.epoch()) else @accept_despite_warning(Moment.epoch())
+}
+
+test "spacers are always found for as many pairs as the full drawers alone would give" {
+  var times_short = 0
+  check_mixed_sessions(app => {
+    least = pile_of(app.bench.tray).most_from_full_drawers()
+    expect app.planned() >= least
+    times_short += Int(
+      0 < least and least == app.planned() and least < app.outlook.pairs.greatest()
+    )
+
+    // So they are at a start whose saved plan is smaller, as one from an earlier version may be.
+    smaller = Plan.search(app.outlook.pairs).picks.map(pick => pick.kit(app.bench.tray))
+    expect App.new(app.bench, smaller).planned() >= least
+  })
+
+  // Otherwise these batches would only try plans that have every pair, or that have room to spare.
+  expect times_short > 20
+}
+
+test "and each offer finds them for as many of the other lenses" {
+  check_mixed_sessions(app => {
+    pile = pile_of(app.bench.tray)
+    for offer in app.offers {
+      kit = offer.pick.kit(app.bench.tray)
+      rest = pile.without(kit.lens, kit.barrel, kit.spacers)
+      expect offer.supplied >= rest.most_from_full_drawers()
+
+      // What she was told before she accepted the set still holds afterwards.
+      after = app.outlook_for(app.bench_after(app.build(offer, Moment.epoch())))
+      expect after.supplied() >= offer.supplied
+    }
+  })
+}
+
+test "offers go by the lenses that have spacers, and then by lost pairs, partners and spacers" {
+  var times_loss_is_first = 0
+  check_mixed_sessions(app => {
+    partners = app.outlook.pairs.partners[app.lens() else return]
+    ranks = app.offers.map(
+      offer => (
+        -offer.supplied,
+        offer.pairs_lost,
+        offer.stranded.size,
+        offer.pick.spacers.size,
+        partners.find(offer.pick.barrel) else panic("it's a partner"),
+      )
+    )
+    expect ranks.is_sorted()
+    times_loss_is_first += Int(not app.offers.map(offer => offer.pairs_lost).is_sorted())
+  })
+
+  expect times_loss_is_first > 0
 }

@@ -107,6 +107,43 @@ pub fn most_pairs_among(partners: [List<Int>], barrel_count: Int) -> Int {
   network.maximum_matching().count(partner => partner is not none) / 2
 }
 
+// The most pairs that the full drawers alone would give. A drawer is full if every lens could take
+// from it as many as any one set could use.
+pub fn Pile.most_from_full_drawers(self) -> Int {
+  var needs = Set<Int>()
+  for lens in @lenses {
+    for barrel in @barrels {
+      if @limits.clearance.min <= barrel.bore - lens.diameter <= @limits.clearance.max {
+        for length in @limits.length.min..=@limits.length.max {
+          _ = needs.add(length - barrel.seat - lens.thickness)
+        }
+      }
+    }
+  }
+
+  top = needs.keys().max() else return 0
+  drawers = @spacers.group_by(thickness => thickness)
+  var stacks: List<List<Measure>> = [[]]
+  for _, drawer in drawers {
+    for stack in copy stacks {
+      for count in 1..=drawer.size {
+        taller = stack + drawer[..count]
+        if taller.sum() > top or @limits.max_spacers is some(limit) and taller.size > limit { break }
+        stacks.push(taller)
+      }
+    }
+  }
+
+  stacks.retain(stack => needs.has(stack.sum()))
+  var spacers = List<Measure>()
+  for thickness, drawer in drawers {
+    most = stacks.map(stack => stack.count(other => other == thickness)).max() else 0
+    if drawer.size >= @lenses.size * most { spacers.extend(drawer[..most]) }
+  }
+
+  most_pairs_among(Pile { ..self, spacers }.partners(), @barrels.size)
+}
+
 pub fn Pile.without(self, lens: Lens, barrel: Barrel, stack: [Measure]) -> Pile {
   var spacers = copy @spacers
   for thickness in stack {

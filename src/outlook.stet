@@ -2,7 +2,7 @@
 import ./matching { Matching }
 import ./pairs { Pairs, Pick, can_build, filling, has_no_gap_above, no_pairing_exceeds, suits }
 import ./parts { Kit, Measure, max_microns }
-import ./plan { Plan, can_build_all }
+import ./plan { Plan, can_build_all, full_drawers_give_at_most }
 import ./stock { Stock }
 import ./totals { Totals }
 import ./tray { Tray }
@@ -87,6 +87,9 @@ pub spec fn offers_every_partner(offers: [Offer], lens: Int, tray: Tray) -> Bool
 
 // `planned` is one good way to use the whole tray. Each offer is weighed as a small change to it.
 pub type Outlook { pub readonly pairs: Pairs, planned: List<Pick>, spare: Stock }
+  // **Spacers are found for at least as many pairs as the full drawers alone would give.**
+  claim can_build_all(@pairs.tray, @planned)
+  claim full_drawers_give_at_most(@pairs.tray, @planned.size)
 
 // `earlier` is the plan from before the last decision. A search from scratch might not find it
 // again, and would then warn of a shortage straight after a set that had no warning.

@@ -2,7 +2,7 @@
 // packing problem, so the search here is greedy and may fall short of the best plan. But whatever
 // it proposes has to get past `Plan.add`, so a plan never promises too much.
 import ./matching { Matching }
-import ./pairs { Pairs, Pick, filling, is_pairing }
+import ./pairs { Pairs, Pick, can_build, filling, is_pairing }
 import ./parts { Measure, Microns }
 import ./stock { Stock }
 import ./totals { Totals }
@@ -16,6 +16,27 @@ pub spec fn can_build_all(tray: Tray, picks: [Pick]) -> Bool {
 
 pub spec fn spacers_in(picks: [Pick], thickness: Measure) -> Int {
   picks.sum(pick => pick.spacers.count_of(thickness))
+}
+
+// Every lens could take from this drawer as many as any one set could use.
+pub spec fn is_full(tray: Tray, thickness: Measure) -> Bool {
+  every pick: Pick {
+    if can_build(tray, pick) {
+      tray.lenses.size * pick.spacers.count_of(thickness) <= tray.spacers.count(thickness)
+    }
+  }
+}
+
+pub spec fn full_drawers_give_at_most(tray: Tray, count: Int) -> Bool {
+  every picks: List<Pick> {
+    if is_pairing(tray, picks) and every pick in picks { uses_only_full_drawers(tray, pick) } {
+      picks.size <= count
+    }
+  }
+}
+
+spec fn uses_only_full_drawers(tray: Tray, pick: Pick) -> Bool {
+  every thickness in pick.spacers { is_full(tray, thickness) }
 }
 
 pub type Plan {
