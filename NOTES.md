@@ -27,6 +27,7 @@ None.
     nor a sheet has a line about a limit.
 14. A heading in limits.csv that mentions spacers is never ignored.
 15. Every start tells me of each part in a standing assembly whose row differs from its sheet.
+16. Spacers are always found for at least as many pairs as the full drawers alone would give.
 
 ## Other rules
 - The number of pairs judges each pair against the whole stock, so several may be counting on the
@@ -50,7 +51,10 @@ None.
 - A heading still mentions spacers if the word has an invisible character in it. Plain spaces and
   tabs around `max_spacers` don't count as a misspelling. Of several bad headings, the first is named.
 - The plan for spacers is saved with each decision. A start with the same files makes the same
-  offers, unless it finds spacers for all the pairs where the last run hadn't.
+  offers, unless it finds spacers for all the pairs where the last run hadn't, or an earlier version
+  saved a plan that falls short of the next rule.
+- A plan has at least as many pairs as there would be if every lens that's left had an even share of
+  each drawer, rounded down. That's never fewer than the full drawers alone would give.
 - If the CSV files have changed, they rule. A start keeps each planned set whose parts are still
   there and still fit, and looks for the rest. If that leaves a pair without spacers, a search from
   scratch may replace the plan with a larger one.

@@ -128,7 +128,10 @@ pub fn Pile.most_from_full_drawers(self) -> Int {
     for stack in copy stacks {
       for count in 1..=drawer.size {
         taller = stack + drawer[..count]
-        if taller.sum() > top or @limits.max_spacers is some(limit) and taller.size > limit { break }
+        if taller.sum() > top or @limits.max_spacers is some(limit) and taller.size > limit {
+          break
+        }
+
         stacks.push(taller)
       }
     }

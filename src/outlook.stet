@@ -97,12 +97,14 @@ pub fn Outlook.of(tray: Tray, earlier: [Kit] = []) -> Outlook {
   claim identical(result.pairs.tray, tray)
 
   pairs = Pairs.of(tray)
-  plan = Plan.search(pairs, pairs.locate(earlier))
+  var plan = Plan.search(pairs, pairs.locate(earlier))
+  plan.top_up(pairs)
   Outlook { pairs, planned: plan.picks, spare: plan.spare }
 }
 
 // Takes up the plan that the last run saved, as far as it holds on this tray. Even a larger plan
-// may lose a set that had no warning, so one that's intact only gives way to a plan for every pair.
+// may lose a set that had no warning, so one that's intact only gives way to a plan for every pair,
+// or if it's an earlier version's and has to be topped up.
 pub fn Outlook.resume(tray: Tray, saved: [Kit]) -> Outlook {
   claim identical(result.pairs.tray, tray)
 
@@ -122,6 +124,7 @@ pub fn Outlook.resume(tray: Tray, saved: [Kit]) -> Outlook {
     }
   }
 
+  plan.top_up(pairs)
   Outlook { pairs, planned: plan.picks, spare: plan.spare }
 }
 

@@ -1,9 +1,10 @@
 // Sets that can all be built together, each with spacers of its own. Sharing out spacers is a
-// packing problem, so the search here is greedy and may fall short of the best plan. But whatever
-// it proposes has to get past `Plan.add`, so a plan never promises too much.
+// packing problem, so the search here is greedy and may fall short of the best plan. `Plan.top_up`
+// limits how far. Whatever is proposed has to get past `Plan.add`, so a plan never promises too
+// much.
 import ./matching { Matching }
 import ./pairs { Pairs, Pick, can_build, filling, is_pairing }
-import ./parts { Measure, Microns }
+import ./parts { Gap, Measure, Microns }
 import ./stock { Stock }
 import ./totals { Totals }
 import ./tray { Tray }
@@ -123,6 +124,41 @@ pub fn Plan.search(pairs: Pairs, earlier: [Pick] = []) -> Plan {
   }
 
   best
+}
+
+// Starts again if there'd be more pairs with each lens kept to its even share of every drawer. Then
+// no two compete for a spacer, so a greatest matching is a best plan. A share of a full drawer is
+// as good as the whole of it.
+pub fn Plan.top_up(edit self, pairs: Pairs) {
+  proved require identical(@tray, pairs.tray)
+
+  claim identical(@tray, old @tray) and @picks.size >= (old @picks).size
+  claim full_drawers_give_at_most(@tray, @picks.size)
+
+  if @picks.size == pairs.greatest() { return }
+  share = @tray.spacers.share(@tray.lenses.size)
+  rationed = Pairs.of(Tray { ..@tray, spacers: share })
+  if rationed.greatest() <= @picks.size { return }
+
+  self = Plan.new(@tray)
+  @add_rationed(rationed.matching, share)
+  @complete(pairs, pairs.matching, pairs.greatest())
+}
+
+// Adds every pair of the matching. Each has to fit with the `share`, and there has to be one of
+// those to spare for each.
+pub fn Plan.add_rationed(edit self, matching: Matching, share: Stock) {
+  claim identical(@tray, old @tray) and (old @picks).is_prefix_of(@picks)
+  claim @picks.size == (old @picks).size + matching.size
+
+  var stacks = Map<Gap, List<Measure>?>()
+  for lens, partner in matching.barrel_of {
+    barrel = partner else continue
+    gap = @tray.limits.gap(@tray.lenses[lens], @tray.barrels[barrel]) else panic("it's suitable")
+    stack = stacks.get_or_insert_by(gap, () => share.best_stack(gap, @tray.limits.max_spacers))
+    spacers = stack else panic("the pair fits with its share")
+    if not @add(Pick { lens, barrel, spacers }) { panic("a share of the spacers was refused") }
+  }
 }
 
 // Adds as many of the matching's pairs as it can find spacers for, and then any other pairs of the

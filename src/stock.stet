@@ -37,6 +37,17 @@ pub fn Stock.draw(edit self, stack: [Measure]) -> Bool {
   true
 }
 
+// Returns what each of this many lenses would get, if every drawer were shared out evenly.
+pub fn Stock.share(self, lenses: Size) -> Stock {
+  claim every thickness: Measure {
+    result.count(thickness) == @count(thickness) / max(lenses, 1)
+  }
+
+  var share = copy self
+  for _, edit count in share.counts { count /= max(lenses, 1) }
+  share
+}
+
 // Some spacers of one thickness, which a search takes or leaves together.
 type Bundle { thickness: Measure, count: Size }
 
