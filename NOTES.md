@@ -54,7 +54,8 @@ None.
   offers, unless it finds spacers for all the pairs where the last run hadn't, or an earlier version
   saved a plan that falls short of the next rule.
 - A plan has at least as many pairs as there would be if every lens that's left had an even share of
-  each drawer, rounded down. That's never fewer than the full drawers alone would give.
+  each drawer, rounded down. That's never fewer than the full drawers alone would give. The same
+  goes for the other lenses that an offer finds spacers for, judged by what its set leaves.
 - If the CSV files have changed, they rule. A start keeps each planned set whose parts are still
   there and still fit, and looks for the rest. If that leaves a pair without spacers, a search from
   scratch may replace the plan with a larger one.

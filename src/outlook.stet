@@ -1,7 +1,7 @@
 // The sets to offer for a lens, and what each would do to the other lenses.
 import ./matching { Matching }
 import ./pairs { Pairs, Pick, can_build, filling, has_no_gap_above, no_pairing_exceeds, suits }
-import ./parts { Kit, Measure, max_microns }
+import ./parts { Kit, Measure }
 import ./plan { Plan, can_build_all, full_drawers_give_at_most }
 import ./stock { Stock }
 import ./totals { Totals }
@@ -135,7 +135,8 @@ pub fn Outlook.supplied(self) -> Size { @planned.size }
 
 // Returns the plan to carry on from, once this set has been accepted.
 pub fn Outlook.plan_after(self, accepted: Pick) -> List<Kit> {
-  @weigh(accepted, @rematch_for_stack(accepted)).1.map(pick => pick.kit(@pairs.tray))
+  var starts = Starts()
+  @weigh(accepted, edit starts).1.map(pick => pick.kit(@pairs.tray))
 }
 
 // Returns a set for each barrel that suits the lens, with the least harmful first.
@@ -143,31 +144,19 @@ pub fn Outlook.offers(self, lens: Size) -> List<Offer> {
   claim every offer in result { is_honest(offer, @pairs.tray) }
   claim offers_every_partner(result, lens, @pairs.tray)
 
-  var offers = List<Offer>(), by_stack = Map<List<Measure>, Start>()
+  var offers = List<Offer>(), starts = Starts()
   for at, barrel in @pairs.partners[lens] {
     invariant offers.size == at
     invariant every done in 0..at {
       offers[done].pick.lens == lens and offers[done].pick.barrel == @pairs.partners[lens][done]
     }
 
-    pick = @pick_for(lens, barrel)
-    start = by_stack.get_or_insert_by(@missed_spacers(pick), () => @rematch_for_stack(pick))
-    offers.push(@weigh(pick, start).0)
+    offers.push(@weigh(@pick_for(lens, barrel), edit starts).0)
   }
 
   offers.sorted_by(
     offer => (offer.pairs_lost, -offer.supplied, offer.stranded.size, offer.pick.spacers.size)
   )
-}
-
-// Leaves out the spacers whose drawer would still have as many as any set may take. Stacks that
-// differ only in those leave the other lenses the same choices.
-fn Outlook.missed_spacers(self, pick: Pick) -> List<Measure> {
-  tray = @pairs.tray
-  pick.spacers.filter(thickness => {
-    left = tray.spacers.count(thickness) - pick.spacers.count(other => other == thickness)
-    left < @pairs.widest_gap / thickness and left < (tray.limits.max_spacers else max_microns)
-  })
 }
 
 // Chooses the spacers for a suitable pair, if possible from those that no other lens is counting
@@ -189,16 +178,17 @@ fn Outlook.pick_for(self, lens: Size, barrel: Size) -> Pick {
   Pick { lens, barrel, spacers }
 }
 
-// Returns the offer, and the plan that it's based on. `start` is from `rematch_for_stack`.
-fn Outlook.weigh(self, pick: Pick, start: Start) -> (Offer, List<Pick>) {
+// Returns the offer, and the plan that it's based on.
+fn Outlook.weigh(self, pick: Pick, edit starts: Starts) -> (Offer, List<Pick>) {
   claim result.0.pick == pick and is_honest(result.0, @pairs.tray)
 
   tray = @pairs.tray
   var plan = Plan.new(tray)
   if not plan.add(pick) { panic("an offered set doesn't fit") }
 
+  with_pick = copy plan
   totals = Totals.of(plan.spare, @pairs.widest_gap, tray.limits.max_spacers)
-  matching = @rematch(pick, totals, start)
+  matching = @rematch(pick, plan.spare, totals, edit starts)
   for other in @planned {
     invariant identical(plan.tray, tray) and plan.picks.has(pick)
 
@@ -207,6 +197,19 @@ fn Outlook.weigh(self, pick: Pick, start: Start) -> (Offer, List<Pick>) {
   }
 
   plan.complete(@pairs, matching, 1 + matching.size)
+
+  // This is `Plan.top_up` for the other lenses, with the matchings that offers have in common.
+  if plan.picks.size < 1 + matching.size {
+    share = with_pick.spare.share(tray.lenses.size - 1)
+    share_totals = Totals.of(share, @pairs.widest_gap, tray.limits.max_spacers)
+    rationed = @rematch(pick, share, share_totals, edit starts)
+    if plan.picks.size < 1 + rationed.size {
+      plan = with_pick
+      plan.add_rationed(rationed, share)
+      plan.complete(@pairs, matching, 1 + matching.size)
+    }
+  }
+
   offer = Offer {
     pick,
     others: matching.size,
@@ -246,14 +249,20 @@ fn outlasts_stack(lens: Size, barrel: Size, pick: Pick, tray: Tray, totals: Tota
 // A matching that several offers start from, and its `first_moves`.
 type Start { matching: Matching, moves: List<List<Size>> }
 
-// Pairs the other lenses without the pick's spacers, keeping to the plan where it can. Its barrel
-// is left in, so this serves every offer that has the same `missed_spacers`.
-fn Outlook.rematch_for_stack(self, pick: Pick) -> Start {
-  tray = @pairs.tray
-  var left = copy tray.spacers
-  if not left.draw(pick.spacers) { panic("an offered stack isn't in stock") }
+// The starts for one lens's offers so far, by the `usable_counts` of the stock that each was for.
+type Starts = Map<List<Size>, Start>
 
-  totals = Totals.of(left, @pairs.widest_gap, tray.limits.max_spacers)
+// Counts each drawer only as far as one set could use it. Stocks that are the same in that give the
+// lenses the same choices.
+fn Outlook.usable_counts(self, stock: Stock) -> List<Size> {
+  limit = @pairs.tray.limits.max_spacers
+  stock.counts.map((thickness, count) => min(min(count, limit else count), @pairs.widest_gap / thickness))
+}
+
+// Pairs the other lenses with these totals, keeping to the plan where it can. The pick's barrel is
+// left in, so this serves every offer that leaves the same totals.
+fn Outlook.start_for(self, pick: Pick, totals: Totals) -> Start {
+  tray = @pairs.tray
   var matching = Matching.new(tray.lenses.size, tray.barrels.size)
   for other in @planned {
     if outlasts_stack(other.lens, other.barrel, pick, tray, totals) {
@@ -300,13 +309,13 @@ fn Outlook.rematch_for_stack(self, pick: Pick) -> Start {
 // every search. The answer is the same.
 const many_broken = 16
 
-// Returns a greatest matching of what the pick leaves, which keeps to `start` where it can.
-fn Outlook.rematch(self, pick: Pick, totals: Totals, start: Start) -> Matching {
-  proved require is_left_by(totals, pick, @pairs.tray)
-
-  claim is_left_open(result, pick, @pairs.tray)
+// Returns a greatest matching of the lenses and barrels that the pick leaves, if each pair may count
+// on `stock`. `totals` is for that stock.
+fn Outlook.rematch(self, pick: Pick, stock: Stock, totals: Totals, edit starts: Starts) -> Matching {
+  claim if is_left_by(totals, pick, @pairs.tray) { is_left_open(result, pick, @pairs.tray) }
 
   tray = @pairs.tray
+  start = starts.get_or_insert_by(@usable_counts(stock), () => @start_for(pick, totals))
   var matching = Matching.new(tray.lenses.size, tray.barrels.size)
   for lens, partner in start.matching.barrel_of {
     if partner is some(barrel) and outlasts(lens, barrel, pick, tray, totals) {
