@@ -21,7 +21,15 @@ good fit would cost another lens its partner, and writes a build sheet for every
 ```
 
 **Fits** is how many barrels suit a lens. **Others** is how many other lenses could still be paired
-once that set was built. The least harmful set comes first.
+once that set was built.
+
+Two rules decide what comes first. Beyond them, the first offer may not be the best.
+- A drawer is *full* if every lens that's left could take from it as many spacers as any one set
+  could use. At a start and after each decision, spacers are found for at least as many pairs as the
+  full drawers alone would give.
+- Offers are listed by how many other lenses spacers were found for, most first. A tie goes to the
+  set that loses fewer pairs, then leaves fewer lenses with no partner, and then has fewer spacers.
+  So when spacers are short, a set that loses a pair can come before one that doesn't.
 
 | Key | What it does |
 |-|-|

@@ -139,7 +139,8 @@ pub fn Outlook.plan_after(self, accepted: Pick) -> List<Kit> {
   @weigh(accepted, edit starts).1.map(pick => pick.kit(@pairs.tray))
 }
 
-// Returns a set for each barrel that suits the lens, with the least harmful first.
+// Returns a set for each barrel that suits the lens, starting with those that leave spacers for the
+// most other lenses.
 pub fn Outlook.offers(self, lens: Size) -> List<Offer> {
   claim every offer in result { is_honest(offer, @pairs.tray) }
   claim offers_every_partner(result, lens, @pairs.tray)
@@ -155,7 +156,7 @@ pub fn Outlook.offers(self, lens: Size) -> List<Offer> {
   }
 
   offers.sorted_by(
-    offer => (offer.pairs_lost, -offer.supplied, offer.stranded.size, offer.pick.spacers.size)
+    offer => (-offer.supplied, offer.pairs_lost, offer.stranded.size, offer.pick.spacers.size)
   )
 }
 
@@ -256,7 +257,9 @@ type Starts = Map<List<Size>, Start>
 // lenses the same choices.
 fn Outlook.usable_counts(self, stock: Stock) -> List<Size> {
   limit = @pairs.tray.limits.max_spacers
-  stock.counts.map((thickness, count) => min(min(count, limit else count), @pairs.widest_gap / thickness))
+  stock.counts.map(
+    (thickness, count) => min(min(count, limit else count), @pairs.widest_gap / thickness)
+  )
 }
 
 // Pairs the other lenses with these totals, keeping to the plan where it can. The pick's barrel is
@@ -309,9 +312,15 @@ fn Outlook.start_for(self, pick: Pick, totals: Totals) -> Start {
 // every search. The answer is the same.
 const many_broken = 16
 
-// Returns a greatest matching of the lenses and barrels that the pick leaves, if each pair may count
-// on `stock`. `totals` is for that stock.
-fn Outlook.rematch(self, pick: Pick, stock: Stock, totals: Totals, edit starts: Starts) -> Matching {
+// Returns a greatest matching of the lenses and barrels that the pick leaves, if each pair may
+// count on `stock`. `totals` is for that stock.
+fn Outlook.rematch(
+  self,
+  pick: Pick,
+  stock: Stock,
+  totals: Totals,
+  edit starts: Starts,
+) -> Matching {
   claim if is_left_by(totals, pick, @pairs.tray) { is_left_open(result, pick, @pairs.tray) }
 
   tray = @pairs.tray

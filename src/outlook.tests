@@ -165,7 +165,7 @@ fn compare_large_with_model(tray: Tray) -> List<Offer> {
 
   offers = outlook.offers(0)
   expect offers.map(offer => Int(offer.pick.barrel)).sorted() == partners[0]
-  expect offers.map(offer => offer.pairs_lost).is_sorted()
+  expect offers.map(offer => (-offer.supplied, offer.pairs_lost)).is_sorted()
   for offer in offers {
     kit = offer.pick.kit(tray)
     expect pile.fits(kit.lens, kit.barrel, kit.spacers)
