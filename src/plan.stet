@@ -112,6 +112,8 @@ const max_attempts = 8
 // Plans the whole tray. The first attempt keeps what it can of an `earlier` plan. A lens that goes
 // without spacers in one attempt chooses sooner in the next.
 pub fn Plan.search(pairs: Pairs, earlier: [Pick] = []) -> Plan {
+  claim identical(result.tray, pairs.tray)
+
   var best = Plan.new(pairs.tray), missed = Map<Size, Int>()
   for attempt in 0..max_attempts {
     if best.picks.size == pairs.greatest() { break }
@@ -153,6 +155,9 @@ pub fn Plan.add_rationed(edit self, matching: Matching, share: Stock) {
 
   var stacks = Map<Gap, List<Measure>?>()
   for lens, partner in matching.barrel_of {
+    invariant @picks.size
+      == (old @picks).size + matching.barrel_of[..lens].count(other => other is not none)
+
     barrel = partner else continue
     gap = @tray.limits.gap(@tray.lenses[lens], @tray.barrels[barrel]) else panic("it's suitable")
     stack = stacks.get_or_insert_by(gap, () => share.best_stack(gap, @tray.limits.max_spacers))
