@@ -201,8 +201,9 @@ pub fn Plan.complete(
       gap = @tray.limits.gap(@tray.lenses[lens], @tray.barrels[barrel])
       if @uses_lens[lens] or gap is some(needed) and needed.least > totals.thickest() { break }
 
-      // If few barrels are spare, it's quicker to rule those out than to go on down the list.
-      if tried == spare_barrels.size
+      // Most of the list may be taken, so part of the way down it's quicker to rule out the spare
+      // ones.
+      if tried == spare_barrels.size / 8
           and spare_barrels.all(spare => filling(@tray, totals, lens, spare) is none) {
         break
       }
