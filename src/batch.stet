@@ -99,11 +99,9 @@ fn read_limits(folder: Path) -> Limits {
 
 // The column is optional, so under any other heading it would be ignored, and set no limit.
 fn refuse_misspelled_limit(text: Str) {
-  reader = csv.named_reader(text, csv.guess_separator(text)) catch e {
-    fail Problem { message: "limits.csv: {e}" }
-  }
-
-  for name in reader.names {
+  var reader = csv.reader(text, csv.guess_separator(text))
+  _ = reader.next() catch e { fail Problem { message: "limits.csv: {e}" } }
+  for name in reader.row {
     heading = name.trim_chars(cell_padding)
     if heading != "max_spacers" and as_seen(heading).contains("spacer") {
       fail Problem {

@@ -224,6 +224,11 @@ test "max_spacers may have spaces around it, but can't head two columns" {
   expect complaint("limits.csv", twice).starts_with("limits.csv: ")
 }
 
+test "a misspelled heading is named even if it heads two columns" {
+  expect complaint("limits.csv", limits_with("1,1", 4, ",", "Spacers,Spacers"))
+    .contains(`"Spacers"`)
+}
+
 test "only limits.csv is asked about its headings" {
   noted = "id,diameter_um,thickness_um,Spacers\nL1,25000,5000,2\nL2,25008,5000,\n"
   expect load_with("lenses.csv", noted) == samples.tray_in_files()
