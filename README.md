@@ -23,7 +23,8 @@ good fit would cost another lens its partner, and writes a build sheet for every
 **Fits** is how many barrels suit a lens. **Others** is how many other lenses could still be paired
 once that set was built.
 
-Two rules decide what comes first. Beyond them, the first offer may not be the best.
+Two rules decide what comes first. Beyond them, the first offer may not be the best, and a spare
+thick spacer can still cost an assembly or two.
 - A drawer is *full* if every lens that's left could take from it as many spacers as any one set
   could use. At a start and after each decision, spacers are found for at least as many pairs as the
   full drawers alone would give.
@@ -153,8 +154,14 @@ to itself. When spacers are short, fewer assemblies than that can be built.
 - After a start, each standing assembly has a sheet, and each that was taken apart has only a void
   one. A start writes over no sheet. It goes by their names, so it won't notice one that's empty or
   wrong. The sheets' names and words are only tested.
+- A start opens with a notice that holds every lens and barrel in a standing assembly whose row
+  differs from the record of its set. That the notice lists nothing else, its order, its words and
+  its scrolling are only tested.
 
 **The plan for sharing out spacers**
+- At a start and after each decision, the plan's sets can all be built, and are at least as many as
+  the full drawers alone would give. The same for each offer's count of the other lenses is only
+  tested.
 - The plan is saved with each decision, unless the disk has no room for it.
 - If all the sets in a saved plan can still be built, the plan that's made from it has at least as
   many. Matching those sets to the parts in the files, at a start, is only tested.
@@ -163,6 +170,8 @@ to itself. When spacers are short, fewer assemblies than that can be built.
 ## What's checked as it runs
 The program would stop if one of these failed, and the proofs above rely on that.
 - The upper limit on pairs, each time it's worked out.
+- That every pair which fits with an even share of each drawer gets its spacers, when a plan falls
+  back on such shares. The rule about full drawers rests on this.
 - That a set fits, is within the limit on spacers and is in stock, as it's offered. Its limits and
   its parts are checked again when it's accepted, and when it's read back from the record.
 
@@ -181,15 +190,49 @@ The program would stop if one of these failed, and the proofs above rely on that
   what holds of the plan if the files have changed, and that a plan which can't be read or doesn't
   fit on the disk costs no decision.
 - That a part which comes back takes its place in the file's order, and its row may then be removed.
+- That with fewer barrels, a start, a few keys and a decision take less than twice as long as with a
+  barrel for each lens, in seven shapes of batch.
 - The screen and its keys, the words on the sheets, and reading the CSV files, which includes
   refusing a cell of several lines, or a misspelled heading for the limit on spacers.
 - Resuming a batch after a crash, a power cut or a full disk, noticing a lost record by its sheets,
   and keeping out a second run. That no crash or power cut leaves a lens or a barrel on two sheets
   that aren't void.
 
-With 1,000 lenses and 1,000 barrels a key takes a tenth to half of a second. With 5,000 of each, a
-decision or a start takes three to twenty seconds, depending on the lens that comes up, and the
-program needs about 650 MB. It's slowest when every drawer is down to its last spacer, or when a
-limit on spacers leaves most pairs counting on the last few thick ones. Then a key can take three
-times as long as usual, or more with 5,000. Otherwise a limit makes little difference. Marking a
-part to see what taking a set apart would do takes about as long as choosing a damaged one.
+## Time and memory
+These were measured in the built program, on one core, and vary by up to twice on a busy machine. A
+key is one that moves to another lens, and its time depends on how many barrels suit that lens. A
+decision takes about as long as a start, and so does choosing a damaged part or marking one.
+
+| Batch | Lenses | Barrels | Start | Key | Memory |
+|-|-:|-:|-:|-:|-:|
+| Scattered measurements, full drawers | 1,000 | 1,000 | 0.1 s | under 0.1 s | 30 MB |
+| | 5,000 | 5,000 | 2 s | 0.9 s | 660 MB |
+| | 5,000 | 2,500 | 1 s | 0.4 s | 270 MB |
+| Every lens suits every barrel, full drawers | 1,000 | 1,000 | 0.3 s | 0.1 s | 70 MB |
+| | 3,000 | 3,000 | 2 s | 0.6 s | 510 MB |
+| | 3,000 | 2,700 | 2 s | 0.5 s | 470 MB |
+| | 3,000 | 1,500 | 0.7 s | 0.2 s | 270 MB |
+| | 5,000 | 5,000 | 5 s | 2 s | 1.4 GB |
+| | 5,000 | 2,500 | 2 s | 0.6 s | 720 MB |
+
+Having fewer barrels than lenses doesn't slow it down. These batches are slower, each with as many
+barrels as lenses. REVIEWS.md has the inputs of the last three.
+
+| Batch | Lenses | Start | Key | Memory |
+|-|-:|-:|-:|-:|
+| Every drawer is down to its last spacer | 1,000 | 0.1 s | 0.1 s | 20 MB |
+| | 5,000 | 5 s | 2 to 13 s | 290 MB |
+| 400 thicknesses, with one spacer of each | 1,000 | 0.3 s | 1 s | 30 MB |
+| A limit of 2, full drawers, and three thick spacers that many pairs need | 1,000 | 0.2 s | 0.1 s | 40 MB |
+| | 5,000 | 7 s | 7 s | 730 MB |
+| A limit of 4 leaves most pairs counting on three thick spacers | 1,000 | 1 s | 1 s | 60 MB |
+| | 2,000 | 10 s | 8 s | 190 MB |
+| | 3,000 | 40 s | 30 s | 430 MB |
+| | 5,000 | 3 minutes | 3 minutes | 1.2 GB |
+| No limit, and drawers of hundreds that are too few for all the pairs | 1,000 | 0.7 s | 0.5 s | 70 MB |
+| | 2,000 | 6 s | 3 s | 230 MB |
+| | 3,000 | 20 s | 9 s | 510 MB |
+| | 5,000 | 90 s | 40 s | 1.4 GB |
+| `max_length_um` is 1,000,000, with 40,000 in each drawer | 1,000 | 6 s | 6 s | 80 MB |
+| | 3,000 | 20 s | 20 s | 520 MB |
+| | 5,000 | 35 s | 35 s | 1.2 GB |
