@@ -46,6 +46,22 @@ test "it says so if there's no terminal" {
   expect main() == 1 and Log.lines.any(line => line.contains("can't use the terminal"))
 }
 
+test "with no folder named, the program says so and exits with 2" {
+  run_as_written()
+  Env.arguments = []
+  expect main() == 2 and Log.lines.any(line => line.contains("too few arguments for FOLDER"))
+}
+
+test "a folder that's missing, or is a file, stops the start, and nothing is created" {
+  run_as_written()
+  (folder, reason) =
+    each(("nowhere", "no such file or folder"), ("job/lenses.csv", "it isn't a folder"))
+  Env.arguments = [folder]
+  before = copy Fs.files
+  expect main() == 1 and Log.lines.any(line => line.contains(reason))
+  expect Fs.files == before and not io.exists("nowhere")
+}
+
 test "a mistake in the measurements is reported before the screen opens" {
   run_as_written()
   Fs.files["job/spacers.csv"] = copy "thickness_um,count\n12.5,4\n".bytes
@@ -86,6 +102,18 @@ test "a misspelled max_spacers stops the start, and the folder is left as it was
   expect main() == 1 and Stdout.out.is_empty() and Fs.files == before
   expect Log.lines == [
     "barrels: limits.csv: the heading \"{heading}\" mentions spacers, so it has to be spelled exactly max_spacers",
+  ]
+}
+
+test "of two misspelled headings for the limit on spacers, only the first is named" {
+  run_as_written()
+  io.save(
+    "job/limits.csv",
+    "min_clearance_um,max_clearance_um,min_length_um,max_length_um,Spacer limit,spacers_max\n10,20,18100,18108,1,2\n",
+  )
+  expect main() == 1
+  expect Log.lines == [
+    "barrels: limits.csv: the heading \"Spacer limit\" mentions spacers, so it has to be spelled exactly max_spacers",
   ]
 }
 

@@ -4,6 +4,7 @@ import server/scenarios {
   HostProcess, becomes_true, read_file, remove_file, start_command, write_file,
 }
 import ./main
+import ./parts { Limits, Range }
 import ./samples
 
 fn write_batch(files: [(Text, Text)] = samples.files) {
@@ -41,6 +42,65 @@ test "of two runs that start together on one batch, only one gets the parts" wit
     opened[0].signal(:kill)
     _ = opened[0].wait_for_exit(1s)
     expect shows(start(), "1 built")
+  })
+}
+
+const example = embed "../example/"
+
+test "the example batch's first offers build eight of its nine lenses" with scenarios {
+  scenarios.run(main.main, autostart: false, () => {
+    for (name, contents) in example { write_file("job/{name}", contents) }
+    run = start()
+    expect shows(run, "8 of 9 lenses can be paired") and shows(run, "Barrels for L-101")
+    expect offer_rows(run) == [
+      "B-209 none 7 no loss",
+      "B-203 25 7 no loss",
+      "B-204 2×50 7 no loss",
+      "B-205 25 + 2×10 7 no loss",
+      "B-202 3×25 + 10 7 no loss",
+      "B-201 50 + 10 6 ! loses 1 pair",
+    ]
+
+    press(run, "a", ["BUILD SHEET 0001", "No spacers", "Clearance  19 µm", "Length     18,103 µm"])
+    for number in 2..=7 { press(run, "\ray", ["BUILD SHEET 000{number}"]) }
+    press(run, "\r", ["Barrels for L-108", "No barrel fits this lens"])
+    press(run, "day", ["BUILD SHEET 0008"])
+    press(run, "\r", ["8 built  0 of 1 lens can be paired", "1 of 10 µm, 3 of 25 µm, 0 of 50 µm"])
+  })
+}
+
+test "a set is built at the largest measurements, with no room in either limit" with scenarios {
+  scenarios.run(main.main, autostart: false, () => {
+    var tray = samples.of_lengths([1], [999_998, 999_998], [(1, 1)])
+    tray.limits = Limits {
+      clearance: Range { min: 0, max: 0 },
+      length: Range { min: 1_000_000, max: 1_000_000 },
+    }
+
+    tray.lenses[0].diameter = 1_000_000
+    tray.barrels[0].bore = 1_000_000
+    tray.barrels[1].bore = 999_999
+    write_batch(samples.files_of(tray))
+    run = start()
+    expect shows(run, "Barrels for L1") and offer_rows(run) == ["B1 1 0 no loss"]
+    press(run, "a", ["BUILD SHEET 0001"])
+    expect sheet_has(1, "Clearance  0 µm") and sheet_has(1, "Length     1,000,000 µm")
+  })
+}
+
+test "a set with no spacers is warned of if the other lenses can't all have theirs" with scenarios {
+  scenarios.run(main.main, autostart: false, () => {
+    var tray = samples.of_lengths([6_000, 6_000, 6_000], [12_100, 12_090, 12_090], [(10, 1)])
+    for at in 0..3 {
+      tray.lenses[at].diameter += 100 * at
+      tray.barrels[at].bore += 100 * at
+    }
+
+    write_batch(samples.files_of(tray))
+    run = start()
+    expect shows(run, "3 of 3 lenses can be paired")
+    expect offer_rows(run) == ["B1 none 2 ! few spacers"]
+    expect shows(run, "enough were found for 1 of the 2 other lenses")
   })
 }
 
@@ -180,6 +240,31 @@ test "a planned barrel whose row has gone isn't offered or counted" with scenari
     }
 
     expect not shows(second, "B6")
+  })
+}
+
+test "a drawer's count can be lowered to the number that were used, and no further" with scenarios {
+  scenarios.run(main.main, autostart: false, () => {
+    var tray = samples.of_lengths([6_000], [12_060], [(10, 3), (25, 2), (50, 1)])
+    write_batch(samples.files_of(tray))
+    first = start()
+    expect shows(first, "B1, spacers 25 + 2×10")
+    build(first, 1, 1)
+    quit(first)
+
+    tray.spacers.counts[10] = 1
+    write_batch(samples.files_of(tray))
+    before = record_and_sheets()
+    refused = start()
+    expect refused.wait_for_exit(1s) == 1 and record_and_sheets() == before
+    expect samples.files_of(tray).all(((name, text)) => read_file("job/{name}") == text)
+    expect refused.terminal_output()
+      .contains("decisions.json has a spacer of 10 µm, which the CSV files don't account for")
+
+    tray.spacers.counts[10] = 2
+    write_batch(samples.files_of(tray))
+    last = start()
+    expect shows(last, "1 built") and shows(last, "0 of 10 µm") and not shows(last, notice)
   })
 }
 
@@ -477,14 +562,18 @@ fn start_stepped_batch(cell: Str?) -> HostProcess {
   run
 }
 
-// Each row of offers on the screen, as far as its spacers, such as "B3 25 + 10".
-fn offers(run: HostProcess) -> List<Text> {
+// Each row of offers on the screen, such as "B3 25 + 10 0 no loss".
+fn offer_rows(run: HostProcess) -> List<Text> {
   screen = screen_of(run)
-  screen.lines().filter_map(line => {
-    row = try line.cut_text("││").1
-    if not row.contains("no loss") { return none }
-    row.first_bytes(30).words().list().join(" ")
-  })
+  rows = screen.lines().filter_map(line => line.cut_text("││").1)
+  rows[1..]
+    .map(row => row.replace("│", " ").words().list().join(" "))
+    .filter(row => not row.is_empty())
+}
+
+// The stepped batch has one lens, so each of its rows ends in the same way.
+fn offers(run: HostProcess) -> List<Text> {
+  offer_rows(run).map(row => Text(row.strip_suffix(" 0 no loss") else panic("it has no warning")))
 }
 
 const stepped_offers: List<Text> = ["B1 none", "B2 25", "B3 25 + 10", "B4 25 + 2×10"]
