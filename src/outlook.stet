@@ -166,7 +166,7 @@ fn Outlook.pick_for(self, lens: Size, barrel: Size) -> Pick {
   claim result.lens == lens and result.barrel == barrel
 
   tray = @pairs.tray
-  gap = tray.limits.gap(tray.lenses[lens], tray.barrels[barrel]) else panic("the pair is suitable")
+  gap = tray.gap(lens, barrel) else panic("the pair is suitable")
   limit = tray.limits.max_spacers
   var unclaimed = copy @spare
   for pick in @planned {
@@ -188,7 +188,7 @@ fn Outlook.weigh(self, pick: Pick, edit starts: Starts) -> (Offer, List<Pick>) {
   if not plan.add(pick) { panic("an offered set doesn't fit") }
 
   with_pick = copy plan
-  totals = Totals.of(plan.spare, @pairs.widest_gap, tray.limits.max_spacers)
+  totals = @pairs.totals_of(plan.spare)
   matching = @rematch(pick, plan.spare, totals, edit starts)
   for other in @planned {
     invariant identical(plan.tray, tray) and plan.picks.has(pick)
@@ -202,7 +202,7 @@ fn Outlook.weigh(self, pick: Pick, edit starts: Starts) -> (Offer, List<Pick>) {
   // This is `Plan.top_up` for the other lenses, with the matchings that offers have in common.
   if plan.picks.size < 1 + matching.size {
     share = with_pick.spare.share(tray.lenses.size - 1)
-    share_totals = Totals.of(share, @pairs.widest_gap, tray.limits.max_spacers)
+    share_totals = @pairs.totals_of(share)
     rationed = @rematch(pick, share, share_totals, edit starts)
     if plan.picks.size < 1 + rationed.size {
       plan = with_pick

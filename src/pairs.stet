@@ -2,6 +2,7 @@
 // judged by itself against the whole stock of spacers. Sharing those out is plan.stet's job.
 import ./matching { Matching, Member }
 import ./parts { Kit, Measure, Microns, meets_limits }
+import ./stock { Stock }
 import ./totals { Totals }
 import ./tray { Tray }
 
@@ -106,6 +107,11 @@ pub fn Pairs.of(take tray: Tray) -> Pairs {
 
 pub fn Pairs.greatest(self) -> Size { @matching.size }
 
+// The totals that some of the tray's spacers can make, as far as any pair could use them.
+pub fn Pairs.totals_of(self, stock: Stock) -> Totals {
+  Totals.of(stock, @widest_gap, @tray.limits.max_spacers)
+}
+
 // Returns the picks for those sets whose lens and barrel are still on the tray.
 pub fn Pairs.locate(self, kits: [Kit]) -> List<Pick> {
   var lens_at = Map<Text, Size>(), barrel_at = Map<Text, Size>()
@@ -120,7 +126,7 @@ pub fn Pairs.locate(self, kits: [Kit]) -> List<Pick> {
 
 // Returns the least total of spacers that makes this pair fit, or none if nothing does.
 pub fn filling(tray: Tray, totals: Totals, lens: Size, barrel: Size) -> Size? {
-  totals.thinnest(try tray.limits.gap(tray.lenses[lens], tray.barrels[barrel]))
+  totals.thinnest(try tray.gap(lens, barrel))
 }
 
 // Each item has the filling, the lens and the barrel.

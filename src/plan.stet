@@ -4,7 +4,7 @@
 // much.
 import ./matching { Matching }
 import ./pairs { Pairs, Pick, can_build, filling, is_pairing }
-import ./parts { Gap, Measure, Microns }
+import ./parts { Gap, Measure }
 import ./stock { Stock }
 import ./totals { Totals }
 import ./tray { Tray }
@@ -159,7 +159,7 @@ pub fn Plan.add_rationed(edit self, matching: Matching, share: Stock) {
       == (old @picks).size + matching.barrel_of[..lens].count(other => other is not none)
 
     barrel = partner else continue
-    gap = @tray.limits.gap(@tray.lenses[lens], @tray.barrels[barrel]) else panic("it's suitable")
+    gap = @tray.gap(lens, barrel) else panic("it's suitable")
     stack = stacks.get_or_insert_by(gap, () => share.best_stack(gap, @tray.limits.max_spacers))
     spacers = stack else panic("the pair fits with its share")
     if not @add(Pick { lens, barrel, spacers }) { panic("a share of the spacers was refused") }
@@ -178,7 +178,7 @@ pub fn Plan.complete(
 ) {
   claim identical(@tray, old @tray) and (old @picks).is_prefix_of(@picks)
 
-  var totals = Totals.of(@spare, pairs.widest_gap, @tray.limits.max_spacers)
+  var totals = pairs.totals_of(@spare)
 
   // A narrow gap has the fewest stacks to choose from, so it goes first among equals.
   var waiting = List<(Int, Size, Size, Size)>()
@@ -189,16 +189,14 @@ pub fn Plan.complete(
     }
   }
 
-  for (_, _, lens, barrel) in waiting.sorted() {
-    @supply(lens, barrel, edit totals, pairs.widest_gap)
-  }
+  for (_, _, lens, barrel) in waiting.sorted() { @supply(pairs, lens, barrel, edit totals) }
 
   if @picks.size >= enough { return }
   spare_barrels = List.filled_by(@uses_barrel.size, at => at).filter(at => not @uses_barrel[at])
   for lens, barrels in pairs.partners {
     for tried, barrel in barrels {
       // The later barrels need at least as much filling as this one.
-      gap = @tray.limits.gap(@tray.lenses[lens], @tray.barrels[barrel])
+      gap = @tray.gap(lens, barrel)
       if @uses_lens[lens] or gap is some(needed) and needed.least > totals.thickest() { break }
 
       // Most of the list may be taken, so part of the way down it's quicker to rule out the spare
@@ -208,21 +206,21 @@ pub fn Plan.complete(
         break
       }
 
-      @supply(lens, barrel, edit totals, pairs.widest_gap)
+      @supply(pairs, lens, barrel, edit totals)
     }
   }
 }
 
 // Adds the pair if there are spare spacers for it. `totals` saves searching for a stack that isn't
 // there. It may list stacks that have since been drawn, so it's renewed when a search fails.
-fn Plan.supply(edit self, lens: Size, barrel: Size, edit totals: Totals, widest_gap: Microns) {
+fn Plan.supply(edit self, pairs: Pairs, lens: Size, barrel: Size, edit totals: Totals) {
   claim identical(@tray, old @tray) and (old @picks).is_prefix_of(@picks)
 
   if @uses_barrel[barrel] { return }
-  gap = @tray.limits.gap(@tray.lenses[lens], @tray.barrels[barrel]) else return
+  gap = @tray.gap(lens, barrel) else return
   if totals.thinnest(gap) is none { return }
   spacers = @spare.best_stack(gap, @tray.limits.max_spacers) else {
-    totals = Totals.of(@spare, widest_gap, @tray.limits.max_spacers)
+    totals = pairs.totals_of(@spare)
     return
   }
 

@@ -1,5 +1,5 @@
 // The parts that are free to use, and the limits that they have to meet.
-import ./parts { Barrel, Lens, Limits, Measure }
+import ./parts { Barrel, Gap, Lens, Limits, Measure }
 import ./stock { Stock }
 
 pub type Part = lens(id: Text) | barrel(id: Text) | spacer(thickness: Measure)
@@ -12,6 +12,11 @@ pub fn Part.title(self) -> Text {
     :barrel(id) => "barrel {id}"
     :spacer(thickness) => "a spacer of {thickness.with_commas()} µm"
   }
+}
+
+// What the spacers have to fill between the lens and the barrel at these positions.
+pub fn Tray.gap(self, lens: Size, barrel: Size) -> Gap? {
+  @limits.gap(@lenses[lens], @barrels[barrel])
 }
 
 // Spacers of one thickness are listed once.
