@@ -107,6 +107,9 @@ pub fn Plan.keeping(pairs: Pairs, earlier: [Pick], priority: Map<Size, Int> = Ma
   plan
 }
 
+// Each attempt is a whole plan, and a batch that's short of spacers makes them all at every
+// decision, so this trades time for pairs. In nine of ten small, tight batches, eight attempts find
+// as many pairs as 24 do. Another number would change some plans, and so some offers.
 const max_attempts = 8
 
 // Plans the whole tray. The first attempt keeps what it can of an `earlier` plan. A lens that goes
@@ -166,9 +169,7 @@ pub fn Plan.add_rationed(edit self, matching: Matching, share: Stock) {
   }
 }
 
-// Adds as many of the matching's pairs as it can find spacers for, and then any other pairs of the
-// parts that are left, unless it has `enough` sets. A lens with a higher `priority` chooses its
-// spacers first.
+// Adds what it can of the matching, and then other pairs, unless it has `enough` sets.
 pub fn Plan.complete(
   edit self,
   pairs: Pairs,
@@ -179,36 +180,74 @@ pub fn Plan.complete(
   claim identical(@tray, old @tray) and (old @picks).is_prefix_of(@picks)
 
   var totals = pairs.totals_of(@spare)
+  @supply_matching(pairs, matching, priority, edit totals)
+  if @picks.size < enough { @supply_leftovers(pairs, edit totals) }
+}
 
-  // A narrow gap has the fewest stacks to choose from, so it goes first among equals.
-  var waiting = List<(Int, Size, Size, Size)>()
+// A pair that's waiting for its spacers.
+type Request { lens: Size, barrel: Size, priority: Int, filling: Size }
+
+// Adds as many of the matching's pairs as it can find spacers for. A lens with a higher `priority`
+// chooses its spacers first.
+fn Plan.supply_matching(
+  edit self,
+  pairs: Pairs,
+  matching: Matching,
+  priority: Map<Size, Int>,
+  edit totals: Totals,
+) {
+  claim identical(@tray, old @tray) and (old @picks).is_prefix_of(@picks)
+
+  var requests = List<Request>()
   for lens, partner in matching.barrel_of {
     if partner is some(barrel) and not @uses_lens[lens] {
       total = filling(@tray, totals, lens, barrel) else continue
-      waiting.push((-(priority.get(lens) else 0), total, lens, barrel))
+      requests.push(Request { lens, barrel, priority: priority.get(lens) else 0, filling: total })
     }
   }
 
-  for (_, _, lens, barrel) in waiting.sorted() { @supply(pairs, lens, barrel, edit totals) }
+  // A narrow gap has the fewest stacks to choose from, so it goes first among equals.
+  requests.sort_by(request => (-request.priority, request.filling))
+  for request in requests { @supply(pairs, request.lens, request.barrel, edit totals) }
+}
 
-  if @picks.size >= enough { return }
+// A lens's partners may nearly all be taken, and then it's quicker to rule out the spare barrels
+// than to go down its whole list. It tries one partner for this many spare barrels before it does
+// so. That only affects the speed, and was chosen by timing. Ruling them out at once takes twice as
+// long with nearly empty drawers, and a 1 here nearly twice as long with drawers that run out late.
+const spare_barrels_per_try = 8
+
+// Gives each lens that's still without a set the first spare barrel that there are spacers for.
+fn Plan.supply_leftovers(edit self, pairs: Pairs, edit totals: Totals) {
+  claim identical(@tray, old @tray) and (old @picks).is_prefix_of(@picks)
+
   spare_barrels = List.filled_by(@uses_barrel.size, at => at).filter(at => not @uses_barrel[at])
   for lens, barrels in pairs.partners {
-    for tried, barrel in barrels {
-      // The later barrels need at least as much filling as this one.
-      gap = @tray.gap(lens, barrel)
-      if @uses_lens[lens] or gap is some(needed) and needed.least > totals.thickest() { break }
+    first = barrels.first_items(spare_barrels.size / spare_barrels_per_try)
+    @supply_one_of(pairs, lens, first, edit totals)
 
-      // Most of the list may be taken, so part of the way down it's quicker to rule out the spare
-      // ones.
-      if tried == spare_barrels.size / 8
-          and spare_barrels.all(spare => filling(@tray, totals, lens, spare) is none) {
-        break
-      }
-
-      @supply(pairs, lens, barrel, edit totals)
+    rest = barrels[first.size..]
+    if rest.is_empty() or @is_done_with(lens, rest[0], totals) { continue }
+    if spare_barrels.any(spare => filling(@tray, totals, lens, spare) is not none) {
+      @supply_one_of(pairs, lens, rest, edit totals)
     }
   }
+}
+
+// Adds the lens with the first of these partners that's spare, and that there are spacers for.
+fn Plan.supply_one_of(edit self, pairs: Pairs, lens: Size, barrels: [Size], edit totals: Totals) {
+  claim identical(@tray, old @tray) and (old @picks).is_prefix_of(@picks)
+
+  for barrel in barrels {
+    if @is_done_with(lens, barrel, totals) { return }
+    @supply(pairs, lens, barrel, edit totals)
+  }
+}
+
+// Whether the lens has its set, or its `next` partner needs more than the spare spacers can fill.
+// Its later partners need at least as much.
+fn Plan.is_done_with(self, lens: Size, next: Size, totals: Totals) -> Bool {
+  @uses_lens[lens] or @tray.gap(lens, next) is some(gap) and gap.least > totals.thickest()
 }
 
 // Adds the pair if there are spare spacers for it. `totals` saves searching for a stack that isn't
