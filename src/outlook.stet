@@ -98,13 +98,13 @@ pub fn Outlook.of(tray: Tray, earlier: [Kit] = []) -> Outlook {
 
   pairs = Pairs.of(tray)
   var plan = Plan.search(pairs, pairs.locate(earlier))
-  plan.top_up(pairs)
+  plan.fall_back_on_shares(pairs)
   Outlook { pairs, planned: plan.picks, spare: plan.spare }
 }
 
 // Takes up the plan that the last run saved, as far as it holds on this tray. Even a larger plan
 // may lose a set that had no warning, so one that's intact only gives way to a plan for every pair,
-// or if it's an earlier version's and has to be topped up.
+// or if it's an earlier version's and even shares give more.
 pub fn Outlook.resume(tray: Tray, saved: [Kit]) -> Outlook {
   claim identical(result.pairs.tray, tray)
 
@@ -124,7 +124,7 @@ pub fn Outlook.resume(tray: Tray, saved: [Kit]) -> Outlook {
     }
   }
 
-  plan.top_up(pairs)
+  plan.fall_back_on_shares(pairs)
   Outlook { pairs, planned: plan.picks, spare: plan.spare }
 }
 
@@ -198,18 +198,12 @@ fn Outlook.weigh(self, pick: Pick, edit starts: Starts) -> (Offer, List<Pick>) {
   }
 
   plan.complete(@pairs, matching, 1 + matching.size)
-
-  // This is `Plan.top_up` for the other lenses, with the matchings that offers have in common.
-  if plan.picks.size < 1 + matching.size {
-    share = with_pick.spare.share(tray.lenses.size - 1)
-    share_totals = @pairs.totals_of(share)
-    rationed = @rematch(pick, share, share_totals, edit starts)
-    if plan.picks.size < 1 + rationed.size {
-      plan = with_pick
-      plan.add_rationed(rationed, share)
-      plan.complete(@pairs, matching, 1 + matching.size)
-    }
-  }
+  plan.fall_back_on_shares_after(
+    with_pick,
+    @pairs,
+    matching,
+    share => @rematch(pick, share, @pairs.totals_of(share), edit starts),
+  )
 
   offer = Offer {
     pick,

@@ -1,7 +1,7 @@
 // Sets that can all be built together, each with spacers of its own. Sharing out spacers is a
-// packing problem, so the search here is greedy and may fall short of the best plan. `Plan.top_up`
-// limits how far. Whatever is proposed has to get past `Plan.add`, so a plan never promises too
-// much.
+// packing problem, so the search here is greedy and may fall short of the best plan. Falling back
+// on even shares limits how far. Whatever is proposed has to get past `Plan.add`, so a plan never
+// promises too much.
 import ./matching { Matching }
 import ./pairs { Pairs, Pick, can_build, filling, is_pairing }
 import ./parts { Gap, Measure }
@@ -131,28 +131,45 @@ pub fn Plan.search(pairs: Pairs, earlier: [Pick] = []) -> Plan {
   best
 }
 
-// Starts again if there'd be more pairs with each lens kept to its even share of every drawer. Then
-// no two compete for a spacer, so a greatest matching is a best plan. A share of a full drawer is
-// as good as the whole of it.
-pub fn Plan.top_up(edit self, pairs: Pairs) {
+// Falls back on even shares for the whole tray. A share of a full drawer is as good as all of it.
+pub fn Plan.fall_back_on_shares(edit self, pairs: Pairs) {
   proved require identical(@tray, pairs.tray)
 
   claim identical(@tray, old @tray) and @picks.size >= (old @picks).size
   claim full_drawers_give_at_most(@tray, @picks.size)
 
-  if @picks.size == pairs.greatest() { return }
-  share = @tray.spacers.share(@tray.lenses.size)
-  rationed = Pairs.of(Tray { ..@tray, spacers: share })
-  if rationed.greatest() <= @picks.size { return }
+  @fall_back_on_shares_after(
+    Plan.new(@tray),
+    pairs,
+    pairs.matching,
+    share => Pairs.of(Tray { ..pairs.tray, spacers: share }).matching,
+  )
+}
 
-  self = Plan.new(@tray)
-  @add_rationed(rationed.matching, share)
-  @complete(pairs, pairs.matching, pairs.greatest())
+// Starts again from the `fixed` sets, if there'd be more pairs with each other lens kept to its
+// even share of every drawer. Then no two compete for a spacer, so a greatest matching is a best
+// plan. `goal` is a greatest matching of those lenses, and `match_with` finds one for a share.
+pub fn Plan.fall_back_on_shares_after(
+  edit self,
+  take fixed: Plan,
+  pairs: Pairs,
+  goal: Matching,
+  match_with: fn(Stock) -> Matching,
+) {
+  enough = fixed.picks.size + goal.size
+  if @picks.size >= enough { return }
+  share = fixed.spare.share(@tray.lenses.size - fixed.picks.size)
+  matching = match_with(share)
+  if @picks.size >= fixed.picks.size + matching.size { return }
+
+  self = fixed
+  @add_with_shares(matching, share)
+  @complete(pairs, goal, enough)
 }
 
 // Adds every pair of the matching. Each has to fit with the `share`, and there has to be one of
 // those to spare for each.
-pub fn Plan.add_rationed(edit self, matching: Matching, share: Stock) {
+fn Plan.add_with_shares(edit self, matching: Matching, share: Stock) {
   claim identical(@tray, old @tray) and (old @picks).is_prefix_of(@picks)
   claim @picks.size == (old @picks).size + matching.size
 
