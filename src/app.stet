@@ -5,9 +5,10 @@ import ./bench {
   misses_no_change, parts_of,
 }
 import ./matching { Matching }
-import ./outlook {
-  Offer, Outlook, costs_nothing, has_too_many_spacers, is_honest, offers_every_partner, strands,
+import ./offers {
+  Offer, costs_nothing, has_too_many_spacers, is_honest, offers_every_partner, strands,
 }
+import ./outlook { Outlook }
 import ./pairs { has_only_suitable_pairs, no_pairing_exceeds }
 import ./parts { Kit }
 import ./tray { Part }

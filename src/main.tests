@@ -6,7 +6,7 @@ import tasks
 import unix { FakeTerminal }
 import ./bench { Bench, Teardown, parts_of }
 import ./model { Pile, pile_of }
-import ./outlook { Offer }
+import ./offers { Offer }
 import ./parts { Kit, SpacerLimit }
 import ./samples
 import ./tray { Tray }

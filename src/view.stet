@@ -4,7 +4,7 @@ import extra/tui { Style }
 import ./app { App }
 import ./bench { Decision, Waiting }
 import ./dialogs
-import ./outlook { Offer }
+import ./offers { Offer }
 import ./wording
 
 const offer_columns = [

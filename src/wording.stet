@@ -1,7 +1,7 @@
 // How measurements and warnings are put into words.
 import ./app { Forecast }
 import ./bench { ChangedRow }
-import ./outlook { Offer }
+import ./offers { Offer }
 import ./parts { Kit, Limits, Measure, Range }
 import ./stock { Stock }
 import ./tray { Tray }
