@@ -153,7 +153,7 @@ test "a limit that no stack could pass changes no offer" {
 }
 
 // Compares every lens's barrels, and the effects of the first lens's offers, which it returns.
-fn compare_large_with_model(tray: Tray) -> List<Offer> {
+pub fn compare_large_with_model(tray: Tray) -> List<Offer> {
   outlook = Outlook.of(tray)
   pile = pile_of(tray)
   partners = pile.partners()
@@ -200,21 +200,6 @@ test "they're the model's on large trays under a limit on spacers" {
   }
 
   expect offers.any(offer => offer.pairs_lost > 1 and offer.stranded.size > 0)
-}
-
-test "they're the model's when dozens of pairs count on the last thick spacer" {
-  var tray = limited(workshop(u64(each(0..4)), 80, 0), 3)
-  tray.spacers.put_back([10, 10, 10, 10, 10, 10, 50])
-  tray.lenses[0] = lens("L0")
-  pairs = Pairs.of(tray)
-  totals = Totals.of(Stock { counts: Map.of_pairs([(10, 6)]) }, pairs.widest_gap, 3)
-  broken = List
-    .filled_by(80, at => at)
-    .count(
-      at => pairs.matching.barrel_of[at] is some(held) and filling(tray, totals, at, held) is none
-    )
-  expect broken >= many_broken
-  expect compare_large_with_model(tray).any(offer => offer.pick.spacers.has(50))
 }
 
 test "they're the model's for a lens that has dozens of barrels" {
