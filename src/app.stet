@@ -17,7 +17,7 @@ pub type Dialog =
   // About the selected offer.
   | warning
   | choose_damaged(parts: List<Part>, row: Size)
-  | confirm_damaged(part: Part, pairs_after: Size, supplied: Size)
+  | confirm_damaged(Part, Forecast)
   | choose_restored(row: Size)
   | confirm_restored(Restoration, Forecast)
   | sheet(number: Size)
@@ -43,8 +43,8 @@ pub fn Marks.decision(self, now: Moment) -> Decision {
 // How many assemblies stand, and how many more lenses can be paired.
 pub data Tally { built: Size, pairs: Size }
 
-// What it would do to give parts back. Separate spacers have been found for `supplied` of the pairs
-// that there would be after it.
+// What it would do to report damage, or to give parts back. Separate spacers have been found for
+// `supplied` of the pairs that there would be after it.
 pub data Forecast { before: Tally, after: Tally, supplied: Size }
 
 pub type App {
@@ -161,8 +161,7 @@ pub fn App.report_damage(edit self) {
 
 // Asks her to confirm, since it may cost pairs.
 pub fn App.choose_damaged(edit self, part: Part) {
-  after = @outlook_for(@bench_after(:damaged(part)))
-  @dialog = :confirm_damaged(part, after.pairs.greatest(), after.supplied())
+  @dialog = :confirm_damaged(part, @forecast(:damaged(part)))
 }
 
 // The part on this row of the list of damaged ones, which has the latest first.

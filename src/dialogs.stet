@@ -15,8 +15,7 @@ pub fn show(edit app: App, now: Moment) -> Decision? {
   match try app.dialog {
     :warning => return warning(edit app, now)
     :choose_damaged(parts, row) => choose_damaged(edit app, parts, row)
-    :confirm_damaged(part, pairs_after, supplied) =>
-      return confirm_damaged(edit app, part, pairs_after, supplied)
+    :confirm_damaged(part, forecast) => return confirm_damaged(edit app, part, forecast)
     :choose_restored(row) => choose_restored(edit app, row)
     :confirm_restored(chosen, forecast) => return confirm_restored(edit app, chosen, forecast)
     :sheet(number) => build_sheet(edit app, number, now)
@@ -49,7 +48,7 @@ fn warning(edit app: App, now: Moment) -> Decision? {
 
 fn choose_damaged(edit app: App, parts: [Part], row: Size) {
   ui.dialog("parts", "Which part is damaged?", height: :fixed(14), gap: 1, () => {
-    selected = ui.list("parts", parts.size, row, at => ui.label(parts[at].title()))
+    selected = ui.list("parts", parts.size, row, at => ui.label(wording.part_name(parts[at])))
     if selected != row { app.dialog = :choose_damaged(copy parts, selected) }
     if not parts.is_empty() and ui.is_pressed(:enter, help: "choose") {
       app.choose_damaged(parts[selected])
@@ -60,9 +59,9 @@ fn choose_damaged(edit app: App, parts: [Part], row: Size) {
   })
 }
 
-fn confirm_damaged(edit app: App, part: Part, pairs_after: Size, supplied: Size) -> Decision? {
-  effect = wording.damage(app.outlook.pairs.greatest(), pairs_after, supplied)
-  question = "Take {part.title()} out of use?"
+fn confirm_damaged(edit app: App, part: Part, forecast: Forecast) -> Decision? {
+  effect = wording.damage(forecast)
+  question = "Take {wording.part_name(part)} out of use?"
   if not is_confirmed(edit app, "Damaged part", question, effect, "it's damaged") { return none }
   :damaged(part)
 }
@@ -77,7 +76,8 @@ fn choose_restored(edit app: App, row: Size) {
   }
 
   ui.dialog("restore", "Restore which part?", height: :fixed(14), gap: 1, () => {
-    selected = ui.list("damaged", count, row, at => ui.label(app.restoration(at).part.title()))
+    selected =
+      ui.list("damaged", count, row, at => ui.label(wording.part_name(app.restoration(at).part)))
     if selected != row { app.dialog = :choose_restored(selected) }
     if ui.is_pressed(:enter, help: "choose") { app.choose_restored(selected) }
     if ui.is_pressed(:escape, help: "go back") { app.dialog = none }
@@ -86,7 +86,7 @@ fn choose_restored(edit app: App, row: Size) {
 }
 
 fn confirm_restored(edit app: App, chosen: Restoration, forecast: Forecast) -> Decision? {
-  question = "Put {chosen.part.title()} back in use?"
+  question = "Put {wording.part_name(chosen.part)} back in use?"
   var effect = wording.tallies(forecast)
   if wording.return_warning(forecast) is some(words) { effect.add("\n{words}") }
   if not is_confirmed(edit app, "Restore a part", question, effect, "restore") { return none }
@@ -161,12 +161,12 @@ pub fn take_apart(
   }
 
   var said_yes = false
-  title = "Take assembly {marks.number.zero_pad(4)} apart?"
+  title = "Take assembly {wording.sheet_number(marks.number)} apart?"
   ui.dialog("take apart", title, width: width, height: :fixed(16), gap: 1, () => {
     // The list has what room is left, so that it can't push a warning off the screen.
     selected = ui.list("marks", marks.parts.size, row, at => {
       state = if marks.is_damaged[at] { "damaged" } else { "good   " }
-      ui.label("{state}  {marks.parts[at].title()}")
+      ui.label("{state}  {wording.part_name(marks.parts[at])}")
     })
 
     show_forecast(forecast)

@@ -9,6 +9,7 @@ import ./batch { Problem }
 import ./bench { Bench, Build, Decision, NotOut, Unavailable }
 import ./parts { Kit }
 import ./sheet
+import ./wording
 
 const record_name = "decisions.json"
 
@@ -77,7 +78,7 @@ pub fn resume(folder: Path) -> Resumed {
   bench = Bench.replay(received, record.decisions) catch e {
     fail Problem {
       message: match e {
-        Unavailable(missing) => "{record_name} has {missing.part.title()}, which the CSV files don't account for. They have to list used and damaged parts too"
+        Unavailable(missing) => "{record_name} has {wording.part_name(missing.part)}, which the CSV files don't account for. They have to list used and damaged parts too"
         NotOut(_) => "{record_name}: a decision gives back parts that weren't in use or damaged"
       },
     }
@@ -189,7 +190,7 @@ fn is_void(builds: [Build], number: Int) -> Bool {
 }
 
 pub fn sheet_name(number: Int, void: Bool = false) -> Text {
-  "assembly-{number.zero_pad(4)}{if void { "-void" } else { "" }}.txt"
+  "assembly-{wording.sheet_number(number)}{if void { "-void" } else { "" }}.txt"
 }
 
 fn record_path(folder: Path) -> Path { "{folder}/{record_name}" }

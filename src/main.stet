@@ -12,6 +12,7 @@ import ./batch { Problem }
 import ./bench { Build, Decision }
 import ./ledger
 import ./view
+import ./wording
 
 // Pairs lenses with barrels and spacers.
 data Options {
@@ -98,7 +99,7 @@ fn carry_out(folder: Path, hold: ledger.Hold, edit app: App, decision: Decision)
     outcome = if decision is :built(_) {
       "The set is accepted, but its sheet won't be written until the next start. Close this and press s to read it."
     } else {
-      "The set is taken apart, but sheet {number.zero_pad(4)} won't be voided until the next start. Don't build from it."
+      "The set is taken apart, but sheet {wording.sheet_number(number)} won't be voided until the next start. Don't build from it."
     }
 
     app.dialog = :failure("{outcome} {e.unquoted()}")

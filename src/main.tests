@@ -10,7 +10,6 @@ import ./offers { Offer }
 import ./parts { Kit, SpacerLimit }
 import ./samples
 import ./tray { Tray }
-import ./wording
 
 with Env = FakeEnv { vars: Map(), arguments: ["job"] },
   Fs, Disk, FileInfo, FileControl = samples.disk_with_batch(),

@@ -1,14 +1,15 @@
 // The build sheet for an assembly, and the void sheet that replaces it once it's taken apart.
 import time
-import ./bench { Assembly, Build }
+import ./bench { Build }
 import ./parts { Kit }
 import ./tray { Part }
-import ./wording { microns, spacer_line, within }
+import ./wording { fit_lines, microns, part_name, sheet_number }
 
 pub fn text(number: Int, build: Build) -> Text {
   assembly = build.assembly
-  title = "BUILD SHEET {number.zero_pad(4)}"
+  title = "BUILD SHEET {sheet_number(number)}"
   accepted = "Accepted {when(assembly.accepted_at)}"
+  fit = fit_lines(assembly.kit, assembly.limits)
   var lines = List<Text>()
   if build.teardown is some(teardown) {
     lines.append([
@@ -19,10 +20,10 @@ pub fn text(number: Int, build: Build) -> Text {
       "",
       "Parts, as they were accepted",
     ])
-    lines.append(part_lines(assembly.kit, "   ") + fit_lines(assembly))
+    lines.append(part_lines(assembly.kit, "   ") + [""] + fit)
   } else {
     lines.append([title, accepted, "", "Parts, in the order that they go together"])
-    lines.append(part_lines(assembly.kit, "[ ]") + fit_lines(assembly))
+    lines.append(part_lines(assembly.kit, "[ ]") + [""] + fit)
     lines.append(["", "Built by ____________________  on ____________"])
   }
 
@@ -50,17 +51,6 @@ fn part_lines(kit: Kit, box: Str) -> List<Text> {
   lines
 }
 
-fn fit_lines(assembly: Assembly) -> List<Text> {
-  var lines: List<Text> = [
-    "",
-    "Clearance  {within(assembly.kit.clearance(), assembly.limits.clearance)}",
-    "Length     {within(assembly.kit.length(), assembly.limits.length)}",
-  ]
-
-  if spacer_line(assembly.kit, assembly.limits) is some(line) { lines.push(line) }
-  lines
-}
-
 fn listed(parts: [Part]) -> Text {
   if parts.is_empty() { return "none" }
   parts
@@ -68,7 +58,7 @@ fn listed(parts: [Part]) -> Text {
     .map(run => if run[0] is :spacer(thickness) {
       spacers(run.size, thickness)
     } else {
-      run[0].title()
+      part_name(run[0])
     })
     .join(", ")
 }

@@ -1,4 +1,4 @@
-import ./bench { Teardown }
+import ./bench { Assembly, Teardown }
 import ./parts { Limits }
 import ./samples { barrel, lens, limits }
 

@@ -6,14 +6,6 @@ pub type Part = lens(id: Text) | barrel(id: Text) | spacer(thickness: Measure)
 
 pub data Tray { limits: Limits, lenses: List<Lens>, barrels: List<Barrel>, spacers: Stock }
 
-pub fn Part.title(self) -> Text {
-  match self {
-    :lens(id) => "lens {id}"
-    :barrel(id) => "barrel {id}"
-    :spacer(thickness) => "a spacer of {thickness.with_commas()} µm"
-  }
-}
-
 // What the spacers have to fill between the lens and the barrel at these positions.
 pub fn Tray.gap(self, lens: Size, barrel: Size) -> Gap? {
   @limits.gap(@lenses[lens], @barrels[barrel])

@@ -165,8 +165,6 @@ fn selected_set(app: App) {
 
   // The set's row may have cut these short.
   ui.text("Barrel     {kit.barrel.id}, spacers {wording.stack(kit.spacers)}")
-  ui.label("Clearance  {wording.within(kit.clearance(), tray.limits.clearance)}")
-  ui.label("Length     {wording.within(kit.length(), tray.limits.length)}")
-  if wording.spacer_line(kit, tray.limits) is some(line) { ui.label(line) }
+  for line in wording.fit_lines(kit, tray.limits) { ui.label(line) }
   ui.text(wording.consequences(offer, tray).join(" "), style: effect_style(offer))
 }

@@ -424,7 +424,7 @@ test "before any part is reported damaged, she's told what the model says that i
       _ = rig.press("y")
       [:damaged(part)] = rig.app.bench.decisions else panic("one part is reported")
       (before, after) = (pile.most_pairs(), pile.without_damaged(part).most_pairs())
-      expect dialog.starts_with("Take {part.title()} out of use")
+      expect dialog.starts_with("Take {wording.part_name(part)} out of use")
       expect dialog.contains(
         if after < before { "from {before} to {after}." } else { "stays at {before}." }
       )

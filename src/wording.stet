@@ -1,19 +1,40 @@
-// How measurements and warnings are put into words.
+// How parts, measurements and warnings are put into words.
 import ./app { Forecast }
 import ./bench { ChangedRow }
 import ./offers { Offer }
 import ./parts { Kit, Limits, Measure, Range }
 import ./stock { Stock }
-import ./tray { Tray }
+import ./tray { Part, Tray }
 
 pub fn microns(amount: Int) -> Text { "{amount.with_commas()} µm" }
 
-pub fn within(amount: Int, range: Range) -> Text {
+pub fn sheet_number(number: Int) -> Text { number.zero_pad(4) }
+
+pub fn part_name(part: Part) -> Text {
+  match part {
+    :lens(id) => "lens {id}"
+    :barrel(id) => "barrel {id}"
+    :spacer(thickness) => "a spacer of {microns(thickness)}"
+  }
+}
+
+// How a set meets its limits, for the screen and for its sheet.
+pub fn fit_lines(kit: Kit, limits: Limits) -> List<Text> {
+  var lines: List<Text> = [
+    "Clearance  {within(kit.clearance(), limits.clearance)}",
+    "Length     {within(kit.length(), limits.length)}",
+  ]
+
+  if spacer_line(kit, limits) is some(line) { lines.push(line) }
+  lines
+}
+
+fn within(amount: Int, range: Range) -> Text {
   "{microns(amount)} (limits {range.min.with_commas()} to {range.max.with_commas()})"
 }
 
 // The line that goes under a set's length, if there's a limit on spacers.
-pub fn spacer_line(kit: Kit, limits: Limits) -> Text? {
+fn spacer_line(kit: Kit, limits: Limits) -> Text? {
   claim (result is none) == (limits.max_spacers is none)
 
   limits.max_spacers.map(most => "Spacers    {kit.spacers.size} (limit {most})")
@@ -91,9 +112,7 @@ pub fn consequences(offer: Offer, tray: Tray) -> List<Text> {
   var sentences = List<Text>()
   if offer.pairs_lost > 0 {
     after = offer.others + 1
-    sentences.push(
-      "This lowers the greatest number of pairs from {(after + offer.pairs_lost).with_commas()} to {after.with_commas()}, counting this one."
-    )
+    sentences.push("{fall_in_pairs(after + offer.pairs_lost, after)}, counting this one.")
   }
 
   if not offer.stranded.is_empty() {
@@ -103,9 +122,7 @@ pub fn consequences(offer: Offer, tray: Tray) -> List<Text> {
   }
 
   if offer.supplied < offer.others {
-    sentences.push(
-      "Spacers may run short: enough were found for {offer.supplied.with_commas()} of the {others} that could be paired."
-    )
+    sentences.push(shortage(offer.supplied, "{others} that could be paired"))
   }
 
   sentences
@@ -119,16 +136,16 @@ pub fn warning(offer: Offer, tray: Tray) -> Text {
   consequences(offer, tray).join("\n")
 }
 
-// What she reads before she reports a damaged part. Of the pairs that there would be `after` it,
-// separate spacers have been found for `supplied`.
-pub fn damage(before: Size, after: Size, supplied: Size) -> Text {
-  change = change_in_pairs(before, after)
-  if supplied == after { return change }
-  "{change}\n{shortage(supplied, after)}"
-}
+// What she reads before she reports a damaged part.
+pub fn damage(forecast: Forecast) -> Text {
+  (before, after) = (forecast.before.pairs, forecast.after.pairs)
+  change = if after == before {
+    "The greatest number of pairs stays at {before.with_commas()}."
+  } else {
+    "{fall_in_pairs(before, after)}."
+  }
 
-fn shortage(supplied: Size, pairs: Size) -> Text {
-  "Spacers may run short: enough were found for {supplied.with_commas()} of the {pairs.with_commas()} pairs."
+  if forecast_shortage(forecast) is some(words) { "{change}\n{words}" } else { change }
 }
 
 // What she reads before parts come back, whether or not there's a warning.
@@ -148,7 +165,7 @@ pub fn return_warning(forecast: Forecast) -> Text? {
     result is some(words) and words.contains("Spacers may run short")
   }
 
-  Forecast { before, after, supplied } = forecast
+  Forecast { before, after, .. } = forecast
   (sum_before, sum_after) = (before.built + before.pairs, after.built + after.pairs)
   var sentences = List<Text>()
   if sum_after < sum_before {
@@ -157,7 +174,7 @@ pub fn return_warning(forecast: Forecast) -> Text? {
     )
   }
 
-  if supplied < after.pairs { sentences.push(shortage(supplied, after.pairs)) }
+  if forecast_shortage(forecast) is some(words) { sentences.push(words) }
   if sentences.is_empty() { none } else { sentences.join("\n") }
 }
 
@@ -166,12 +183,17 @@ fn movement(before: Size, after: Size) -> Text {
   "goes from {before.with_commas()} to {after.with_commas()}"
 }
 
-fn change_in_pairs(before: Size, after: Size) -> Text {
-  if after == before {
-    return "The greatest number of pairs stays at {before.with_commas()}."
-  }
+fn fall_in_pairs(before: Int, after: Int) -> Text {
+  "This lowers the greatest number of pairs from {before.with_commas()} to {after.with_commas()}"
+}
 
-  "This lowers the greatest number of pairs from {before.with_commas()} to {after.with_commas()}."
+fn shortage(supplied: Size, in_need: Str) -> Text {
+  "Spacers may run short: enough were found for {supplied.with_commas()} of the {in_need}."
+}
+
+fn forecast_shortage(forecast: Forecast) -> Text? {
+  if forecast.supplied >= forecast.after.pairs { return none }
+  shortage(forecast.supplied, "{forecast.after.pairs.with_commas()} pairs")
 }
 
 // Such as "Sheet 0001, lens L1: thickness was 6,000 µm, now 6,050 µm".
@@ -179,7 +201,7 @@ pub fn changed_row(change: ChangedRow) -> Text {
   (sheet, part, differences) = match change {
     :lens(number, then, now) => (
       number,
-      "lens {then.id}",
+      Part.lens(then.id),
       [
         difference("diameter", then.diameter, now.diameter),
         difference("thickness", then.thickness, now.thickness),
@@ -187,12 +209,12 @@ pub fn changed_row(change: ChangedRow) -> Text {
     )
     :barrel(number, then, now) => (
       number,
-      "barrel {then.id}",
+      Part.barrel(then.id),
       [difference("bore", then.bore, now.bore), difference("seat", then.seat, now.seat)],
     )
   }
 
-  "Sheet {sheet.zero_pad(4)}, {part}: {differences.filter_map(words => words).join("; ")}"
+  "Sheet {sheet_number(sheet)}, {part_name(part)}: {differences.filter_map(words => words).join("; ")}"
 }
 
 fn difference(name: Str, then: Measure, now: Measure) -> Text? {

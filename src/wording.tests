@@ -1,5 +1,14 @@
+import ./app { Tally }
 import ./pairs { Pick }
 import ./samples { lens, tray_of }
+
+fn forecast_of(pairs_before: Size, pairs_after: Size, supplied: Size) -> Forecast {
+  Forecast {
+    before: Tally { built: 0, pairs: pairs_before },
+    after: Tally { built: 0, pairs: pairs_after },
+    supplied,
+  }
+}
 
 expect stack([50, 50, 25, 10, 10, 10]) == "2×50 + 25 + 3×10"
 
@@ -48,8 +57,8 @@ test "every count in a warning has its comma" {
     "It leaves L0, L1, L2, L3 and 1,000 more with no partner.",
     "Spacers may run short: enough were found for 2,000 of the 3,000 other lenses that could be paired.",
   ]
-  expect damage(3_000, 3_000, 3_000) == "The greatest number of pairs stays at 3,000."
-  expect damage(3_000, 2_000, 1_000).lines() == [
+  expect damage(forecast_of(3_000, 3_000, 3_000)) == "The greatest number of pairs stays at 3,000."
+  expect damage(forecast_of(3_000, 2_000, 1_000)).lines() == [
     "This lowers the greatest number of pairs from 3,000 to 2,000.",
     "Spacers may run short: enough were found for 1,000 of the 2,000 pairs.",
   ]
