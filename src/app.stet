@@ -1,16 +1,15 @@
 // The state of the screen, and what the assembler can do to it. There are no ports here: a key
 // only proposes a decision, and `advance` is called once that has been saved.
-import ./bench {
-  Assembly, Bench, ChangedRow, Decision, Restoration, Teardown, Waiting, has_every_lens,
-  misses_no_change, parts_of,
-}
+import ./bench { Assembly, Bench, Decision, Restoration, Teardown, parts_of }
 import ./matching { Matching }
+import ./notice { ChangedRow, changed_rows, misses_no_change }
 import ./offers {
   Offer, costs_nothing, has_too_many_spacers, is_honest, offers_every_partner, strands,
 }
 import ./outlook { Outlook }
 import ./pairs { has_only_suitable_pairs, no_pairing_exceeds }
 import ./parts { Kit }
+import ./queue { Waiting, has_every_lens, queue_of }
 import ./tray { Part }
 
 pub type Dialog =
@@ -81,7 +80,7 @@ pub fn App.new(bench: Bench, saved_plan: [Kit] = []) -> App {
   )
 
   var app = App.at_row(bench, Outlook.resume(bench.tray, saved_plan), 0)
-  changes = bench.changed_rows()
+  changes = changed_rows(bench)
   if not changes.is_empty() { app.dialog = :changed_rows(changes) }
   app
 }
@@ -89,7 +88,7 @@ pub fn App.new(bench: Bench, saved_plan: [Kit] = []) -> App {
 fn App.at_row(take bench: Bench, take outlook: Outlook, lens_row: Size) -> App {
   proved require identical(outlook.pairs.tray, bench.tray)
 
-  queue = bench.queue()
+  queue = queue_of(bench)
   offers = if queue.get(lens_row) is some(waiting) { outlook.offers(waiting.lens) } else { [] }
   App { bench, outlook, queue, lens_row, offers }
 }
@@ -261,13 +260,13 @@ pub fn App.advance(edit self, take next: Bench, take outlook: Outlook) {
       @offers.find_where(offer => @bench.tray.barrels[offer.pick.barrel] == barrel) else 0
   }
 
-  if @bench.changed_sheet() is some(number) { @dialog = :sheet(number) }
+  if @bench.sheet_of_last_decision() is some(number) { @dialog = :sheet(number) }
 }
 
 // Where the selected lens is in the queue of a later bench.
 fn App.row_of_lens_in(self, later: Bench) -> Size? {
   selected = @bench.tray.lenses[try @lens()]
-  later.queue().find_where(waiting => later.tray.lenses[waiting.lens] == selected)
+  queue_of(later).find_where(waiting => later.tray.lenses[waiting.lens] == selected)
 }
 
 // Where a lens is in the queue, if the last decision gave one back.
@@ -278,7 +277,7 @@ fn row_of_returned_lens(bench: Bench) -> Size? {
     else => return none
   }
 
-  bench.queue().find_where(waiting => bench.tray.lenses[waiting.lens].id == id)
+  queue_of(bench).find_where(waiting => bench.tray.lenses[waiting.lens].id == id)
 }
 
 // Shows the sheet that has the number which she has typed, or else asks again.

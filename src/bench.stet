@@ -278,7 +278,7 @@ fn take_part(edit tray: Tray, part: Part) {
 }
 
 // The number of the sheet that the last decision made or voided, if it did either.
-pub fn Bench.changed_sheet(self) -> Size? {
+pub fn Bench.sheet_of_last_decision(self) -> Size? {
   match try @decisions.last() {
     :built(_) => @used.builds.size
     :taken_apart(teardown) => teardown.number
@@ -288,82 +288,6 @@ pub fn Bench.changed_sheet(self) -> Size? {
 
 // Counts only the assemblies that stand.
 pub fn Bench.assembly_count(self) -> Size { @used.builds.count(build => build.stands()) }
-
-// A part as sheet `number` has it, and as its row has it now.
-pub type ChangedRow =
-  | lens(number: Size, then: Lens, now: Lens)
-  | barrel(number: Size, then: Barrel, now: Barrel)
-
-// **Every lens and barrel in a standing assembly still has its row as it was, or is listed.**
-pub spec fn misses_no_change(changes: [ChangedRow], builds: [Build], files: Tray) -> Bool {
-  every index, build in builds {
-    kit = build.assembly.kit
-    if build.teardown is none {
-      (files.lenses.has(kit.lens) or any row in files.lenses {
-        row.id == kit.lens.id and changes.has(:lens(index + 1, kit.lens, row))
-      })
-        and (files.barrels.has(kit.barrel) or any row in files.barrels {
-          row.id == kit.barrel.id and changes.has(:barrel(index + 1, kit.barrel, row))
-        })
-    }
-  }
-}
-
-// In the order of the sheets.
-pub fn Bench.changed_rows(self) -> List<ChangedRow> {
-  claim misses_no_change(result, @used.builds, @received)
-
-  (lenses, barrels) = (Set.of(@received.lenses), Set.of(@received.barrels))
-  var changes = List<ChangedRow>()
-  for index, build in @used.builds {
-    invariant misses_no_change(changes, @used.builds[..index], @received)
-
-    if not build.stands() { continue }
-    Kit { lens, barrel, .. } = build.assembly.kit
-    if not lenses.has(lens) {
-      now = @received.lenses.first_where(row => row.id == lens.id) else panic("it came in")
-      changes.push(:lens(index + 1, lens, now))
-    }
-
-    if not barrels.has(barrel) {
-      now = @received.barrels.first_where(row => row.id == barrel.id) else panic("it came in")
-      changes.push(:barrel(index + 1, barrel, now))
-    }
-  }
-
-  changes
-}
-
-// `lens` is a position on the tray.
-pub data Waiting { lens: Size, is_deferred: Bool }
-
-pub spec fn has_every_lens(queue: [Waiting], tray: Tray) -> Bool {
-  queue.size == tray.lenses.size and every lens in 0..tray.lenses.size {
-    any waiting in queue { waiting.lens == lens }
-  }
-}
-
-// The lenses in their file's order, except that deferring one sends it to the back.
-pub fn Bench.queue(self) -> List<Waiting> {
-  claim has_every_lens(result, @tray)
-
-  var deferred_at = Map<Text, Size>()
-  for at, decision in @decisions {
-    match decision {
-      :deferred(id) => deferred_at[id] = at
-
-      // If the lens ever comes back, it isn't deferred.
-      :built(assembly) => _ = deferred_at.swap_remove(assembly.kit.lens.id)
-      :damaged(:lens(id)) => _ = deferred_at.swap_remove(id)
-      else => {}
-    }
-  }
-
-  lenses = @tray.lenses
-  List
-    .filled_by(lenses.size, lens => Waiting { lens, is_deferred: deferred_at.has(lenses[lens].id) })
-    .sorted_by(waiting => deferred_at.get(lenses[waiting.lens].id) else -1)
-}
 
 // The harm itself, with no counting: two standing assemblies never name the same lens or barrel.
 pub proof fn assemblies_share_nothing(bench: Bench, first: Size, second: Size) {

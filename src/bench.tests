@@ -1,12 +1,12 @@
 import ./parts { Measure }
 import ./samples { barrel, lens, limits, tray_of }
 
-fn new_bench() -> Bench {
+pub fn new_bench() -> Bench {
   barrels = [barrel("B1", short_by: 20), barrel("B2", short_by: 20)]
   Bench.new(tray_of([lens("L1"), lens("L2")], barrels, [10, 10, 10, 20]))
 }
 
-fn built(lens_id: Str, barrel_id: Str, spacers: [Measure]) -> Decision {
+pub fn built(lens_id: Str, barrel_id: Str, spacers: [Measure]) -> Decision {
   kit = Kit { lens: lens(lens_id), barrel: barrel(barrel_id, short_by: 20), spacers }
   :built(Assembly { kit, limits, accepted_at: Moment.epoch() })
 }
@@ -42,22 +42,7 @@ test "a lens and a barrel may have the same id" {
   expect bench.tray == tray_of([], [barrel("7")])
 }
 
-test "a deferred lens stays on the tray" {
-  var bench = new_bench()
-  bench.apply(:deferred("L1"))
-  bench.apply(:deferred("L9"))
-  expect bench.tray == new_bench().tray
-  expect bench.queue().map(waiting => waiting.is_deferred) == [false, true]
-}
-
-test "the queue ends with the lens that was deferred last" {
-  var bench = Bench.new(tray_of(["L0", "L1", "L2", "L3"].map(id => lens(id)), []))
-  for id in ["L0", "L2", "L0"] { bench.apply(:deferred(id)) }
-  expect bench.queue().map(waiting => waiting.lens) == [1, 3, 2, 0]
-  expect bench.queue().map(waiting => waiting.is_deferred) == [false, false, true, true]
-}
-
-fn taken_apart(number: Size, damaged: [Part] = []) -> Decision {
+pub fn taken_apart(number: Size, damaged: [Part] = []) -> Decision {
   :taken_apart(Teardown { number, damaged, taken_apart_at: Moment.epoch() })
 }
 
@@ -105,15 +90,6 @@ test "a replay needs no row for a part that came back, but does for one that's d
   part = each(Part.lens("L1"), Part.barrel("B1"), Part.spacer(20))
   expect Bench.replay(received, [whole[0], taken_apart(1, [part])]) fails Unavailable(e)
     and e.part == part
-}
-
-test "a lens that comes back isn't deferred" {
-  var bench = new_bench()
-  for decision in [Decision.deferred("L1"), built("L1", "B1", [20]), taken_apart(1)] {
-    bench.apply(decision)
-  }
-
-  expect bench.queue() == new_bench().queue()
 }
 
 test "a damaged part comes back once, and then needs no row" {

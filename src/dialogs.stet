@@ -2,8 +2,9 @@
 import extra/term_ui as ui
 import extra/tui { Style }
 import ./app { App, Forecast, Marks }
-import ./bench { ChangedRow, Decision, Restoration }
+import ./bench { Decision, Restoration }
 import ./ledger
+import ./notice { ChangedRow }
 import ./sheet
 import ./tray { Part }
 import ./wording

@@ -1,6 +1,7 @@
 import system { FakeDisk }
 import ./bench { Assembly, Teardown }
 import ./parts { Kit }
+import ./queue { queue_of }
 import ./samples { barrel, lens, limits }
 
 with Fs, Disk, FileInfo, FileControl = samples.disk_with_batch()
@@ -96,7 +97,7 @@ test "a lens that was only deferred can have its id corrected, or be taken off t
   rewrite("job/lenses.csv", "L1,25000,5000\n", row)
   expect complaint() == "none"
   bench = resume("job").bench
-  expect bench.decisions == saved.decisions and bench.queue().size == left
+  expect bench.decisions == saved.decisions and queue_of(bench).size == left
 }
 
 test "a used part can't come back under another spelling" {

@@ -94,7 +94,7 @@ fn carry_out(folder: Path, hold: ledger.Hold, edit app: App, decision: Decision)
 
   app.advance(next, next_outlook)
   app.is_plan_unsaved = not is_plan_saved
-  number = app.bench.changed_sheet() else return
+  number = app.bench.sheet_of_last_decision() else return
   ledger.save_sheet(folder, app.bench.used.builds, number) catch e {
     outcome = if decision is :built(_) {
       "The set is accepted, but its sheet won't be written until the next start. Close this and press s to read it."

@@ -2,9 +2,10 @@
 import extra/term_ui as ui
 import extra/tui { Style }
 import ./app { App }
-import ./bench { Decision, Waiting }
+import ./bench { Decision }
 import ./dialogs
 import ./offers { Offer }
+import ./queue { Waiting }
 import ./wording
 
 const offer_columns = [

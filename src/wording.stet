@@ -1,6 +1,6 @@
 // How parts, measurements and warnings are put into words.
 import ./app { Forecast }
-import ./bench { ChangedRow }
+import ./notice { ChangedRow }
 import ./offers { Offer }
 import ./parts { Kit, Limits, Measure, Range }
 import ./stock { Stock }
