@@ -110,7 +110,8 @@ fn is_confirmed(edit app: App, title: Str, question: Str, effect: Str, yes: Str)
 
 fn build_sheet(edit app: App, number: Size, now: Moment) {
   build = app.bench.used.builds[number - 1]
-  ui.dialog("sheet", "sheets/{ledger.sheet_name(number, not build.stands())}", width: width, () => {
+  title = "sheets/{sheet.file_name(number, sheet.kind_of(build))}"
+  ui.dialog("sheet", title, width: width, () => {
     // A long sheet scrolls by itself, so that its keys stay in view.
     ui.scroll("sheet", takes_focus: false, height: :fit, () => ui.text(sheet.text(number, build)))
     if number > 1 and ui.is_pressed(:left, help: "earlier") { app.dialog = :sheet(number - 1) }

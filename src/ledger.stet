@@ -135,7 +135,7 @@ pub fn save_sheet(folder: Path, builds: [Build], number: Int) {
   spec own = builds[number - 1]
   claim if succeeds {
     any io.save(path, bytes, is_durable) returned _ {
-      path == sheet_path(folder, number, not own.stands())
+      path == sheet_path(folder, number, sheet.kind_of(own))
         and bytes == sheet.text(number, own).bytes
         and is_durable
     }
@@ -145,7 +145,7 @@ pub fn save_sheet(folder: Path, builds: [Build], number: Int) {
   // been taken apart, loses its old sheet first.
   claim before io.save(_, _, _) {
     every index in 0..builds.size {
-      if not builds[index].stands()
+      if sheet.kind_of(builds[index]) is :void
           and (builds[index].assembly.kit.lens.id == own.assembly.kit.lens.id
             or builds[index].assembly.kit.barrel.id == own.assembly.kit.barrel.id) {
         is_withdrawn(folder, index + 1)
@@ -153,7 +153,9 @@ pub fn save_sheet(folder: Path, builds: [Build], number: Int) {
     }
   }
 
-  claim before withdraw_sheet(from, withdrawn) { from == folder and is_void(builds, withdrawn) }
+  claim before withdraw_sheet(from, withdrawn) {
+    from == folder and calls_for(builds, withdrawn, :void)
+  }
 
   build = builds[number - 1]
   kit = build.assembly.kit
@@ -162,41 +164,39 @@ pub fn save_sheet(folder: Path, builds: [Build], number: Int) {
   // Don't skip a sheet that seems to be gone. An earlier removal may have failed to reach the disk.
   for index, other in builds {
     had = other.assembly.kit
-    if not other.stands() and (had.lens.id == kit.lens.id or had.barrel.id == kit.barrel.id) {
+    if sheet.kind_of(other) is :void
+        and (had.lens.id == kit.lens.id or had.barrel.id == kit.barrel.id) {
       withdraw_sheet(folder, index + 1)
     }
   }
 
-  io.save(sheet_path(folder, number, not build.stands()), sheet.text(number, build))
+  io.save(sheet_path(folder, number, sheet.kind_of(build)), sheet.text(number, build))
 }
 
 // Removes the sheet that a set had while it stood.
 pub fn withdraw_sheet(folder: Path, number: Int) {
   claim before io.remove(path, is_durable) {
-    path == sheet_path(folder, number, false) and is_durable
+    path == sheet_path(folder, number, :valid) and is_durable
   }
 
   claim if succeeds { io.remove returned _ }
 
-  io.remove(sheet_path(folder, number, false))
+  io.remove(sheet_path(folder, number, :valid))
 }
 
 spec fn is_withdrawn(folder: Path, number: Int) -> Bool {
   withdraw_sheet(folder, number) returned _
 }
 
-fn is_void(builds: [Build], number: Int) -> Bool {
-  1 <= number <= builds.size and not builds[number - 1].stands()
-}
-
-pub fn sheet_name(number: Int, void: Bool = false) -> Text {
-  "assembly-{wording.sheet_number(number)}{if void { "-void" } else { "" }}.txt"
+// Whether the record has an assembly with this number, whose sheet is of this kind.
+fn calls_for(builds: [Build], number: Int, kind: sheet.Kind) -> Bool {
+  1 <= number <= builds.size and sheet.kind_of(builds[number - 1]) == kind
 }
 
 fn record_path(folder: Path) -> Path { "{folder}/{record_name}" }
 
-fn sheet_path(folder: Path, number: Int, void: Bool) -> Path {
-  "{folder}/sheets/{sheet_name(number, void)}"
+fn sheet_path(folder: Path, number: Int, kind: sheet.Kind) -> Path {
+  "{folder}/sheets/{sheet.file_name(number, kind)}"
 }
 
 fn read_record(folder: Path) -> Record {
@@ -232,12 +232,12 @@ fn decode(bytes: [u8]) -> Record {
 fn restore_sheets(folder: Path, builds: [Build]) {
   // **Every assembly has its sheet,** and one that was taken apart has only a void one.
   claim if succeeds {
-    every index in 0..builds.size { has_sheet(folder, index + 1, not builds[index].stands()) }
+    every index in 0..builds.size { has_sheet(folder, index + 1, sheet.kind_of(builds[index])) }
   }
 
   claim if succeeds {
     every index in 0..builds.size {
-      builds[index].stands() or has_no_valid_sheet(folder, index + 1)
+      sheet.kind_of(builds[index]) is :valid or has_no_valid_sheet(folder, index + 1)
     }
   }
 
@@ -245,20 +245,23 @@ fn restore_sheets(folder: Path, builds: [Build]) {
   claim before save_sheet(into, all, number) {
     into == folder
       and all == builds
-      and last io.exists(sheet_path(folder, number, is_void(builds, number))) returned false
+      and 1 <= number <= builds.size
+      and last io.exists(
+        sheet_path(folder, number, sheet.kind_of(builds[number - 1]))
+      ) returned false
   }
 
-  claim before withdraw_sheet(from, number) { from == folder and is_void(builds, number) }
+  claim before withdraw_sheet(from, number) { from == folder and calls_for(builds, number, :void) }
 
   refuse_stray_sheets(folder, builds)
   for index, build in builds {
-    if not build.stands() and io.exists(sheet_path(folder, index + 1, false)) {
+    if sheet.kind_of(build) is :void and io.exists(sheet_path(folder, index + 1, :valid)) {
       withdraw_sheet(folder, index + 1)
     }
   }
 
   for index, build in builds {
-    if not io.exists(sheet_path(folder, index + 1, not build.stands())) {
+    if not io.exists(sheet_path(folder, index + 1, sheet.kind_of(build))) {
       save_sheet(folder, builds, index + 1)
     }
   }
@@ -273,11 +276,11 @@ fn refuse_stray_sheets(folder: Path, builds: [Build]) {
   for name in names {
     number =
       name.trim_prefix("assembly-").trim_suffix(".txt").trim_suffix("-void").to_int() else continue
-    if name == sheet_name(number) and number > builds.size {
+    if name == sheet.file_name(number, :valid) and number > builds.size {
       fail Problem { message: "sheets/{name} is for an assembly that isn't in {record_name}" }
     }
 
-    if name == sheet_name(number, void: true) and not is_void(builds, number) {
+    if name == sheet.file_name(number, :void) and not calls_for(builds, number, :void) {
       fail Problem {
         message: "sheets/{name} is for an assembly that {record_name} doesn't have as taken apart",
       }
@@ -285,11 +288,11 @@ fn refuse_stray_sheets(folder: Path, builds: [Build]) {
   }
 }
 
-spec fn has_sheet(folder: Path, number: Int, void: Bool) -> Bool {
-  io.exists(sheet_path(folder, number, void)) returned true
+spec fn has_sheet(folder: Path, number: Int, kind: sheet.Kind) -> Bool {
+  io.exists(sheet_path(folder, number, kind)) returned true
     or save_sheet(folder, _, number) returned _
 }
 
 spec fn has_no_valid_sheet(folder: Path, number: Int) -> Bool {
-  io.exists(sheet_path(folder, number, false)) returned false or is_withdrawn(folder, number)
+  io.exists(sheet_path(folder, number, :valid)) returned false or is_withdrawn(folder, number)
 }

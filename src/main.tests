@@ -413,7 +413,7 @@ test "a folder from before the plan was saved opens as it was left" {
   io.save("job/decisions.json", `{"decisions":[` + decisions.join(",") + "]}")
   io.make_folders("job/sheets")
   for number in 1..=4 {
-    io.save("job/sheets/{ledger.sheet_name(number)}", "sheet {number}")
+    io.save("job/sheets/assembly-000{number}.txt", "sheet {number}")
   }
 
   before = copy Fs.files

@@ -5,6 +5,19 @@ import ./parts { Kit }
 import ./tray { Part }
 import ./wording { fit_lines, microns, part_name, sheet_number }
 
+pub table Kind | ending: Str {
+  valid        | ".txt"
+  void         | "-void.txt"
+}
+
+pub fn kind_of(build: Build) -> Kind {
+  claim (result is :void) == (build.teardown is not none)
+
+  if build.stands() { :valid } else { :void }
+}
+
+pub fn file_name(number: Int, kind: Kind) -> Text { "assembly-{sheet_number(number)}{kind.ending}" }
+
 pub fn text(number: Int, build: Build) -> Text {
   assembly = build.assembly
   title = "BUILD SHEET {sheet_number(number)}"
