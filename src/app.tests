@@ -1,14 +1,10 @@
 import random
+import ./decisions { accept_anyway, bench_of, decide, taken_apart }
 import ./model { Sketch, pile_of }
 import ./parts { Measure, SpacerLimit }
 import ./plan { Plan }
 import ./samples { limited, of_lengths, workshop }
 import ./tray { Tray }
-
-fn App.decide(edit self, decision: Decision) {
-  next = @bench_after(decision)
-  @advance(next, @outlook_for(next))
-}
 
 fn App.planned(self) -> Int { @outlook.plan().size }
 
@@ -28,23 +24,23 @@ fn App.select_safe_set(edit self) -> Bool {
 test "a full plan isn't lost from one decision to the next, though spacers are tight" {
   var times_rescued = 0
   for seed in 0..12 {
-    var app = App.new(Bench.new(workshop(u64(seed), 20, 12)))
+    var app = App.new(bench_of(workshop(u64(seed), 20, 12)))
     if not app.select_safe_set() { continue }
 
     // Having been promised spacers for all the others, she can build every one of them.
     for left in reverse 0..app.outlook.pairs.greatest() {
       expect app.select_safe_set()
-      app.decide(app.accept(Moment.epoch()) else app.accept_despite_warning(Moment.epoch()))
+      decide(edit app, accept_anyway(edit app))
       expect app.planned() == left
       if App.new(app.bench).planned() < left { times_rescued += 1 }
 
       // Nor is it lost by deferring, or by damage to a barrel that it has no use for.
-      app.decide(app.defer() else continue)
+      decide(edit app, app.defer() else continue)
       expect app.planned() == left
       kits = app.outlook.plan()
       unplanned =
         app.bench.tray.barrels.first_where(barrel => kits.all(kit => kit.barrel != barrel))
-      app.decide(:damaged(:barrel(unplanned?.id else continue)))
+      decide(edit app, :damaged(:barrel(unplanned?.id else continue)))
       expect app.planned() == left
     }
   }
@@ -59,8 +55,8 @@ fn App.barrel_id(self, offer: Offer) -> Text { @bench.tray.barrels[offer.pick.ba
 
 test "a damage report leaves the same lens and barrel selected, if they're still on offer" {
   for seed in 0..20 {
-    var app = App.new(Bench.new(Sketch.crowded(seed).tray()))
-    app.decide(:deferred("L{seed % 4}"))
+    var app = App.new(bench_of(Sketch.crowded(seed).tray()))
+    decide(edit app, :deferred("L{seed % 4}"))
     for row in 0..app.queue.size {
       app.select_lens(row)
       for offer_row in 0..max(app.offers.size, 1) {
@@ -74,7 +70,7 @@ test "a damage report leaves the same lens and barrel selected, if they're still
 fn check_selection_after(app: App, damaged: Part) {
   if damaged is :lens(id) and app.lens_id() == id { return }
   var after = copy app
-  after.decide(:damaged(damaged))
+  decide(edit after, :damaged(damaged))
   expect after.lens_id() == app.lens_id()
 
   chosen = app.barrel_id(app.offer() else return)
@@ -85,21 +81,15 @@ fn check_selection_after(app: App, damaged: Part) {
 test "a set that comes back whole keeps its spacers, and so do the other pairs" {
   var times_rescued = 0
   for seed in 0..12 {
-    var app = App.new(Bench.new(workshop(u64(seed), 20, 10 + seed % 3)))
+    var app = App.new(bench_of(workshop(u64(seed), 20, 10 + seed % 3)))
     for _ in 0..8 {
-      if app.select_safe_set() {
-        app.decide(app.accept(Moment.epoch()) else app.accept_despite_warning(Moment.epoch()))
-      }
+      if app.select_safe_set() { decide(edit app, accept_anyway(edit app)) }
     }
 
     for index, build in copy app.bench.used.builds {
       planned = app.planned()
       damaged = parts_of(build.assembly.kit).last_items(if index % 4 == 3 { 2 } else { 0 })
-      app.decide(:taken_apart(Teardown {
-        number: index + 1,
-        damaged,
-        taken_apart_at: Moment.epoch(),
-      }))
+      decide(edit app, taken_apart(index + 1, damaged))
 
       promised = planned + Int(damaged.is_empty())
       expect app.planned() >= promised
@@ -109,7 +99,7 @@ test "a set that comes back whole keeps its spacers, and so do the other pairs" 
     // Nor does restoring a part lose any.
     while not app.bench.used.damaged.is_empty() {
       planned = app.planned()
-      app.decide(:restored(app.restoration(0)))
+      decide(edit app, :restored(app.restoration(0)))
       expect app.planned() >= planned
     }
   }
@@ -138,12 +128,12 @@ fn draw_mixed_stock(edit rng: random.Rng) -> Tray {
 fn check_mixed_sessions(check: fn(App)) {
   for seed in 0..120 {
     var rng = random.new(u64(seed))
-    var app = App.new(Bench.new(draw_mixed_stock(edit rng)))
+    var app = App.new(bench_of(draw_mixed_stock(edit rng)))
     for _ in 0..5 {
       check(app)
       if app.queue.is_empty() { break }
       app.select_lens(rng.below(app.queue.size))
-      app.decide(app.draw_decision(edit rng))
+      decide(edit app, app.draw_decision(edit rng))
     }
   }
 }
@@ -153,12 +143,12 @@ fn App.draw_decision(edit self, edit rng: random.Rng) -> Decision {
   if kind == 0 and rng.choice(@bench.tray.parts()) is some(part) { return :damaged(part) }
   if kind == 1 and not @bench.used.damaged.is_empty() { return :restored(@restoration(0)) }
   if kind == 2 and @bench.used.builds.find_where(build => build.stands()) is some(at) {
-    return :taken_apart(Teardown { number: at + 1, damaged: [], taken_apart_at: Moment.epoch() })
+    return taken_apart(at + 1)
   }
 
   if @offers.is_empty() { return @defer() else panic("a lens is waiting") }
   @offer_row = rng.below(@offers.size)
-  @accept(Moment.epoch()) else @accept_despite_warning(Moment.epoch())
+  accept_anyway(edit self)
 }
 
 test "spacers are always found for as many pairs as the full drawers alone would give" {

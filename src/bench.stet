@@ -115,10 +115,6 @@ pub data Unavailable { part: Part }
 // A decision gives back parts that aren't out.
 pub data NotOut {}
 
-pub fn Bench.new(take received: Tray) -> Bench {
-  Bench { received, tray: received, decisions: [], used: Used {} }
-}
-
 // A part that came back counts as never used, so `received` needn't have it any more.
 pub fn Bench.replay(take received: Tray, take decisions: List<Decision>) -> Bench {
   claim if succeeds {

@@ -1,5 +1,6 @@
 import system { FakeDisk }
-import ./bench { Assembly, Teardown }
+import ./bench { Assembly }
+import ./decisions { built, taken_apart }
 import ./parts { Kit }
 import ./queue { queue_of }
 import ./samples { barrel, lens, limits }
@@ -12,8 +13,7 @@ const second_sheet = "job/sheets/assembly-0002.txt"
 // Saves a decision of each kind, but no sheet.
 fn saved_bench() -> Bench {
   var bench = resume("job").bench
-  kit = Kit { lens: lens("L2", 8), barrel: barrel("B1", 20, 30), spacers: [20, 10] }
-  bench.apply(:built(Assembly { kit, limits, accepted_at: Moment.epoch() }))
+  bench.apply(built(samples.tray_in_files(), "L2", "B1", [20, 10]))
   bench.apply(:damaged(:spacer(10)))
   bench.apply(:deferred("L1"))
   _ = save("job", bench, [])
@@ -47,10 +47,9 @@ test "a missing sheet is written, and one that's there is left alone" {
 // Saves both lenses' sets, with other decisions before and between them, but no sheet.
 fn save_two_sets() {
   var bench = resume("job").bench
-  first = Kit { lens: lens("L2", 8), barrel: barrel("B1", 20, 30), spacers: [20, 10] }
   second = Kit { lens: lens("L1"), barrel: barrel("B2", 12), spacers: [] }
   bench.apply(:deferred("L1"))
-  bench.apply(:built(Assembly { kit: first, limits, accepted_at: Moment.epoch() }))
+  bench.apply(built(samples.tray_in_files(), "L2", "B1", [20, 10]))
   bench.apply(:damaged(:spacer(10)))
   bench.apply(:built(Assembly { kit: second, limits, accepted_at: Moment.epoch() + 1h }))
   _ = save("job", bench, [])
@@ -177,12 +176,7 @@ const first_void = "job/sheets/assembly-0001-void.txt"
 fn take_first_apart() -> Bench {
   save_two_sets()
   var bench = resume("job").bench
-  bench.apply(:taken_apart(Teardown {
-    number: 1,
-    damaged: [:spacer(20)],
-    taken_apart_at: Moment.epoch(),
-  }))
-
+  bench.apply(taken_apart(1, [:spacer(20)]))
   _ = save("job", bench, [])
   bench
 }

@@ -4,7 +4,8 @@ import sockets { FakeSignals }
 import system { FakeEnv, FakeLog, FakeStdin, FakeStdout }
 import tasks
 import unix { FakeTerminal }
-import ./bench { Bench, Teardown, parts_of }
+import ./bench { parts_of }
+import ./decisions { accept_anyway, accept_unwarned, bench_of, taken_apart }
 import ./model { Pile, pile_of }
 import ./offers { Offer }
 import ./parts { Kit, SpacerLimit }
@@ -279,7 +280,7 @@ fn App.draw_decision(edit self, edit rng: random.Rng) -> Decision? {
   if kind == 0 { return :damaged(try rng.choice(@bench.tray.parts())) }
   if kind == 1 or @offers.is_empty() { return @defer() }
   @offer_row = if kind == 2 { rng.below(@offers.size) } else { 0 }
-  @accept(Moment.epoch()) else @accept_despite_warning(Moment.epoch())
+  accept_anyway(edit self)
 }
 
 // Takes any standing set apart, with a few of its parts damaged, or else restores any part.
@@ -289,7 +290,7 @@ fn App.draw_return(self, edit rng: random.Rng) -> Decision? {
   index = rng.below(used.builds.size)
   if used.builds[index].stands() {
     damaged = parts_of(used.builds[index].assembly.kit).filter(_ => rng.below(4) == 0)
-    return :taken_apart(Teardown { number: index + 1, damaged, taken_apart_at: Moment.epoch() })
+    return taken_apart(index + 1, damaged)
   }
 
   if used.damaged.is_empty() { none } else { :restored(@restoration(rng.below(used.damaged.size))) }
@@ -378,9 +379,7 @@ test "changed files rule, and a start keeps what still holds of the plan" {
   write_batch("job", tray)
   hold = ledger.lock("job")
   var app = open("job")
-  for _ in 0..each(3, 4, 5) {
-    carry_out("job", hold, edit app, app.accept(Moment.epoch()) else panic("it has no warning"))
-  }
+  for _ in 0..each(3, 4, 5) { carry_out("job", hold, edit app, accept_unwarned(edit app)) }
 
   correct(edit tray, app.bench.tray, each(Correction.all))
   write_batch("job", tray)
@@ -468,12 +467,8 @@ test "a start checks a saved plan, and trusts none of it" (sets: List<(u8, u8, L
   expect app.has_full_plan() and pile_of(tray).after_building(app.outlook.plan()) is not none
 }
 
-fn taken_apart(number: Size) -> Decision {
-  :taken_apart(Teardown { number, damaged: [], taken_apart_at: Moment.epoch() })
-}
-
 fn accept(hold: ledger.Hold, edit app: App) {
-  carry_out("job", hold, edit app, app.accept(Moment.epoch()) else panic("it has no warning"))
+  carry_out("job", hold, edit app, accept_unwarned(edit app))
 }
 
 test "while a sheet can't be voided, she's told, and its parts get no other sheet" {
@@ -522,7 +517,7 @@ fn take_first_offers(tray: Tray, restarts: Bool) -> List<Text> {
     decision = if app.offers.is_empty() {
       app.defer() else panic("a lens is waiting")
     } else {
-      app.accept(Moment.epoch()) else app.accept_despite_warning(Moment.epoch())
+      accept_anyway(edit app)
     }
 
     carry_out("job", hold, edit app, decision)
@@ -558,7 +553,7 @@ test "a set that loses a pair comes first, if it leaves spacers for more lenses"
   tray.limits.length.max = 18_100
   for at in [0, 3] { tray.lenses[at].diameter = 25_420 }
   for at in [1, 2] { tray.barrels[at].bore = 25_435 }
-  offers = App.new(Bench.new(tray)).offers
+  offers = App.new(bench_of(tray)).offers
   expect offers.map(offer => "{tray.barrels[offer.pick.barrel].id} {wording.effect(offer)}")
     == ["B3 ! loses 1 pair", "B2 ! few spacers"]
   expect take_first_offers(tray, each(false, true)).size == 3

@@ -70,6 +70,12 @@ pub fn disk_with_batch() -> FakeDisk {
   disk
 }
 
+// Either lens suits either barrel, with 20 µm of spacers.
+pub fn two_pairs() -> Tray {
+  barrels = [barrel("B1", short_by: 20), barrel("B2", short_by: 20)]
+  tray_of([lens("L1"), lens("L2")], barrels, [10, 10, 10, 20])
+}
+
 // Its first offers build L1 with B2 and a 25, L2 with B1 and the 50, and L3 with B3 and none.
 pub fn small() -> Tray {
   Tray {

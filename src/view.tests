@@ -1,6 +1,6 @@
 // A Session runs the view with no terminal.
 import random
-import ./bench { Assembly, Bench, Teardown }
+import ./decisions { bench_of, built, decide, taken_apart }
 import ./model { Pile, Sketch, good_parts, pile_of }
 import ./pairs { Pick }
 import ./parts { Kit, Measure, SpacerLimit }
@@ -15,18 +15,20 @@ const left = "\x1b[D"
 
 type Rig { app: App, session: ui.Session }
 
-fn Rig.new(tray: Tray = tray_in_files(), size: (Int, Int) = (80, 24)) -> Rig {
-  Rig { app: App.new(Bench.new(tray)), session: ui.Session.new(size) }
+// Starts with files that give this tray, and a record that has these decisions.
+fn Rig.new(
+  tray: Tray = tray_in_files(),
+  size: (Int, Int) = (80, 24),
+  decisions: [Decision] = [],
+) -> Rig {
+  Rig { app: App.new(bench_of(tray, decisions)), session: ui.Session.new(size) }
 }
 
 // Types the keys, and returns the screen.
 fn Rig.draw(edit self, keys: Str) -> Text {
   @session.send_keys(keys)
   frame = @session.render((edit provider) => with ui.View = edit provider {
-    if show(edit @app, Moment.epoch()) is some(decision) {
-      next = @app.bench_after(decision)
-      @app.advance(next, @app.outlook_for(next))
-    }
+    if show(edit @app, Moment.epoch()) is some(decision) { decide(edit @app, decision) }
   })
 
   frame.text()
@@ -547,13 +549,8 @@ test "no count on any screen lacks its comma" {
   tray.spacers.counts[1] = 5_000
   tray.lenses[1_001].diameter = tray.lenses[1_000].diameter
   tray.barrels[1_000].seat -= 1_200
-  var bench = Bench.new(tray)
-  for at in 0..1_000 {
-    kit = Kit { lens: tray.lenses[at], barrel: tray.barrels[at], spacers: [] }
-    bench.apply(:built(Assembly { kit, limits: tray.limits, accepted_at: Moment.epoch() }))
-  }
-
-  var rig = Rig { app: App.new(bench), session: ui.Session.new((80, 24)) }
+  decisions = List.filled_by(1_000, at => built(tray, tray.lenses[at].id, tray.barrels[at].id))
+  var rig = Rig(tray, decisions: decisions)
   expect rig.press("").contains("1,000 built 1,002 of 1,003 lenses")
   for keys in ["", "a", "n" + down + down, "x\r", "nx" + down + "\r", "ni"] {
     expect bare_numbers(rig.press(keys)).is_empty()
@@ -623,15 +620,15 @@ test "a long sheet hides no key, and a long list of parts no warning" {
 }
 
 // Checks a dialog's numbers and warnings for going from one pile to the other.
-fn compare_forecast(dialog: Str, built: (Int, Int), before: Pile, after: Pile) {
+fn compare_forecast(dialog: Str, standing: (Int, Int), before: Pile, after: Pile) {
   pairs = (before.most_pairs(), after.most_pairs())
-  for (name, (from, to)) in [("built", built), ("that can be paired", pairs)] {
+  for (name, (from, to)) in [("built", standing), ("that can be paired", pairs)] {
     expect dialog.contains(
       "{name} {if from == to { "stays at" } else { "goes from {from} to" }} {to}."
     )
   }
 
-  (from, to) = (built.0 + pairs.0, built.1 + pairs.1)
+  (from, to) = (standing.0 + pairs.0, standing.1 + pairs.1)
   expect dialog.contains("Warning") == (to < from)
   expect dialog.contains("lowers their sum from {from} to {to}.") == (to < from)
 
@@ -647,7 +644,7 @@ test "whichever parts are marked, she's told what the model says that taking the
     var rig = Rig(tray)
     _ = rig.press("ay\rd".repeat(1 + seed % 3) + "s" + left.repeat(2))
     kit = rig.app.bench.used.builds.first()?.assembly.kit else continue
-    (pile, built, parts) =
+    (pile, standing, parts) =
       (pile_of(rig.app.bench.tray), rig.app.bench.assembly_count(), good_parts(kit))
     for marks in 0..1 << parts.size {
       var marker = Rig { app: rig.app, session: ui.Session.new((80, 24)) }
@@ -664,7 +661,7 @@ test "whichever parts are marked, she's told what the model says that taking the
 
       dialog = marker.dialog_after(keys, marking) else panic("it asks")
       more = pile.with_returned(good_parts(kit, damaged), pile_of(tray))
-      compare_forecast(dialog, (built, built - 1), pile, more)
+      compare_forecast(dialog, (standing, standing - 1), pile, more)
       _ = marker.press("y")
       expect pile_of(marker.app.bench.tray) == more and marker.app.bench.used.damaged == damaged
       warnings += Int(dialog.contains("Warning"))
@@ -760,11 +757,11 @@ test "before any part is restored, she's told what the model says that it does" 
     for row in 0..6 + Set.of(pile_of(tray).spacers).size {
       var rig = Rig(tray)
       _ = rig.press("ay\rx" + down.repeat(row) + "\ry")
-      (pile, built) = (pile_of(rig.app.bench.tray), rig.app.bench.assembly_count())
+      (pile, standing) = (pile_of(rig.app.bench.tray), rig.app.bench.assembly_count())
       [part] = copy rig.app.bench.used.damaged else panic("one part is reported")
       dialog = rig.dialog_after("r\r", "Restore a part") else panic("it asks")
       more = pile.with_returned([part], pile_of(tray))
-      compare_forecast(dialog, (built, built), pile, more)
+      compare_forecast(dialog, (standing, standing), pile, more)
       _ = rig.press("y")
       expect pile_of(rig.app.bench.tray) == more
       gains += more.most_pairs() - pile.most_pairs()
@@ -794,17 +791,6 @@ test "the line for a limit on spacers pushes no warning and no key off the scree
 
 const notice = "Changed measurements"
 
-// Starts again with these decisions, and with files that now give this tray.
-fn Rig.restarted(tray: Tray, decisions: [Decision], size: (Int, Int) = (80, 24)) -> Rig {
-  bench = Bench.replay(tray, decisions) catch _ { panic("every used part has its row") }
-  Rig { app: App.new(bench), session: ui.Session.new(size) }
-}
-
-fn building(tray: Tray, lens_at: Size, barrel_at: Size, spacers: [Measure] = []) -> Decision {
-  kit = Kit { lens: tray.lenses[lens_at], barrel: tray.barrels[barrel_at], spacers }
-  :built(Assembly { kit, limits: tray.limits, accepted_at: Moment.epoch() })
-}
-
 // What the notice has to say of a part, given each of its measurements then and now.
 fn expected_entry(number: Int, part: Str, measured: [(Text, Int, Int)]) -> Text {
   changes = measured
@@ -832,14 +818,14 @@ test "a start lists just the parts of standing sets whose rows have changed, in 
     if fate is :damaged { decisions.append(parts.map(part => Decision.damaged(part))) }
     if fate is :damaged | :unused { continue }
 
-    decisions.push(building(was, at, at))
+    building = built(was, was.lenses[at].id, was.barrels[at].id)
+    decisions.push(building)
     sheets += 1
     if fate is not :stands {
       damaged = parts.first_items(if fate is :taken_apart_damaged { 2 } else { 0 })
-      teardown = Teardown { number: sheets, damaged, taken_apart_at: Moment.epoch() }
-      decisions.push(:taken_apart(teardown))
+      decisions.push(taken_apart(sheets, damaged))
       if fate is not :built_again { continue }
-      decisions.push(building(was, at, at))
+      decisions.push(building)
       sheets += 1
     }
 
@@ -858,7 +844,7 @@ test "a start lists just the parts of standing sets whose rows have changed, in 
     now.barrels.reverse()
   }
 
-  var rig = Rig.restarted(now, decisions)
+  var rig = Rig(now, decisions: decisions)
   said = rig.dialog_after("", notice)
   expect (said is none) == expected.is_empty()
   if said is some(words) {
@@ -868,9 +854,9 @@ test "a start lists just the parts of standing sets whose rows have changed, in 
 
 test "the notice scrolls through 40 sheets, takes every key, and closes without a change" {
   var tray = samples.staircase()
-  decisions = List.filled_by(40, at => building(tray, at, 39 - at, [50, 50]))
+  decisions = List.filled_by(40, at => built(tray, "L{at + 1}", "B{40 - at}", [50, 50]))
   for edit its_lens in tray.lenses { its_lens.thickness += 1 }
-  var rig = Rig.restarted(tray, decisions, each((80, 24), (50, 16))), seen = ""
+  var rig = Rig(tray, each((80, 24), (50, 16)), decisions), seen = ""
   expect rig.dialog_after("", notice) is some(top)
     and top.contains("as used. Sheet 0001, lens L1:")
     and not top.contains("0040")
@@ -891,7 +877,7 @@ test "the notice scrolls through 40 sheets, takes every key, and closes without 
 test "a long id cuts nothing from the notice" {
   id = "X".repeat(each(20, 60))
   was = tray_of([lens(id)], [barrel("B1")])
-  var rig = Rig.restarted(tray_of([lens(id, 1, 1)], was.barrels), [building(was, 0, 0)])
+  var rig = Rig(tray_of([lens(id, 1, 1)], was.barrels), decisions: [built(was, id, "B1")])
   expect rig.dialog_after("", notice) is some(words)
     and words.contains(
       "{id}: diameter was 25,000 µm, now 25,001 µm; thickness was 5,000 µm, now 4,999 µm"
