@@ -1,5 +1,5 @@
 import random
-import ./decisions { accept_anyway, bench_of, decide, taken_apart }
+import ./decisions { Move, accept_anyway, bench_of, decide, draw_decision, taken_apart }
 import ./model { Sketch, pile_of }
 import ./parts { Measure, SpacerLimit }
 import ./plan { Plan }
@@ -126,29 +126,16 @@ fn draw_mixed_stock(edit rng: random.Rng) -> Tray {
 
 // Runs `check` at the start of many batches, and after each of a few decisions of any kind.
 fn check_mixed_sessions(check: fn(App)) {
+  odds: [(Move, Size)] = [(:any_offer, 4), (:damage, 1), (:take_apart, 1), (:restore, 1)]
   for seed in 0..120 {
     var rng = random.new(u64(seed))
     var app = App.new(bench_of(draw_mixed_stock(edit rng)))
     for _ in 0..5 {
       check(app)
-      if app.queue.is_empty() { break }
-      app.select_lens(rng.below(app.queue.size))
-      decide(edit app, app.draw_decision(edit rng))
+      decision = draw_decision(edit app, odds, edit rng) else break
+      decide(edit app, decision)
     }
   }
-}
-
-fn App.draw_decision(edit self, edit rng: random.Rng) -> Decision {
-  kind = rng.below(6)
-  if kind == 0 and rng.choice(@bench.tray.parts()) is some(part) { return :damaged(part) }
-  if kind == 1 and not @bench.used.damaged.is_empty() { return :restored(@restoration(0)) }
-  if kind == 2 and @bench.used.builds.find_where(build => build.stands()) is some(at) {
-    return taken_apart(at + 1)
-  }
-
-  if @offers.is_empty() { return @defer() else panic("a lens is waiting") }
-  @offer_row = rng.below(@offers.size)
-  accept_anyway(edit self)
 }
 
 test "spacers are always found for as many pairs as the full drawers alone would give" {

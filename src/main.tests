@@ -4,8 +4,7 @@ import sockets { FakeSignals }
 import system { FakeEnv, FakeLog, FakeStdin, FakeStdout }
 import tasks
 import unix { FakeTerminal }
-import ./bench { parts_of }
-import ./decisions { accept_anyway, accept_unwarned, bench_of, taken_apart }
+import ./decisions { Move, accept_anyway, accept_unwarned, bench_of, draw_decision, taken_apart }
 import ./model { Pile, pile_of }
 import ./offers { Offer }
 import ./parts { Kit, SpacerLimit }
@@ -272,33 +271,11 @@ fn App.every_offer(self) -> List<Offer> {
   @queue.flat_map(waiting => @outlook.offers(waiting.lens))
 }
 
-// Mostly a lens's first offer, and otherwise any offer, a deferral or any damaged part.
-fn App.draw_decision(edit self, edit rng: random.Rng) -> Decision? {
-  if @queue.is_empty() { return none }
-  @select_lens(rng.below(@queue.size))
-  kind = rng.below(10)
-  if kind == 0 { return :damaged(try rng.choice(@bench.tray.parts())) }
-  if kind == 1 or @offers.is_empty() { return @defer() }
-  @offer_row = if kind == 2 { rng.below(@offers.size) } else { 0 }
-  accept_anyway(edit self)
-}
-
-// Takes any standing set apart, with a few of its parts damaged, or else restores any part.
-fn App.draw_return(self, edit rng: random.Rng) -> Decision? {
-  used = @bench.used
-  if used.builds.is_empty() { return none }
-  index = rng.below(used.builds.size)
-  if used.builds[index].stands() {
-    damaged = parts_of(used.builds[index].assembly.kit).filter(_ => rng.below(4) == 0)
-    return taken_apart(index + 1, damaged)
-  }
-
-  if used.damaged.is_empty() { none } else { :restored(@restoration(rng.below(used.damaged.size))) }
-}
-
 test "after any decision, a start has the same offers, unless it finds spacers for all the pairs" {
   run_as_written()
   (has_returns, limit): (Bool, SpacerLimit?) = each((false, none), (true, none), (true, 2))
+  var odds: List<(Move, Size)> = [(:first_offer, 7), (:any_offer, 1), (:defer, 1), (:damage, 1)]
+  if has_returns { odds.append([(:take_apart, 3), (:restore, 2)]) }
   var times_rescued = 0
   for seed in 0..16 {
     folder: Path = "./batch-{seed}"
@@ -306,8 +283,8 @@ test "after any decision, a start has the same offers, unless it finds spacers f
     hold = ledger.lock(folder)
     var rng = random.new(u64(seed)), app = open(folder)
     for _ in 0..20 {
-      giving_back = if has_returns and rng.below(3) == 0 { app.draw_return(edit rng) } else { none }
-      carry_out(folder, hold, edit app, giving_back else app.draw_decision(edit rng) else break)
+      decision = draw_decision(edit app, odds, edit rng) else break
+      carry_out(folder, hold, edit app, decision)
       restarted = open(folder)
       expect restarted.bench.decisions == app.bench.decisions
       expect restarted.bench.tray == app.bench.tray and restarted.queue == app.queue
