@@ -5,10 +5,11 @@ import system { FakeEnv, FakeLog, FakeStdin, FakeStdout }
 import tasks
 import unix { FakeTerminal }
 import ./decisions { Move, accept_anyway, accept_unwarned, bench_of, draw_decision, taken_apart }
+import ./keyboard { ctrl_c, down }
 import ./model { Pile, pile_of }
 import ./offers { Offer }
 import ./parts { Kit, SpacerLimit }
-import ./samples
+import ./samples { write_batch }
 import ./tray { Tray }
 
 with Env = FakeEnv { vars: Map(), arguments: ["job"] },
@@ -29,7 +30,7 @@ test "q quits, and the terminal is put back" {
 
 test "Ctrl-C isn't a success" {
   run_as_written()
-  Stdin.after(1s, "\x03")
+  Stdin.after(1s, ctrl_c)
   expect main() == 130
 }
 
@@ -89,7 +90,7 @@ test "a bad limit on spacers stops the start, and the folder is left as it was" 
 
 test "a misspelled max_spacers stops the start, and the folder is left as it was" {
   run_as_written()
-  write_batch("job", samples.stepped())
+  write_batch(samples.stepped())
   heading = each("Max_Spacers", "max spacers", "max_spacer", "SPACERS", "max_spacers\u{a0}")
   (column, cell) = each(("", ""), ("max_spacers,", ","))
   io.save(
@@ -152,7 +153,7 @@ test "each kind of decision is saved, and each set gets its own sheet" {
   run_as_written()
   Stdin.after(1s, "d")  // L1 goes behind L2.
   Stdin.after(2s, "a\r")
-  Stdin.after(3s, "x\x1b[B\x1b[B\ry")  // The last spacer comes after L1 and B2 in the list.
+  Stdin.after(3s, "x" + down + down + "\ry")  // The last spacer is listed after L1 and B2.
   Stdin.after(4s, "a\rq")
   expect main() == 0
   expect Fs.files["job/sheets/assembly-0001.txt"].contains("Lens L2")
@@ -200,8 +201,7 @@ const foreign_record = `{"decisions":[{"damaged":{"lens":"L1"}}]}`
 
 fn put_away_and_start_another_batch() {
   io.rename("job", "earlier")
-  io.make_folders("job")
-  for (name, text) in samples.files { io.save("job/{name}", text) }
+  write_batch()
 }
 
 test "a window that's left open doesn't write over the batch that has taken its folder's name" {
@@ -260,11 +260,6 @@ test "a decision is saved in its own batch or not at all, and never over someone
   }
 }
 
-fn write_batch(folder: Path, tray: Tray) {
-  io.make_folders(folder)
-  for (name, text) in samples.files_of(tray) { io.save("{folder}/{name}", text) }
-}
-
 fn App.has_full_plan(self) -> Bool { @outlook.supplied() == @outlook.pairs.greatest() }
 
 fn App.every_offer(self) -> List<Offer> {
@@ -279,7 +274,7 @@ test "after any decision, a start has the same offers, unless it finds spacers f
   var times_rescued = 0
   for seed in 0..16 {
     folder: Path = "./batch-{seed}"
-    write_batch(folder, samples.limited(samples.workshop(u64(seed), 20, 8 + seed % 5), limit))
+    write_batch(samples.limited(samples.workshop(u64(seed), 20, 8 + seed % 5), limit), folder)
     hold = ledger.lock(folder)
     var rng = random.new(u64(seed)), app = open(folder)
     for _ in 0..20 {
@@ -353,13 +348,13 @@ fn Pile.after_building(self, kits: [Kit]) -> Pile? {
 test "changed files rule, and a start keeps what still holds of the plan" {
   run_as_written()
   var tray = samples.tight()
-  write_batch("job", tray)
+  write_batch(tray)
   hold = ledger.lock("job")
   var app = open("job")
   for _ in 0..each(3, 4, 5) { carry_out("job", hold, edit app, accept_unwarned(edit app)) }
 
   correct(edit tray, app.bench.tray, each(Correction.all))
-  write_batch("job", tray)
+  write_batch(tray)
   restarted = open("job")
   left = restarted.bench.tray
   pile = pile_of(left)
@@ -378,7 +373,7 @@ test "changed files rule, and a start keeps what still holds of the plan" {
 
 test "a folder from before the plan was saved opens as it was left" {
   run_as_written()
-  write_batch("job", samples.tight())
+  write_batch(samples.tight())
   decisions = [
     `{"built":{"kit":{"lens":{"id":"L1","diameter":25400,"thickness":5990},"barrel":{"id":"B2","bore":25415,"seat":12095},"spacers":[20]},"limits":{"clearance":{"min":10,"max":20},"length":{"min":18100,"max":18110}},"accepted_at":"2027-01-07T14:09:26.877114Z"}}`,
     `{"built":{"kit":{"lens":{"id":"L2","diameter":25400,"thickness":6000},"barrel":{"id":"B1","bore":25415,"seat":12100},"spacers":[]},"limits":{"clearance":{"min":10,"max":20},"length":{"min":18100,"max":18110}},"accepted_at":"2027-01-07T14:09:27.498044Z"}}`,
@@ -486,7 +481,7 @@ test "a sheet that couldn't be voided goes before a new one has its parts" {
 
 // Takes each lens's first offer, or defers it if it has none. Returns the offers' effects.
 fn take_first_offers(tray: Tray, restarts: Bool) -> List<Text> {
-  write_batch("job", tray)
+  write_batch(tray)
   hold = ledger.lock("job")
   var app = open("job"), effects = List<Text>()
   for _ in tray.lenses {

@@ -1,4 +1,5 @@
 // Small batches for the tests of several modules.
+import io
 import random
 import system { FakeDisk }
 import ./parts { Barrel, Lens, Limits, Measure, Range, SpacerLimit }
@@ -94,32 +95,6 @@ pub fn small() -> Tray {
   }
 }
 
-// Its one lens suits B1 to B4 with no spacers, one, two and three.
-pub fn stepped() -> Tray {
-  seats: List<Measure> = [12_100, 12_080, 12_068, 12_060]
-  Tray {
-    ..small(),
-    lenses: [Lens { id: "L1", diameter: 25_400, thickness: 6_000 }],
-    barrels: List.filled_by(4, at => Barrel { id: "B{at + 1}", bore: 25_415, seat: seats[at] }),
-  }
-}
-
-// All seven lenses can be built, but after the first four a search from scratch misses the way.
-pub fn tight() -> Tray {
-  thicknesses: List<Measure> = [5_990, 6_000, 5_980, 5_990, 5_985, 5_985, 6_000]
-  seats: List<Measure> = [12_100, 12_095, 12_065, 12_050, 12_085, 12_075, 12_095]
-  Tray {
-    limits: Limits { ..limits, length: Range { min: 18_100, max: 18_110 } },
-    lenses: List.filled_by(7, at => Lens {
-      id: "L{at + 1}",
-      diameter: 25_400,
-      thickness: thicknesses[at],
-    }),
-    barrels: List.filled_by(7, at => Barrel { id: "B{at + 1}", bore: 25_415, seat: seats[at] }),
-    spacers: Stock { counts: Map.of_pairs([(10, 4), (20, 3), (30, 4)]) },
-  }
-}
-
 // Parts of one diameter, with these thicknesses and seats, and these drawers as (thickness, count).
 pub fn of_lengths(thicknesses: [Int], seats: [Int], drawers: [(Measure, Size)]) -> Tray {
   Tray {
@@ -136,6 +111,22 @@ pub fn of_lengths(thicknesses: [Int], seats: [Int], drawers: [(Measure, Size)]) 
     }),
     spacers: Stock { counts: Map.of_pairs(drawers) },
   }
+}
+
+// Its one lens suits B1 to B4 with no spacers, one, two and three.
+pub fn stepped() -> Tray {
+  of_lengths([6_000], [12_100, 12_080, 12_068, 12_060], [(10, 3), (25, 2), (50, 1)])
+}
+
+// All seven lenses can be built, but after the first four a search from scratch misses the way.
+pub fn tight() -> Tray {
+  var tray = of_lengths(
+    [5_990, 6_000, 5_980, 5_990, 5_985, 5_985, 6_000],
+    [12_100, 12_095, 12_065, 12_050, 12_085, 12_075, 12_095],
+    [(10, 4), (20, 3), (30, 4)],
+  )
+  tray.limits.length.max = 18_110
+  tray
 }
 
 // All 40 lenses can be built without the one spacer of 200 µm, which would suit many of them.
@@ -163,4 +154,9 @@ pub fn files_of(tray: Tray) -> List<(Text, Text)> {
     ("barrels.csv", "id,bore_um,seat_um\n" + barrels.join("")),
     ("spacers.csv", "thickness_um,count\n" + spacers.join("")),
   ]
+}
+
+pub fn write_batch(tray: Tray = tray_in_files(), folder: Path = "job") {
+  io.make_folders(folder)
+  for (name, text) in files_of(tray) { io.save("{folder}/{name}", text) }
 }

@@ -3,13 +3,10 @@ import extra/tui
 import server/scenarios {
   HostProcess, becomes_true, read_file, remove_file, start_command, write_file,
 }
+import ./keyboard { down, escape, right }
 import ./main
 import ./parts { Limits, Range }
-import ./samples
-
-fn write_batch(files: [(Text, Text)] = samples.files) {
-  for (name, text) in files { write_file("job/{name}", text) }
-}
+import ./samples { write_batch }
 
 fn start() -> HostProcess { start_command("job", has_terminal: true) }
 
@@ -80,7 +77,7 @@ test "a set is built at the largest measurements, with no room in either limit" 
     tray.lenses[0].diameter = 1_000_000
     tray.barrels[0].bore = 1_000_000
     tray.barrels[1].bore = 999_999
-    write_batch(samples.files_of(tray))
+    write_batch(tray)
     run = start()
     expect shows(run, "Barrels for L1") and offer_rows(run) == ["B1 1 0 no loss"]
     press(run, "a", ["BUILD SHEET 0001"])
@@ -96,7 +93,7 @@ test "a set with no spacers is warned of if the other lenses can't all have thei
       tray.barrels[at].bore += 100 * at
     }
 
-    write_batch(samples.files_of(tray))
+    write_batch(tray)
     run = start()
     expect shows(run, "3 of 3 lenses can be paired")
     expect offer_rows(run) == ["B1 none 2 ! few spacers"]
@@ -139,7 +136,7 @@ test "whatever fails later on, earlier decisions stand, and no part comes back" 
 
     // She reports one of the two spacers of 10 µm, and builds L2 with the other.
     (was_reported, was_built) = simulate(() => {
-      first.type_text("x\x1b[B\x1b[B\x1b[B\ry")
+      first.type_text("x" + down.repeat(3) + "\ry")
       if not shows(first, "1 of 10 µm") { return (false, false) }
       first.type_text("a")
       (true, shows(first, "BUILD SHEET 0002"))
@@ -174,7 +171,7 @@ fn quit(run: HostProcess) {
 }
 
 fn start_tight_batch_and_build(sets: Int) -> HostProcess {
-  write_batch(samples.files_of(samples.tight()))
+  write_batch(samples.tight())
   run = start()
   build(run, 1, sets)
   run
@@ -196,7 +193,7 @@ test "quitting doesn't cost the tight batch an assembly" with scenarios {
 
 test "nor does a kill and a power cut after every set" with scenarios {
   scenarios.run(main.main, autostart: false, () => {
-    write_batch(samples.files_of(samples.tight()))
+    write_batch(samples.tight())
     for number in 1..=7 {
       run = start()
       build(run, number, number)
@@ -232,7 +229,7 @@ test "a planned barrel whose row has gone isn't offered or counted" with scenari
     quit(start_tight_batch_and_build(4))
     var tray = samples.tight()
     tray.barrels.retain(barrel => barrel.id != "B6")
-    write_batch(samples.files_of(tray))
+    write_batch(tray)
 
     second = start()
     for words in ["4 built  2 of 3 lenses can be paired", "L5               2", "│B3 ", "│B4 "] {
@@ -246,14 +243,14 @@ test "a planned barrel whose row has gone isn't offered or counted" with scenari
 test "a drawer's count can be lowered to the number that were used, and no further" with scenarios {
   scenarios.run(main.main, autostart: false, () => {
     var tray = samples.of_lengths([6_000], [12_060], [(10, 3), (25, 2), (50, 1)])
-    write_batch(samples.files_of(tray))
+    write_batch(tray)
     first = start()
     expect shows(first, "B1, spacers 25 + 2×10")
     build(first, 1, 1)
     quit(first)
 
     tray.spacers.counts[10] = 1
-    write_batch(samples.files_of(tray))
+    write_batch(tray)
     before = record_and_sheets()
     refused = start()
     expect refused.wait_for_exit(1s) == 1 and record_and_sheets() == before
@@ -262,13 +259,11 @@ test "a drawer's count can be lowered to the number that were used, and no furth
       .contains("decisions.json has a spacer of 10 µm, which the CSV files don't account for")
 
     tray.spacers.counts[10] = 2
-    write_batch(samples.files_of(tray))
+    write_batch(tray)
     last = start()
     expect shows(last, "1 built") and shows(last, "0 of 10 µm") and not shows(last, notice)
   })
 }
-
-const down = "\x1b[B"
 
 // Types the keys, and expects all these words on the screen.
 fn press(run: HostProcess, keys: Str, words: [Text]) {
@@ -277,7 +272,7 @@ fn press(run: HostProcess, keys: Str, words: [Text]) {
 }
 
 fn start_small_batch_and_build(sets: Int) -> HostProcess {
-  write_batch(samples.files_of(samples.small()))
+  write_batch(samples.small())
   run = start()
   expect shows(run, "Barrels for L1")
   build(run, 1, sets)
@@ -297,7 +292,7 @@ fn sheets() -> Map<Text, Text> {
 }
 
 fn accept_l1_with_b1(run: HostProcess) {
-  press(run, "\x1b[C" + down + "a", ["Put L1 in B1?"])
+  press(run, right + down + "a", ["Put L1 in B1?"])
   press(run, "y", ["BUILD SHEET 0001", "2 spacers of 10 µm"])
 }
 
@@ -383,7 +378,7 @@ test "a lens comes back as it's measured now, and then its row can go" with scen
     quit(start_small_batch_and_build(1))
     var tray = samples.small()
     tray.lenses[0].thickness = 6_015
-    write_batch(samples.files_of(tray))
+    write_batch(tray)
 
     second = start()
     expect shows(second, "thickness was 6,000 µm, now 6,015 µm")
@@ -392,7 +387,7 @@ test "a lens comes back as it's measured now, and then its row can go" with scen
     quit(second)
 
     tray.lenses.remove(0)
-    write_batch(samples.files_of(tray))
+    write_batch(tray)
     expect shows(start(), "0 built  2 of 2 lenses can be paired")
     expect sheets()["0001-void"].contains("thickness 6,000 µm")
   })
@@ -447,7 +442,7 @@ const older_record: List<Text> = [
 
 test "a set from an older folder is taken apart, and all seven can still be built" with scenarios {
   scenarios.run(main.main, autostart: false, () => {
-    write_batch(samples.files_of(samples.tight()))
+    write_batch(samples.tight())
     write_file("job/decisions.json", older_record.join(""))
     for number in 1..=4 {
       write_file("job/sheets/assembly-000{number}.txt", "BUILD SHEET")
@@ -549,7 +544,7 @@ test "whatever fails as a spacer is restored, it comes back once at most" with s
 
 // Starts on the stepped batch. With a cell, max_spacers is the first column of its limits.
 fn start_stepped_batch(cell: Str?) -> HostProcess {
-  write_batch(samples.files_of(samples.stepped()))
+  write_batch(samples.stepped())
   if cell is some(limit) {
     write_file(
       "job/limits.csv",
@@ -577,7 +572,6 @@ fn offers(run: HostProcess) -> List<Text> {
 }
 
 const stepped_offers: List<Text> = ["B1 none", "B2 25", "B3 25 + 10", "B4 25 + 2×10"]
-const right = "\x1b[C"
 
 test "with no column or a blank cell, every barrel is offered, and no line is added"
     with scenarios {
@@ -622,7 +616,7 @@ test "a limit of 0 allows no spacers at all" with scenarios {
 
 test "a column that doesn't mention spacers is ignored" with scenarios {
   scenarios.run(main.main, autostart: false, () => {
-    write_batch(samples.files_of(samples.stepped()))
+    write_batch(samples.stepped())
     write_file(
       "job/limits.csv",
       "min_clearance_um,max_clearance_um,min_length_um,max_length_um,max_spacers,drawing\n10,20,18100,18108,1,D-7\n",
@@ -697,9 +691,9 @@ test "each start tells of a used part whose row has changed, until its set is ta
     var tray = samples.stepped()
     tray.lenses[0].thickness = 6_050
     tray.barrels[0].bore = 25_416
-    write_batch(samples.files_of(tray))
+    write_batch(tray)
     before = record_and_sheets()
-    for (closing, is_last) in [("\r", false), ("\x1b", true)] {
+    for (closing, is_last) in [("\r", false), (escape, true)] {
       run = start()
       press(run, "", [
         notice,
@@ -723,7 +717,7 @@ test "there's no notice if only an unused part or the limits have changed" with 
     build_one_stepped_set()
     var tray = samples.stepped()
     if each(true, false) { tray.barrels[1].seat += 1 } else { tray.limits.length.min += 5 }
-    write_batch(samples.files_of(tray))
+    write_batch(tray)
     run = start()
     expect shows(run, "1 built") and not shows(run, notice)
   })

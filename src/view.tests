@@ -1,17 +1,13 @@
 // A Session runs the view with no terminal.
 import random
 import ./decisions { bench_of, built, decide, taken_apart }
+import ./keyboard { backspace, down, escape, left, right, up }
 import ./model { Pile, Sketch, good_parts, pile_of }
 import ./pairs { Pick }
 import ./parts { Kit, Measure, SpacerLimit }
 import ./samples { barrel, lens, limited, tray_in_files, tray_of }
 import ./stock { Stock }
 import ./tray { Part, Tray }
-
-const down = "\x1b[B"
-const right = "\x1b[C"
-const escape = "\x1b"
-const left = "\x1b[D"
 
 type Rig { app: App, session: ui.Session }
 
@@ -182,7 +178,7 @@ test "a warning says all that a set does to the others, on a small screen too" {
 
 test "the selection can't move from under a warning" {
   var rig = Rig()
-  expect rig.press(right + down + "a\x1b[A\t" + left + down + "y").contains("Lens L1")
+  expect rig.press(right + down + "a" + up + "\t" + left + down + "y").contains("Lens L1")
   expect rig.app.bench.used.builds[0].assembly.kit.barrel.id == "B1"
 }
 
@@ -503,7 +499,7 @@ test "i lists every drawer, thinnest first, and closing it changes nothing" {
   )
 
   // The list takes every key, so none of these reaches the queue.
-  _ = rig.press(left + "\x1b[A\taxdq")
+  _ = rig.press(left + up + "\taxdq")
   expect rig.draw(each("\r", escape)) == before and rig.app.bench.decisions.is_empty()
   expect rig.app.offer()?.pick == Pick { lens: 1, barrel: 1, spacers: [] }
 }
@@ -680,7 +676,7 @@ test "g goes to a sheet by its number, with or without leading zeros" {
     ("1", 1),
     ("0012", 12),
     ("0".repeat(80) + "7", 7),
-    ("19\x7f0", 10),
+    ("19{backspace}0", 10),
     ("#µ1,1", 11),
   ] {
     expect rig.press("g{typed}\r").contains("BUILD SHEET {number.zero_pad(4)}")

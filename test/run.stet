@@ -8,23 +8,17 @@ import settings
 import tasks
 import extra/tui
 
+const example = embed "../example/"
+
+// A script can't import src/keyboard.tests.
+const down = "\x1b[B"
+
 // Plays the program's output on `screen`, which is a terminal emulator, until that shows `text`.
 fn wait_for(terminal: net.Conn, edit screen: tui.Pane, text: Str) {
   while not screen.frame(0).text().contains(text) {
     output = tasks.limit_waits(10s, () => terminal.next()) catch _ { none }
     _ = screen.push(output else panic("it didn't show {text}, but {screen.frame(0).text()}"))
   }
-}
-
-fn write_batch() {
-  io.make_folders("job")
-  io.save(
-    "job/limits.csv",
-    "min_clearance_um,max_clearance_um,min_length_um,max_length_um\n10,20,15000,15004\n",
-  )
-  io.save("job/lenses.csv", "id,diameter_um,thickness_um\nL1,25000,5000\nL2,25008,5000\n")
-  io.save("job/barrels.csv", "id,bore_um,seat_um\nB1,25020,9970\nB2,25012,10000\n")
-  io.save("job/spacers.csv", "thickness_um,count\n10,2\n20,1\n")
 }
 
 fn main() {
@@ -37,13 +31,14 @@ fn main() {
     input_permit: exec.any_input(),
   }
 
-  write_batch()
+  io.make_folders("job")
+  for (name, contents) in example { io.save("job/{name}", contents) }
   :started(child) = exec.start("{program} job", options) else panic("it didn't start")
   terminal = Exec.stream(child, :input) else panic("it has no terminal")
   var screen = tui.Pane.new(80, 24, 0)
-  wait_for(terminal, edit screen, "Barrels for L1")
-  terminal.add("\x1b[B".bytes)
-  wait_for(terminal, edit screen, "Barrels for L2")
+  wait_for(terminal, edit screen, "Barrels for L-101")
+  terminal.add(down.bytes)
+  wait_for(terminal, edit screen, "Barrels for L-102")
   terminal.add("q".bytes)
 
   // Read to the end, since it can't end while the terminal's buffer is full.

@@ -1,0 +1,8 @@
+// What a terminal sends for the keys that aren't characters. Enter is "\r", and Tab is "\t".
+pub const up = "\x1b[A"
+pub const down = "\x1b[B"
+pub const right = "\x1b[C"
+pub const left = "\x1b[D"
+pub const escape = "\x1b"
+pub const backspace = "\x7f"
+pub const ctrl_c = "\x03"
