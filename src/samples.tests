@@ -77,6 +77,40 @@ pub fn two_pairs() -> Tray {
   tray_of([lens("L1"), lens("L2")], barrels, [10, 10, 10, 20])
 }
 
+// Each lens suits just the barrel that has its number.
+pub fn separate_pairs(count: Size) -> Tray {
+  tray_of(
+    List.filled_by(count, at => lens("L-{at.zero_pad(4)}", 20 * at)),
+    List.filled_by(count, at => barrel("B-{at.zero_pad(4)}", 15 + 20 * at)),
+  )
+}
+
+// Putting L1 in B1, its second offer, loses a pair, strands L2 and leaves too few spacers.
+pub fn every_harm() -> Tray {
+  lenses = [lens("L1"), lens("L2", 8), lens("L3", 100), lens("L4", 200)]
+  barrels = [barrel("B1", 20), barrel("B2", 12), barrel("B3", 115, 10), barrel("B4", 215, 10)]
+  tray_of(lenses, barrels, [10])
+}
+
+// Two lenses that each suit both barrels, and these drawers as (thickness, count).
+pub fn with_drawers(drawers: [(Measure, Size)]) -> Tray {
+  Tray {
+    ..tray_of([lens("L1"), lens("L2")], [barrel("B1"), barrel("B2")]),
+    spacers: Stock { counts: Map.of_pairs(drawers) },
+  }
+}
+
+pub const eight_drawers: List<(Measure, Size)> = [
+  (100, 0),
+  (5, 3_000),
+  (10, 40),
+  (15, 20),
+  (20, 20),
+  (25, 20),
+  (50, 12),
+  (75, 6),
+]
+
 // Its first offers build L1 with B2 and a 25, L2 with B1 and the 50, and L3 with B3 and none.
 pub fn small() -> Tray {
   Tray {
