@@ -40,7 +40,7 @@ claim never uses files except [
 ]
 
 // Saves a decision with the plan that follows from it, and only then lets the screen move on.
-fn carry_out(folder: Path, hold: ledger.Hold, edit app: App, decision: Decision) {
+pub fn carry_out(folder: Path, hold: ledger.Hold, edit app: App, decision: Decision) {
   claim before App.advance(_, shown, outlook) {
     last ledger.save(_, saved, plan) returned _
       and identical(saved, shown)
@@ -126,7 +126,7 @@ fn run_on_screen(folder: Path, hold: ledger.Hold, edit app: App) -> ui.Ending {
   ending
 }
 
-fn open(folder: Path) -> App {
+pub fn open(folder: Path) -> App {
   resumed = ledger.resume(folder)
   App.new(resumed.bench, resumed.plan)
 }
