@@ -156,7 +156,7 @@ test "spacers are always found for as many pairs as the full drawers alone would
   expect times_short > 20
 }
 
-test "and each offer finds them for as many of the other lenses" {
+test "each offer finds spacers for as many other lenses as the full drawers alone would give" {
   check_mixed_sessions(app => {
     pile = pile_of(app.bench.tray)
     for offer in app.offers {

@@ -44,7 +44,7 @@ test "a set that's taken apart comes back in the files' order, and keeps its num
   expect bench.used.builds.map(build => build.stands()) == [false, true]
 }
 
-test "the parts that were marked damaged stay out" {
+test "the parts that were marked damaged stay out when their set is taken apart" {
   var bench = bench_of(batch)
   bench.apply(built(batch, "L1", "B1", [10, 10]))
   bench.apply(taken_apart(1, [:spacer(10), :lens("L1")]))

@@ -333,7 +333,7 @@ test "a start lists just the parts of standing sets whose rows have changed, in 
   }
 }
 
-test "the notice scrolls through 40 sheets, takes every key, and closes without a change" {
+test "the notice of changed rows scrolls through 40 sheets, takes every key, and changes nothing" {
   var tray = samples.staircase()
   decisions = List.filled_by(40, at => built(tray, "L{at + 1}", "B{40 - at}", [50, 50]))
   for edit its_lens in tray.lenses { its_lens.thickness += 1 }
@@ -355,7 +355,7 @@ test "the notice scrolls through 40 sheets, takes every key, and closes without 
   expect rig.app.bench.decisions == decisions
 }
 
-test "a long id cuts nothing from the notice" {
+test "a long id cuts nothing from the notice of changed rows" {
   id = "X".repeat(each(20, 60))
   was = tray_of([lens(id)], [barrel("B1")])
   var rig = Rig(tray_of([lens(id, 1, 1)], was.barrels), decisions: [built(was, id, "B1")])

@@ -74,7 +74,7 @@ test "whichever sheets are missing, each comes back with its own assembly's part
   expect io.list_names("job/sheets").size == 2
 }
 
-test "it doesn't start if a missing sheet can't be written" {
+test "a start fails if a missing sheet can't be written" {
   save_two_sets()
   Fs.free_bytes = 0
   expect complaint().starts_with("job/sheets")
@@ -206,7 +206,7 @@ test "a void sheet for an assembly that stands, or isn't there, stops a start be
   expect Fs.files == before
 }
 
-test "it doesn't start if a sheet that should be void can't be removed" {
+test "a start fails if a sheet that should be void can't be removed" {
   _ = take_first_apart()
   Fs.denied.push(first_sheet)
   expect complaint().starts_with(first_sheet)

@@ -129,7 +129,7 @@ test "a folder that's missing, or is a file, stops the start, and nothing is cre
   expect Fs.files == before and not io.exists("nowhere")
 }
 
-test "it says so if there's no terminal" {
+test "the program says so if there's no terminal" {
   Terminal.attached = false
   expect main() == 1 and Log.lines.any(line => line.contains("can't use the terminal"))
 }

@@ -19,7 +19,7 @@ test "a pair that isn't open is never made" {
 const side = 7
 type Position = Int where 0 <= it < side
 
-test "it finds as many pairs as the graph library, and a bottleneck of that size" (
+test "a matching has as many pairs as the graph library finds, and a bottleneck of that size" (
   pairs: List<(Position, Position)>,
 ) {
   var partners = List.filled(side, List<Size>()), matching = Matching.new(side, side)

@@ -41,7 +41,7 @@ test "a set leaves alone a spacer that another lens needs, if it can" {
   expect offer.pick.spacers == [8, 8] and not offer.needs_warning()
 }
 
-test "but it takes that spacer, with a warning, sooner than go over the limit" {
+test "a set takes a spacer that another lens needs, with a warning, sooner than go over the limit" {
   barrels = [barrel("B1", 15, 16), barrel("B2", 115, 19)]
   tray = limited(tray_of([lens("L1"), lens("L2", 100)], barrels, [20, 8, 8]), 1)
   [offer] = Outlook.of(tray).offers(0) else panic("there's one offer")
@@ -107,7 +107,7 @@ test "every offer and its effects are the model's" (sketch: Sketch) {
   _ = compare_with_model(sketch.tray())
 }
 
-test "they're the model's on crowded trays too, which have every kind of warning" {
+test "offers are the model's on crowded trays, which have every kind of warning" {
   var offers = List<Offer>()
   for seed in 0..200 {
     offers.append(compare_with_model(Sketch.crowded(seed).tray()))
@@ -119,7 +119,7 @@ test "they're the model's on crowded trays too, which have every kind of warning
   expect offers.any(offer => offer.pairs_lost == 0 and offer.supplied < offer.others)
 }
 
-test "they're the model's under other limits" {
+test "offers are the model's under many limits on clearance and length" {
   var offers = List<Offer>()
   for seed in 0..200 {
     offers.append(compare_with_model(Tray {
@@ -132,7 +132,7 @@ test "they're the model's under other limits" {
     and offers.any(offer => offer.pairs_lost > 1)
 }
 
-test "they're the model's under a limit on spacers" {
+test "offers are the model's under a limit on spacers" {
   limit = each(0..=3)
   var offers = List<Offer>()
   for seed in 0..100 {
@@ -181,7 +181,7 @@ pub fn compare_large_with_model(tray: Tray) -> List<Offer> {
   offers
 }
 
-test "they're the model's on large trays, with few spacers or many" {
+test "offers are the model's on large trays, with few spacers or many" {
   var offers = List<Offer>()
   for seed in 0..12 {
     tray = Tray { ..workshop(u64(seed), 30, 1 + seed % 3), limits: other_limits(seed) }
@@ -192,7 +192,7 @@ test "they're the model's on large trays, with few spacers or many" {
   expect offers.any(offer => offer.pairs_lost == 0 and offer.others > 20)
 }
 
-test "they're the model's on large trays under a limit on spacers" {
+test "offers are the model's on large trays under a limit on spacers" {
   var offers = List<Offer>()
   for seed in 0..12 {
     tray = Tray { ..workshop(u64(seed), 30, 1 + seed % 5), limits: other_limits(seed) }
@@ -202,7 +202,7 @@ test "they're the model's on large trays under a limit on spacers" {
   expect offers.any(offer => offer.pairs_lost > 1 and offer.stranded.size > 0)
 }
 
-test "they're the model's for a lens that has dozens of barrels" {
+test "offers are the model's for a lens that has dozens of barrels" {
   var tray = workshop(1, 60, 3)
   tray.limits.clearance.max = 60
   tray.lenses.truncate(20)

@@ -11,7 +11,7 @@ test "an empty tray has no pairs" {
   expect Pairs.of(tray_of([lens("L1")], [])).greatest() == 0
 }
 
-test "the check rejects a bottleneck that misses a pair" {
+test "a bottleneck that misses a pair is rejected" {
   tray = tray_of([lens("L1"), lens("L2")], [barrel("B1")])
   totals = Totals.of(tray.spacers, 4, none)
   expect is_bottleneck(tray, totals, Set.of([Member.barrel(0)]))

@@ -32,7 +32,7 @@ test "the gap is what the spacers have to fill" {
   expect limits.gap(lens, barrel(24_990, 9_900)) is none
 }
 
-test "a set's clearance and length" {
+test "a set's clearance and length come from its parts' measurements" {
   kit = Kit { lens, barrel: barrel(25_015, 9_900), spacers: [50, 50, 5] }
   expect kit.clearance() == 15 and kit.length() == 15_005
 }

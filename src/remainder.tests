@@ -1,7 +1,7 @@
 import ./outlook { compare_large_with_model }
 import ./samples { lens, limited, workshop }
 
-test "they're the model's when dozens of pairs count on the last thick spacer" {
+test "offers are the model's when dozens of pairs count on the last thick spacer" {
   var tray = limited(workshop(u64(each(0..4)), 80, 0), 3)
   tray.spacers.put_back([10, 10, 10, 10, 10, 10, 50])
   tray.lenses[0] = lens("L0")

@@ -18,7 +18,7 @@ test "of equally short stacks, the best is nearest to the middle of the gap" {
   expect stock_of([(20, 1), (25, 1), (30, 1)]).best_stack(Gap { least: 20, most: 32 }, none) == [25]
 }
 
-test "of those with the same total too, it has the fewest from the drawer that's listed last" {
+test "of stacks with the same size and total, the best has the fewest from the drawer listed last" {
   gap = Gap { least: 40, most: 40 }
   expect stock_of([(10, 1), (30, 1), (20, 2)]).best_stack(gap, none) == [30, 10]
   expect stock_of([(20, 2), (10, 1), (30, 1)]).best_stack(gap, none) == [20, 20]

@@ -26,7 +26,7 @@ test "an empty drawer makes nothing, and a full one stops at the top" {
 
 type Drawer = Int where 0 <= it <= 9
 
-test "under a limit, it has the totals of just the stacks that are within it" (
+test "under a limit, the table has the totals of just the stacks that are within it" (
   drawers: List<(Thin, Drawer)>,
   top: Small,
   limit: Drawer,
