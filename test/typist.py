@@ -8,6 +8,11 @@ import subprocess
 import termios
 import threading
 
+DOWN = b"\x1b[B"
+
+# This accepts the selected set, past any warning, and closes its sheet.
+ACCEPT = b"ay\r"
+
 
 def type_keys(folder, keys):
     """Returns the words of the first screen, as far as the queue."""
