@@ -40,7 +40,6 @@ None.
 - A set goes without a warning only if a whole plan has been found around it, with separate spacers
   for every pair. If there aren't enough for all the pairs, every set has a warning, even one that
   takes no spacers.
-- Each barrel is offered with one stack, even where another would save an assembly.
 - Of the stacks within the limit, a set has the fewest spacers that can be had without taking any
   that the plan holds for other lenses, or failing that, the fewest in the whole stock. A tie goes
   to the stack nearest the middle of its gap.
@@ -74,8 +73,7 @@ None.
 **The record and the sheets**
 - The program won't start if decisions.json uses a part that the CSV files don't list, or if another
   run has the folder open. Deferring a lens doesn't use it, so its row may be corrected or removed.
-- A decision that can't be saved isn't made, and the screen says so. If the disk reported a failure
-  but kept the write, the decision may be there at the next start, and no other is saved till then.
+- A decision that can't be saved isn't made, and the screen says so.
 - A decision is refused if the folder has been moved or replaced since the start, or if
   decisions.json has gained decisions from elsewhere. If that file has been deleted, damaged or put
   back to an older copy, the next decision writes it again in full.

@@ -1,11 +1,20 @@
 # A Barrel for Each Lens
 
-A bench queue for the terminal. It pairs measured lenses with barrels and spacers, warns when a
-good fit would cost another lens its partner, and writes a build sheet for every assembly.
+This is a terminal program for someone who assembles precision optics. Lenses and barrels that are
+all within tolerance still fit only in certain combinations, so a barrel that suits one lens may be
+the only one that suits another. You give the program the measurements of your lenses, barrels and
+spacers. It shows which barrels suit each lens, warns you when a choice would cost another lens its
+partner, and writes a build sheet for every assembly.
+
+## Try it
+Run these commands from this folder, in a terminal of 80 columns by 24 rows or more. The program
+saves your work in the batch's folder, so they run it on a copy of the example.
 
     stet build
     cp -r example tmp/batch
     tmp/main tmp/batch
+
+The top of the screen has the lenses on the left, and the barrels for the selected lens on the right.
 
 ```
  A Barrel for Each Lens                    0 built  8 of 9 lenses can be paired
@@ -20,17 +29,34 @@ good fit would cost another lens its partner, and writes a build sheet for every
 │L-106            5 ││B-201  50 + 10                        6 ! loses 1 pair   │
 ```
 
-**Fits** is how many barrels suit a lens. **Others** is how many other lenses could still be paired
-once that set was built.
+The last barrel has a warning, because it's the only one that suits L-102. Press `a` to accept the
+first, B-209, and its build sheet appears. Press Enter to close that, and `q` to quit. The sheet is
+now a file that you can print, with your own date and time on it.
 
-Two rules decide what comes first. Beyond them, the first offer may not be the best, and a spare
-thick spacer can still cost an assembly or two.
-- A drawer is *full* if every lens that's left could take from it as many spacers as any one set
-  could use. At a start and after each decision, spacers are found for at least as many pairs as the
-  full drawers alone would give.
-- Offers are listed by how many other lenses spacers were found for, most first. A tie goes to the
-  set that loses fewer pairs, then leaves fewer lenses with no partner, and then has fewer spacers.
-  So when spacers are short, a set that loses a pair can come before one that doesn't.
+    cat tmp/batch/sheets/assembly-0001.txt
+
+```
+BUILD SHEET 0001
+Accepted 2027-01-07 at 20:47 UTC
+
+Parts, in the order that they go together
+[ ] Barrel B-209: bore 25,417 µm, seat 12,099 µm
+    No spacers
+[ ] Lens L-101: diameter 25,398 µm, thickness 6,004 µm
+
+Clearance  19 µm (limits 10 to 20)
+Length     18,103 µm (limits 18,100 to 18,108)
+
+Built by ____________________  on ____________
+```
+
+Run `tmp/main tmp/batch` again to carry on with the next lens.
+
+## Working through a batch
+Spacers are kept in *drawers*, one for each thickness, and the spacers that go between a lens and
+its barrel are a *stack*. A lens and a barrel make a *pair* if some stack that's in stock makes them
+fit. A *set* is such a pair with its stack. The program *offers* you a set for each barrel that suits
+a lens. Once you accept one, it's an *assembly*, which *stands* unless you take it apart.
 
 | Key | What it does |
 |-|-|
@@ -45,6 +71,10 @@ thick spacer can still cost an assembly or two.
 | `i` | Lists every thickness of spacer and its count, thinnest first. It scrolls, and Enter or Escape closes it |
 | `q` | Quits. Each decision is saved as it's made |
 
+The heading counts the assemblies that stand, and the greatest number of pairs that the parts which
+are left can make. **Fits** is how many barrels suit a lens. **Others** is how many other lenses
+could still be paired once that set was built. **Effect** says "no loss", or gives the worst warning.
+
 | Warning | What it means |
 |-|-|
 | `! loses 1 pair` | The greatest possible number of pairs would fall, counting this set as one |
@@ -56,8 +86,20 @@ that can be paired, before and after. It warns if their sum would fall, or if sp
 The sheet of a set that's taken apart gives way to a void one, such as assembly-0002-void.txt, and
 its number is never given again.
 
-## A batch's folder
-Measurements are whole microns. [example/](example) has a small batch.
+### Which offer comes first
+Several pairs may be counting on the same spacers. So the program keeps a *plan*, which is a list of
+sets that can all be built together, each with spacers of its own. When it says that spacers were
+*found* for some lenses, it means that it has such a plan for them. Two rules decide what comes first.
+- Offers are listed by how many other lenses spacers were found for, most first. A tie goes to the
+  set that loses fewer pairs, then leaves fewer lenses with no partner, and then has fewer spacers.
+  So when spacers are short, a set that loses a pair can come before one that doesn't.
+- A drawer is *full* if every lens that's left could take from it as many spacers as any one set
+  could use. At a start and after each decision, spacers are found for at least as many pairs as the
+  full drawers alone would give.
+
+## Setting up your own batch
+Put these four CSV files in a folder, as in [example/](example), and give that folder's name to the
+program. Measurements are whole microns. If a file is wrong, the program says why and exits with 1.
 
 | File | Columns |
 |-|-|
@@ -66,18 +108,19 @@ Measurements are whole microns. [example/](example) has a small batch.
 | barrels.csv | `id`, `bore_um`, `seat_um` (from the mounting face to where the spacers rest) |
 | spacers.csv | `thickness_um`, `count`. Rows of one thickness add up |
 
-Clearance is bore less diameter, and length is seat plus spacers plus thickness.
+Clearance is bore less diameter, and length is seat plus spacers plus thickness. A set fits if both
+are within their limits, and it may be exactly on a limit.
 
 `max_spacers` is the most spacers that one set may have, of all thicknesses together. It's a whole
 number from 0 to 99, and 0 allows none. If the column is missing or its cell is blank, there's no
 limit, and anything else in the cell stops a start. A barrel that only fits a lens with more spacers
 isn't offered for it, or counted as its partner. With a limit, the selected set and its sheets have
 a line such as `Spacers    2 (limit 3)` under Length. A sheet keeps the limit that its set was
-accepted under, and once one has been, earlier versions of the program refuse the folder.
+accepted under.
 
 Any other heading in limits.csv that has "spacer" in it, in capitals or not, stops a start. The
 program names that heading and the right spelling, writes nothing and exits with 1. Other extra
-columns are ignored, so a misspelling that loses the word, such as `max_spcers`, sets no limit.
+columns are ignored, in all four files.
 
 No cell may run over more than one line, even in a column that's ignored, since that can't be told
 from a pair of ditto marks (`"`). The program names the file and the line where such a cell begins,
@@ -92,25 +135,53 @@ A folder from before plans were saved opens too, and is planned afresh.
 If the row of a lens or barrel in a standing assembly differs from its sheet, a start opens with a
 notice. It gives the sheet's number, the part, and what it measured then and now. It scrolls, and
 Enter or Escape closes it. Those parts still count as used, and the notice comes at every start until
-the row agrees again or the set is taken apart. These still go unnoticed:
-- A new part that reuses the id of a used one with the very same measurements, or the id of a damaged
-  one with any. It's left out, as used or damaged.
-- A change to the limits, even if a standing assembly no longer meets them.
-- A corrected thickness of spacers, as long as spacers.csv still has enough for those that were used.
-- A change to the files while the program is open, until the next start.
-- An edit to a sheet's file. The rows are compared with the record that the sheet was written from.
+the row agrees again or the set is taken apart.
 
 A part that comes back, from a set or by `r`, has the measurements that the files gave at this
-start. It counts as never used, so its row may be corrected or removed. Once one has come back,
-earlier versions of the program refuse the folder.
+start. It counts as never used, so its row may be corrected or removed.
 
-There's no second copy of decisions.json. If it's lost between runs, or an older one is put back,
-the program only notices if sheets/ has a sheet for an assembly that the record lacks, or a void
-sheet for one that it has standing. Lost damage reports, restorings and deferrals go unnoticed, and
-so does the building or taking apart of a set whose sheet isn't in the folder. Those parts are then
-where the older record has them, so damaged or used ones may be offered again.
+## Known limits
+**When spacers are short**
+- The heading can promise far more than can be built, since it judges each pair as if it had the
+  whole stock to itself. Nine lenses that all need the same spacer show as "9 of 9 lenses can be
+  paired".
+- Each barrel is offered with one stack, and that can cost an assembly which another stack would save.
+- The plan may not be the best one. So `! few spacers` can be a false alarm, the first offer may not
+  be the best, and a spare thick spacer can still cost an assembly or two.
+- Some batches of thousands of lenses take minutes for a key. [Time and memory](#time-and-memory)
+  describes them.
+
+**The CSV files**
+- The files are only read at a start. If you change one, quit and start again.
+- A file that's cut inside its last number still loads, so a thickness of 6000 can become 600.
+- A link to a file outside the folder stops a start, with the words "access is denied". Batches
+  that share their limits each need a copy of limits.csv.
+- A misspelling of `max_spacers` that loses the word "spacer", such as `max_spcers`, sets no limit.
+- A new part is left out with no notice if it reuses the id of a used one with the very same
+  measurements, or the id of a damaged one with any.
+- There's no notice of a change to the limits, even if a standing assembly no longer meets them. Nor
+  is there one for a corrected thickness of spacers, as long as spacers.csv still has enough for
+  those that were used.
+
+**The record and the sheets**
+- Taking a set apart loses anything that was typed into its sheet, since the void one is written
+  afresh.
+- If the disk reports a failure but keeps the write, a decision that the screen refused is there at
+  the next start. No other decision can be saved until then.
+- A sheet is trusted by its name. The program won't notice one that has been emptied or edited, or
+  that came from another copy of the batch. The notice of changed rows goes by the record.
+- An older record can go unnoticed, and there's no second copy of decisions.json. If it's lost
+  between runs, or an older one is put back, the program only refuses to start if sheets/ has a
+  sheet for an assembly that the record lacks, or a void sheet for one that it has standing. Lost
+  damage reports, restorings and deferrals go unnoticed, and so does the building or taking apart of
+  a set whose sheet isn't in the folder. Damaged or used parts may then be offered again.
+- Earlier versions of the program refuse a folder once a part has come back, or a set has been
+  accepted under a limit on spacers.
 
 ## What's proved
+`stet prove` shows that the statements below hold for every batch, and `stet test --scripts` runs the
+tests.
+
 The proofs start from the measurements, limits and record as they were loaded. Reading the CSV
 files, `max_spacers` included, and handing what was loaded to the screen are only tested. So is what
 the screen draws, such as the numbers and names in a warning. The proofs don't cover a crash or a
@@ -152,8 +223,8 @@ to itself. When spacers are short, fewer assemblies than that can be built.
   sheet. If its lens or barrel was in a set that's been taken apart, that set's old sheet is removed
   first. No standing set's sheet is removed.
 - After a start, each standing assembly has a sheet, and each that was taken apart has only a void
-  one. A start writes over no sheet. It goes by their names, so it won't notice one that's empty or
-  wrong. The sheets' names and words are only tested.
+  one. A start writes over no sheet. It knows a sheet only by its name, and the sheets' names and
+  words are only tested.
 - A start opens with a notice that holds every lens and barrel in a standing assembly whose row
   differs from the record of its set. That the notice lists nothing else, its order, its words and
   its scrolling are only tested.
@@ -168,35 +239,33 @@ to itself. When spacers are short, fewer assemblies than that can be built.
 - A wrong or outdated plan can't break any of the rules above for offers and warnings.
 
 ## What's checked as it runs
-The program would stop if one of these failed, and the proofs above rely on that.
-- The upper limit on pairs, each time it's worked out.
-- That every pair which fits with an even share of each drawer gets its spacers, when a plan falls
-  back on such shares. The rule about full drawers rests on this.
-- That a set fits, is within the limit on spacers and is in stock, as it's offered. Its limits and
-  its parts are checked again when it's accepted, and when it's read back from the record.
+The program would stop if one of these checks failed, and the proofs above rely on that.
+- Each time it works out the greatest number of pairs, it checks that there can't be more.
+- To keep the rule about full drawers, a plan may fall back on giving every lens an even share of
+  each drawer. The program then checks that every pair which fits with its share gets its spacers.
+- As it offers a set, it checks that the set fits, is within the limit on spacers and is in stock.
+  It checks the set's limits and parts again when it's accepted, and when it's read from the record.
 
 ## What's only tested
-- Against a model, under many limits and on trays of up to 60 barrels: that the numbers under Others
-  and Effect are exact, and so raise no false alarm. On trays of four lenses and four barrels, the
-  model tries every combination, and also checks the rows and warnings on the screen, and the
-  effect that's shown for a part that's damaged or restored, and for a set that's taken apart with
-  any of its parts marked, with their warnings.
-- That a stack has the fewest spacers, the order of the offers, and that there are no false alarms
-  when spacers are plentiful.
-- That a limit which no stack could pass changes no offer, and that the line for a limit is only
-  there when there is one.
-- That spacers which were found for all the pairs stay found from one decision to the next, that
-  none are lost when parts come back, and that a restart makes the same offers. That a start keeps
-  what holds of the plan if the files have changed, and that a plan which can't be read or doesn't
-  fit on the disk costs no decision.
-- That a part which comes back takes its place in the file's order, and its row may then be removed.
-- That with fewer barrels, a start, a few keys and a decision take less than twice as long as with a
+- The numbers under Others and Effect are exact, and so raise no false alarm. They're compared with
+  a slow model, under many limits and in batches of up to 80 barrels. With four lenses and four
+  barrels, the model tries every combination. It then also checks the rows and warnings on the
+  screen, and what's shown before a part is reported or restored, or a set is taken apart.
+- A stack has the fewest spacers, the offers are in order, and there are no false alarms when
+  spacers are plentiful.
+- A limit that no stack could pass changes no offer, and the line for a limit is only there when
+  there is one.
+- Spacers that were found for all the pairs stay found from one decision to the next, none are lost
+  when parts come back, and a restart makes the same offers. A start keeps what holds of the plan if
+  the files have changed, and a plan that can't be read or doesn't fit on the disk costs no decision.
+- A part that comes back takes its place in the file's order, and its row may then be removed.
+- With fewer barrels, a start, a few keys and a decision take less than twice as long as with a
   barrel for each lens, in seven shapes of batch.
-- The screen and its keys, the words on the sheets, and reading the CSV files, which includes
-  refusing a cell of several lines, or a misspelled heading for the limit on spacers.
-- Resuming a batch after a crash, a power cut or a full disk, noticing a lost record by its sheets,
-  and keeping out a second run. That no crash or power cut leaves a lens or a barrel on two sheets
-  that aren't void.
+- The screen, its keys and the words on the sheets are as described above. So is reading the CSV
+  files, which includes refusing a cell of several lines, or a misspelled `max_spacers`.
+- A batch can be resumed after a crash, a power cut or a full disk, a lost record is noticed by its
+  sheets, and a second run is kept out. No crash or power cut leaves a lens or a barrel on two
+  sheets that aren't void.
 
 ## Time and memory
 These were measured in the built program, on one core, and vary by up to twice on a busy machine. A
@@ -216,7 +285,7 @@ decision takes about as long as a start, and so does choosing a damaged part or 
 | | 5,000 | 2,500 | 2 s | 0.6 s | 720 MB |
 
 Having fewer barrels than lenses doesn't slow it down. These batches are slower, each with as many
-barrels as lenses. REVIEWS.md has the inputs of the last three.
+barrels as lenses.
 
 | Batch | Lenses | Start | Key | Memory |
 |-|-:|-:|-:|-:|
@@ -236,3 +305,12 @@ barrels as lenses. REVIEWS.md has the inputs of the last three.
 | `max_length_um` is 1,000,000, with 40,000 in each drawer | 1,000 | 6 s | 6 s | 80 MB |
 | | 3,000 | 20 s | 20 s | 520 MB |
 | | 5,000 | 35 s | 35 s | 1.2 GB |
+
+In the last three, every lens has a diameter of 25,400 µm, every barrel has a bore of 25,415 µm, and
+the clearance is 10 to 20 µm. The other measurements, in microns, are spread evenly over these ranges.
+
+| Batch | Length | Thickness | Seat | Spacers |
+|-|-|-|-|-|
+| A limit of 4 | 18,100 to 18,120 | 5,970 to 6,030 | 11,920 to 11,980 | 40,000 each of 10 and 25, two of 50 and one of 100 |
+| Drawers of hundreds | 18,100 to 18,108 | 5,995 to 6,005 | 12,060 to 12,072 | 240 each of 10, 25 and 50 for every 1,000 lenses |
+| A huge `max_length_um` | 18,100 to 1,000,000 | 5,970 to 6,030 | 11,960 to 12,020 | 40,000 each of 10, 25 and 50 |
