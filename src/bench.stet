@@ -1,7 +1,7 @@
 // What the assembler has decided so far, and the parts that are left. Every decision goes through
 // `Used.note`, whether it's new or is read back from the disk.
 import json { Json }
-import ./parts { Barrel, Kit, Lens, Limits }
+import ./parts { Kit, Limits }
 import ./tray { Part, Tray }
 
 // An accepted set. It keeps its own measurements and limits, so that its sheet stays true if the

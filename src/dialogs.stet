@@ -3,7 +3,6 @@ import extra/term_ui as ui
 import extra/tui { Style }
 import ./app { App, Forecast, Marks }
 import ./bench { Decision, Restoration }
-import ./ledger
 import ./notice { ChangedRow }
 import ./sheet
 import ./tray { Part }
